@@ -1,0 +1,28 @@
+// Equipment and shorthand that the tests share.
+
+import ./pipettes { Accuracy, Pipette, Transfer }
+import ./units { Volume }
+
+pub fn ul(microliters: Str) -> Volume {
+  units.read_volume("{microliters} uL") catch e { panic("{e.message}") }
+}
+
+// Volumes are in microliters.
+pub fn pipette(name: Str, lowest: Str, highest: Str, step: Str, fixed: Str) -> Frozen<Pipette> {
+  accuracy = Accuracy { relative: 10_000, fixed: ul(fixed) }
+  Frozen.of(Pipette { name, lowest: ul(lowest), highest: ul(highest), step: ul(step), accuracy })
+}
+
+// Each is off by up to 1%, and the P20 by another 0.05 µL.
+pub fn p20() -> Frozen<Pipette> { pipette("P20", "2", "20", "0.02", "0.05") }
+pub fn p1000() -> Frozen<Pipette> { pipette("P1000", "100", "1000", "2", "0") }
+
+pub fn once(pipette: Frozen<Pipette>, microliters: Str) -> Transfer {
+  repeated(pipette, microliters, 1)
+}
+
+pub fn repeated(pipette: Frozen<Pipette>, microliters: Str, strokes: Int) -> Transfer {
+  setting = ul(microliters)
+  if not pipette.value.can_set(setting) { panic("the test asks for a setting that doesn't exist") }
+  Transfer.of(pipette, setting, strokes) else panic("the test asks for too much")
+}

@@ -1,0 +1,92 @@
+// What a pipette can be set to, and how much it may really deliver.
+
+import ./units { PositiveVolume, Share, Volume, hundred_percent, max_volume }
+
+// The most that one stroke can be off, either way, is `relative` of its setting plus `fixed`.
+pub data Accuracy { relative: Share, fixed: Volume }
+
+// The error is rounded up to a whole picoliter.
+pub fn Accuracy.error_at(self, setting: Volume) -> Int {
+  claim (result - @fixed) * hundred_percent >= setting * @relative
+  claim (result - @fixed - 1) * hundred_percent < setting * @relative
+
+  Int((i128(setting) * @relative + hundred_percent - 1) / hundred_percent) + @fixed
+}
+
+// Its settings are `lowest`, and each `step` above that, as far as `highest`.
+pub data Pipette {
+  name: Text,
+  lowest: PositiveVolume,
+  highest: PositiveVolume,
+  step: PositiveVolume,
+  accuracy: Accuracy,
+} where lowest <= highest and accuracy.error_at(lowest) < lowest
+
+pub fn Pipette.can_set(self, volume: Int) -> Bool {
+  @lowest <= volume <= @highest and (volume - @lowest) % @step == 0
+}
+
+// Returns the nearest setting that isn't above `volume`, or the lowest if they all are.
+fn Pipette.setting_below(self, volume: Int) -> PositiveVolume {
+  claim @can_set(result)
+
+  within_range = volume.clamp(@lowest, @highest)
+  @lowest + (within_range - @lowest) / @step * @step
+}
+
+// One liquid's addition to a tube, in one or more strokes at the same setting.
+pub type Transfer {
+  pub readonly pipette: Frozen<Pipette>,
+  pub readonly setting: PositiveVolume,
+  pub readonly strokes: PositiveVolume,
+}
+  claim @pipette.value.can_set(@setting)
+  claim @setting * @strokes <= max_volume
+
+// Returns none if the total is above `max_volume`.
+pub fn Transfer.of(pipette: Frozen<Pipette>, setting: Int, strokes: PositiveVolume) -> Transfer? {
+  proved require pipette.value.can_set(setting)
+
+  if i128(setting) * strokes > max_volume { return none }
+  Transfer { pipette, setting, strokes }
+}
+
+// The least and the most that a volume can really be, in picoliters.
+pub data Span { least: Int, most: Int } where 0 <= least <= most <= 2 * max_volume
+
+pub fn Transfer.volume(self) -> PositiveVolume { @setting * @strokes }
+
+// Errors don't cancel here, since a miscalibrated pipette is off the same way on every stroke.
+pub fn Transfer.delivered(self) -> Span {
+  claim result.least == @strokes * (@setting - @pipette.accuracy.error_at(@setting))
+  claim result.most == @strokes * (@setting + @pipette.accuracy.error_at(@setting))
+  claim result.least > 0
+
+  error = @pipette.accuracy.error_at(@setting)
+  Span { least: @strokes * (@setting - error), most: @strokes * (@setting + error) }
+}
+
+// A smaller pipette may be the more accurate one, but nobody wants to use it fifty times.
+const max_small_pipette_strokes = 10
+
+// Returns the transfers that come closest to `volume` from below and from above, for each pipette
+// in as few strokes as it can. One whose range starts above `volume` gives its lowest setting.
+pub fn transfers_near(pipettes: [Frozen<Pipette>], volume: Volume) -> List<Transfer> {
+  claim every transfer in result { pipettes.has(transfer.pipette) }
+
+  largest = pipettes.map(pipette => pipette.highest).max() else return []
+  var transfers = List<Transfer>()
+  for pipette in pipettes {
+    strokes = max(volume.ceil_div(pipette.setting_below(pipette.highest)), 1)
+    if strokes > max_small_pipette_strokes and pipette.highest < largest { continue }
+
+    below = pipette.setting_below(volume / strokes)
+    above = pipette.setting_below(below + pipette.step)
+    if Transfer.of(pipette, below, strokes) is some(transfer) { transfers.push(transfer) }
+    if below * strokes < volume and Transfer.of(pipette, above, strokes) is some(transfer) {
+      transfers.push(transfer)
+    }
+  }
+
+  transfers
+}

@@ -1,0 +1,35 @@
+import ./fixtures { once, p1000, p20, pipette, repeated, ul }
+
+fn near(pipettes: [Frozen<Pipette>], microliters: Str) -> List<Text> {
+  transfers_near(pipettes, ul(microliters))
+    .map(each => "{each.pipette.name} {each.strokes} x {units.volume_text(each.setting)}")
+}
+
+test "steps are counted from the bottom of the range" {
+  odd = pipette("odd", "0.5", "10", "0.2", "0")
+  expect odd.value.can_set(ul(each("0.5", "0.7", "9.9")))
+  expect not odd.value.can_set(ul(each("0.3", "0.6", "10", "10.1")))
+  expect near([odd], "10") == ["odd 2 x 4.9 µL", "odd 2 x 5.1 µL"]
+}
+
+test "every stroke adds its own error" {
+  expect once(p20(), "10").delivered() == Span { least: ul("9.85"), most: ul("10.15") }
+  expect repeated(p20(), "10", 3).delivered() == Span { least: ul("29.55"), most: ul("30.45") }
+}
+
+expect Accuracy { relative: 1, fixed: 0 }.error_at(1) == 1
+
+test "a volume is bracketed by each pipette that's practical for it" {
+  both = [p20(), p1000()]
+  expect near(both, "10") == ["P20 1 x 10 µL", "P1000 1 x 100 µL"]
+  expect near(both, "101")
+    == ["P20 6 x 16.82 µL", "P20 6 x 16.84 µL", "P1000 1 x 100 µL", "P1000 1 x 102 µL"]
+  expect near(both, "20000") == ["P1000 20 x 1000 µL"]
+  expect near([], "10") == []
+}
+
+test "some transfer reaches the volume" (only: Pipette, volume: Volume) {
+  // Nearer the limit, the one above may be too large to hold.
+  if volume + only.highest > max_volume { return }
+  expect transfers_near([Frozen.of(only)], volume).any(transfer => transfer.volume() >= volume)
+}
