@@ -56,6 +56,7 @@ pub table Misread     | message: Str {
   not_a_percentage    | "expected a percentage such as 1.5%"
   too_fine            | "the number has too many decimal places"
   too_large           | "the number is too large"
+  zero                | "it has to be more than zero"
 }
 
 const numeral = ascii_set("0123456789.")

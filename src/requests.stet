@@ -1,0 +1,145 @@
+// What the technician has and what she wants, and how that's read from a file.
+
+import ./entries { Entry, Mistake, mistake, positive_volume }
+import ./mixing { Strength }
+import ./pipettes { Accuracy, Pipette }
+import ./units { Concentration, Misread, PositiveVolume, Share, Unit, Volume }
+
+// A dead volume is what a pipette can't get out of a container.
+pub data Stock {
+  name: Text,
+  concentration: Concentration,
+  unit: Unit,
+  error: Share,
+  dead_volume: Volume,
+  sold_by: PositiveVolume,
+}
+
+pub fn Stock.strength(self) -> Strength { Strength.labeled(@concentration, @error) }
+
+pub data Tube { name: Text, capacity: PositiveVolume, dead_volume: Volume }
+
+pub data Target {
+  name: Text,
+  concentration: Concentration,
+  unit: Unit,
+  volume: PositiveVolume,
+  tolerance: Share,
+}
+
+pub data Request {
+  stock: Stock,
+  pipettes: List<Frozen<Pipette>>,
+  tubes: List<Frozen<Tube>>,
+  targets: List<Target>,
+}
+
+const microliter = 1_000_000
+
+fn read_stock(entry: Entry) -> Stock {
+  (concentration, unit) = entry.required("concentration", units.read_concentration)
+  if concentration == 0 { fail mistake("the stock's concentration can't be zero") }
+  Stock {
+    name: entry.name,
+    concentration,
+    unit,
+    error: entry.optional("error", units.read_share) else 0,
+    dead_volume: entry.optional("dead volume", units.read_volume) else 0,
+    sold_by: entry.optional("sold by", positive_volume) else microliter,
+  }
+}
+
+// Reads "2 uL to 20 uL", or the one volume of a fixed pipette.
+fn read_range(text: Str) -> (PositiveVolume, PositiveVolume) {
+  (lowest, highest) = text.cut_text(" to ")
+  (positive_volume(lowest), positive_volume(highest else lowest))
+}
+
+// Reads "1% + 0.05 uL", or either part alone.
+fn read_accuracy(text: Str) -> Accuracy {
+  match text.cut('+') {
+    (share, some(volume)) => Accuracy {
+      relative: units.read_share(share),
+      fixed: units.read_volume(volume.trim()),
+    }
+    _ if text.has('%') => Accuracy { relative: units.read_share(text), fixed: 0 }
+    _ => Accuracy { relative: 0, fixed: units.read_volume(text) }
+  }
+}
+
+fn read_pipette(entry: Entry) -> Pipette {
+  (lowest, highest) = entry.required("range", read_range)
+  if lowest > highest { fail mistake("the range has to go from low to high") }
+
+  step = if lowest == highest {
+    entry.optional("step", positive_volume) else lowest
+  } else {
+    entry.required("step", positive_volume)
+  }
+
+  accuracy = entry.required("error", read_accuracy)
+  if accuracy.error_at(lowest) >= lowest {
+    fail mistake("the error has to be less than the lowest setting")
+  }
+
+  Pipette { name: entry.name, lowest, highest, step, accuracy }
+}
+
+fn read_tube(entry: Entry) -> Tube {
+  capacity = entry.required("capacity", positive_volume)
+  dead_volume = entry.optional("dead volume", units.read_volume) else 0
+  if dead_volume >= capacity {
+    fail mistake("the dead volume has to be less than the capacity")
+  }
+
+  Tube { name: entry.name, capacity, dead_volume }
+}
+
+fn read_target(entry: Entry) -> Target {
+  (concentration, unit) = entry.required("concentration", units.read_concentration)
+  Target {
+    name: entry.name,
+    concentration,
+    unit,
+    volume: entry.required("volume", positive_volume),
+    tolerance: entry.required("tolerance", units.read_share),
+  }
+}
+
+// The lines may come in any order.
+pub fn Request.parse(text: Str) -> Request {
+  var stock: Stock? = none, names = Set<(entries.Kind, Text)>()
+  var pipettes = List<Frozen<Pipette>>(), tubes = List<Frozen<Tube>>(), targets = List<Target>()
+  for index, line in text.trim_prefix("\u{feff}").lines() {
+    if line.is_blank() or line.trim().starts_with("#") { continue }
+    {
+      entry = Entry.parse(line)
+      match entry.kind {
+        :stock if stock is not none => fail mistake("there can only be one stock")
+        :stock => stock = read_stock(entry)
+        :pipette => pipettes.push(Frozen.of(read_pipette(entry)))
+        :tube => tubes.push(Frozen.of(read_tube(entry)))
+        :target => targets.push(read_target(entry))
+      }
+
+      if not names.add((entry.kind, entry.name)) {
+        fail mistake("there's already a {entry.kind.name} named {entry.name}")
+      }
+    } catch e {
+      fail mistake("line {index + 1}: {e.message}")
+    }
+  }
+
+  the_stock = stock else fail mistake("there's no stock line")
+  if pipettes.is_empty() { fail mistake("there's no pipette line") }
+  if tubes.is_empty() { fail mistake("there's no tube line") }
+  if targets.is_empty() { fail mistake("there's no target line") }
+
+  if targets.first_where(each => each.unit.measure != the_stock.unit.measure) is some(target) {
+    fail mistake(
+      "target {target.name}: {target.unit.symbol} can't be converted to the stock's {the_stock.unit.symbol}"
+    )
+  }
+
+  Request { stock: the_stock, pipettes, tubes, targets }
+}

@@ -1,0 +1,83 @@
+import ./fixtures { p20, ul }
+
+const small = """
+  # A comment.
+  stock: concentration 10 mM
+  pipette P20: range 2 uL to 20 uL, step 0.02 uL, error 1% + 0.05 uL
+
+  tube 1.5 mL: capacity 1.5 mL
+  target low 1: tolerance 2%, concentration 5 uM, volume 100 uL
+  """
+
+fn complaint(text: Str) -> Text {
+  _ = Request.parse(text) catch e { return e.message }
+  "accepted"
+}
+
+fn complaint_about(line: Str) -> Text { complaint("{small}\n{line}").trim_prefix("line 7: ") }
+
+test "a request is read, with defaults for what's left out" {
+  request = Request.parse(each(small, "\u{feff}{small.replace("\n", "\r\n")}"))
+  expect request.pipettes == [p20()]
+  expect request.tubes[0].value == Tube { name: "1.5 mL", capacity: ul("1500"), dead_volume: 0 }
+  expect (request.stock.error, request.stock.dead_volume, request.stock.sold_by) == (0, 0, ul("1"))
+  expect request.targets == [
+    Target {
+      name: "low 1",
+      concentration: 5_000_000_000_000,
+      unit: :micromolar,
+      volume: ul("100"),
+      tolerance: 20_000,
+    },
+  ]
+}
+
+test "a stock's optional parts are read" {
+  line = "stock Nile red: concentration 1 mM, error 0.5%, dead volume 5 uL, sold by 50 uL"
+  stock = read_stock(Entry.parse(line))
+  expect (stock.name, stock.error) == ("Nile red", 5_000)
+  expect (stock.dead_volume, stock.sold_by) == (ul("5"), ul("50"))
+}
+
+test "a pipette may be fixed, and its error may have one part" {
+  fixed = read_pipette(Entry.parse("pipette F: range 100 uL, error 0.8 uL"))
+  expect (fixed.lowest, fixed.highest) == (ul("100"), ul("100"))
+  expect fixed.accuracy == Accuracy { relative: 0, fixed: ul("0.8") }
+  expect read_accuracy("2%") == Accuracy { relative: 20_000, fixed: 0 }
+}
+
+test "a mistake on a line is named" {
+  expect complaint("{small}\ntube") == "line 7: expected a colon, as in \"tube small: …\""
+  expect complaint_about(each("flask a: capacity 1 L", ":"))
+    == "a line has to begin with stock, pipette, tube or target"
+  expect complaint_about("tube: capacity 1 L") == "the tube needs a name"
+  expect complaint_about("tube \u{1b}[2J: capacity 1 L") == "a name can't have control characters"
+  expect complaint_about("tube a: capacity 1,5 mL")
+    == "can't read \"5 mL\". The parts of a tube are: capacity, dead volume"
+  expect complaint_about("tube a: capacity 1 L, capacity 2 L") == "the capacity is given twice"
+  expect complaint_about("tube a: dead volume 1 L") == "the capacity is missing"
+  expect complaint_about("tube a: capacity 0 L") == "capacity \"0 L\": it has to be more than zero"
+  expect complaint_about("tube a: capacity 1 L, dead volume 1 L")
+    == "the dead volume has to be less than the capacity"
+  expect complaint_about("tube 1.5 mL: capacity 1 L") == "there's already a tube named 1.5 mL"
+  expect complaint_about("stock: concentration 1 M") == "there can only be one stock"
+  expect complaint_about("pipette a: range 2 uL to 1 uL, step 1 uL, error 1%")
+    == "the range has to go from low to high"
+  expect complaint_about("pipette a: range 1 uL to 2 uL, error 1%") == "the step is missing"
+  expect complaint_about("pipette a: range 1 uL, error 50% + 0.5 uL")
+    == "the error has to be less than the lowest setting"
+  expect complaint(small.replace("10 mM", "0 mM"))
+    == "line 2: the stock's concentration can't be zero"
+}
+
+test "a request needs every kind of line" {
+  kind = each(entries.Kind.all)
+  expect complaint(small.replace("\n{kind.name}", "\n#")) == "there's no {kind.name} line"
+}
+
+expect complaint(small.replace("5 uM", "5 ug/mL"))
+  == "target low 1: µg/mL can't be converted to the stock's mM"
+
+test "damage anywhere is refused or read, and never crashes" (at: u8, length: u8, inserted: Text) {
+  _ = complaint("{small.first_bytes(at)}{inserted}{small.last_bytes(length)}")
+}
