@@ -1,6 +1,7 @@
 // Equipment and shorthand that the tests share.
 
 import ./pipettes { Accuracy, Pipette, Transfer }
+import ./requests { Request }
 import ./units { Volume }
 
 pub fn ul(microliters: Str) -> Volume {
@@ -25,4 +26,15 @@ pub fn repeated(pipette: Frozen<Pipette>, microliters: Str, strokes: Int) -> Tra
   setting = ul(microliters)
   if not pipette.value.can_set(setting) { panic("the test asks for a setting that doesn't exist") }
   Transfer.of(pipette, setting, strokes) else panic("the test asks for too much")
+}
+
+// The same two pipettes, a 10 mM stock and 1.5 mL tubes, and then these lines.
+pub fn bench_with(lines: Str) -> Request {
+  bench = """
+    stock: concentration 10 mM, dead volume 5 uL, sold by 10 uL
+    pipette P20: range 2 uL to 20 uL, step 0.02 uL, error 1% + 0.05 uL
+    pipette P1000: range 100 uL to 1000 uL, step 2 uL, error 1%
+    tube microtube: capacity 1.5 mL, dead volume 10 uL
+    """
+  Request.parse("{bench}\n{lines}") catch e { panic("{e.message}") }
 }

@@ -1,0 +1,173 @@
+// A tree of dilutions that keeps every rule in NOTES.md. The search only proposes steps, and `add`
+// is the one way to put a step in a plan.
+
+import ./mixing { Recipe, Strength }
+import ./requests { Request, Tube }
+import ./units { hundred_percent }
+
+pub type Source = stock | step(Size)
+
+// Fills one tube. It's the standard for the request's target at that position, or else an
+// intermediate.
+pub data Step { source: Source, recipe: Recipe, tube: Frozen<Tube>, target: Size? }
+
+pub type Plan {
+  pub readonly request: Request,
+  pub readonly steps: List<Step>,
+  pub readonly strengths: List<Strength>,  // one for each step
+  pub readonly stock_drawn: i128,
+  drawn: List<Int>,  // one for each step
+}
+  claim @strengths.size == @steps.size and @drawn.size == @steps.size
+  claim @stock_drawn == most_drawn(@steps, :stock) and @stock_drawn >= 0
+  claim every at, _ in @steps {
+    @drawn[at] == most_drawn_from(@steps, at) and @drawn[at] >= 0
+  }
+
+  // Only the technician's own equipment is used.
+  claim every step in @steps { is_on_bench(@request, step) }
+
+  // No tube overflows.
+  claim every step in @steps { step.recipe.most() <= step.tube.capacity }
+
+  // No tube gives more than it holds.
+  claim every at, step in @steps {
+    most_drawn_from(@steps, at) + step.tube.dead_volume <= step.recipe.least()
+  }
+
+  // Dye comes from the stock or from an intermediate that's already made, and never from a
+  // standard.
+  claim every at, step in @steps {
+    if step.source is :step(from) { from < at and @steps[from].target is none }
+  }
+
+  // Each range follows from its source's.
+  claim every at, step in @steps {
+    match step.source {
+      :stock => @strengths[at] == step.recipe.dilute(@request.stock.strength())
+      :step(from) => from < at and @strengths[at] == step.recipe.dilute(@strengths[from])
+    }
+  }
+
+  // Each standard is what was asked for.
+  claim every at, step in @steps {
+    if step.target is some(index) {
+      index < @request.targets.size and satisfies(step, @strengths[at], @request.targets[index])
+    }
+  }
+
+pub spec fn most_drawn(steps: [Step], source: Source) -> Int {
+  steps.sum(step => if step.source == source { step.recipe.dye_span().most } else { 0 })
+}
+
+pub spec fn most_drawn_from(steps: [Step], at: Int) -> Int {
+  steps.sum(step => {
+    if step.source is :step(from) and from == at { step.recipe.dye_span().most } else { 0 }
+  })
+}
+
+spec fn is_on_bench(request: Request, step: Step) -> Bool {
+  request.tubes.has(step.tube)
+    and (if step.recipe.dye is some(dye) { request.pipettes.has(dye.pipette) })
+    and (if step.recipe.diluent is some(diluent) { request.pipettes.has(diluent.pipette) })
+}
+
+// Both ends of the range are within tolerance, and the whole volume can be pipetted out.
+pub spec fn satisfies(step: Step, strength: Strength, target: requests.Target) -> Bool {
+  strength.low * hundred_percent >= target.concentration * (hundred_percent - target.tolerance)
+    and strength.high * hundred_percent
+      <= target.concentration * (hundred_percent + target.tolerance)
+    and step.recipe.least() - step.tube.dead_volume >= target.volume
+}
+
+pub fn Plan.new(take request: Request) -> Plan {
+  claim result.request == request and result.steps.is_empty()
+
+  Plan { request, steps: [], strengths: [], stock_drawn: 0, drawn: [] }
+}
+
+pub fn Plan.strength_of(self, source: Source) -> Strength {
+  match source {
+    :stock => @request.stock.strength()
+    :step(at) => @strengths[at]
+  }
+}
+
+// Returns how much more can safely be drawn from the tube that this step filled.
+pub fn Plan.spare(self, at: Size) -> Int {
+  @steps[at].recipe.least() - @steps[at].tube.dead_volume - @drawn[at]
+}
+
+pub type Refusal =
+  | not_on_bench
+  | overflows
+  | underfilled
+  | bad_source
+  | source_runs_dry
+  | misses_target
+
+pub fn Plan.refusal(self, step: Step) -> Refusal? {
+  recipe = step.recipe
+  if not @request.tubes.has(step.tube) { return :not_on_bench }
+  if recipe.dye is some(dye) and not @request.pipettes.has(dye.pipette) { return :not_on_bench }
+  if recipe.diluent is some(diluent) and not @request.pipettes.has(diluent.pipette) {
+    return :not_on_bench
+  }
+
+  if recipe.most() > step.tube.capacity { return :overflows }
+  usable = recipe.least() - step.tube.dead_volume
+  if usable < 0 { return :underfilled }
+
+  if step.source is :step(from) {
+    if from >= @steps.size or @steps[from].target is not none { return :bad_source }
+    if recipe.dye_span().most > @spare(from) { return :source_runs_dry }
+  }
+
+  index = try step.target
+  target = @request.targets.get(index) else return :misses_target
+  if usable < target.volume { return :underfilled }
+  strength = recipe.dilute(@strength_of(step.source))
+  if strength.is_within(target.tolerance, target.concentration) { none } else { :misses_target }
+}
+
+pub fn Plan.add(edit self, step: Step) {
+  require @refusal(step) is none
+  claim @steps == old @steps + [step] and @request == old @request
+
+  strength = step.recipe.dilute(@strength_of(step.source))
+  match step.source {
+    :stock => @stock_drawn += step.recipe.dye_span().most
+    :step(from) => @drawn[from] += step.recipe.dye_span().most
+  }
+
+  @steps.push(step)
+  @strengths.push(strength)
+  @drawn.push(0)
+}
+
+// Returns the position of the step that meets this target, or none if the target isn't met.
+pub fn Plan.standard_for(self, index: Size) -> Size? {
+  claim (result is none) == every step in @steps { step.target != index }
+  claim if result is some(at) {
+    @steps[at].target == index and satisfies(@steps[at], @strengths[at], @request.targets[index])
+  }
+
+  @steps.find_where(step => step.target == index)
+}
+
+// Returns the volume to buy, in picoliters.
+pub fn Plan.stock_order(self) -> i128 {
+  spec stock = @request.stock
+  spec drawn = most_drawn(@steps, :stock)
+  claim if drawn == 0 {
+    result == 0
+  } else {
+    0 <= result - (drawn + stock.dead_volume) < stock.sold_by
+  }
+
+  claim result % stock.sold_by == 0
+
+  if @stock_drawn == 0 { return 0 }
+  sold_by = @request.stock.sold_by
+  (@stock_drawn + @request.stock.dead_volume + sold_by - 1) / sold_by * sold_by
+}

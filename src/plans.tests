@@ -1,0 +1,63 @@
+import ./fixtures { bench_with, once, p1000, p20, pipette, repeated, ul }
+import ./pipettes
+
+// 10 µL in 1 mL is off by up to 2.4994%, and leaves at least 979.95 µL to use.
+fn empty_plan() -> Plan {
+  Plan(bench_with("""
+    target just met: concentration 100 uM, volume 979.95 uL, tolerance 2.5%
+    target too tight: concentration 100 uM, volume 100 uL, tolerance 2.49%
+    target too much: concentration 100 uM, volume 979.96 uL, tolerance 5%
+    """))
+}
+
+fn hundredfold(source: Source, target: Size?) -> Step {
+  recipe = Recipe { dye: once(p20(), "10"), diluent: once(p1000(), "990") }
+  Step { source, recipe, tube: empty_plan().request.tubes[0], target }
+}
+
+fn undiluted(source: Source, dye: pipettes.Transfer) -> Step {
+  Step { ..hundredfold(source, none), recipe: Recipe { dye, diluent: none } }
+}
+
+test "a standard needs its whole range and its whole volume" {
+  var plan = empty_plan()
+  expect plan.refusal(hundredfold(:stock, each(1, 3))) == :misses_target
+  expect plan.refusal(hundredfold(:stock, 2)) == :underfilled
+  plan.add(hundredfold(:stock, 0))
+  expect (plan.standard_for(0), plan.standard_for(1)) == (0, none)
+}
+
+test "a tube needs room for the pipette's error" {
+  plan = empty_plan()
+  expect plan.refusal(undiluted(:stock, repeated(p1000(), "742", 2))) == none
+  expect plan.refusal(undiluted(:stock, repeated(p1000(), "744", 2))) == :overflows
+  expect plan.refusal(undiluted(:stock, once(p20(), "10"))) == :underfilled
+}
+
+test "draws on an intermediate add up" {
+  var plan = empty_plan()
+  plan.add(hundredfold(:stock, none))
+  plan.add(undiluted(:step(0), once(p1000(), "500")))
+  expect plan.spare(0) == ul("474.95")
+  expect plan.refusal(undiluted(:step(0), once(p1000(), "470"))) == none
+  expect plan.refusal(undiluted(:step(0), once(p1000(), "472"))) == :source_runs_dry
+}
+
+test "dye can't come from a standard, or from a tube that isn't made yet" {
+  var plan = empty_plan()
+  plan.add(hundredfold(:stock, 0))
+  expect plan.refusal(hundredfold(:step(each(0, 1)), none)) == :bad_source
+}
+
+test "a pipette that the lab doesn't have is refused" {
+  borrowed = pipette("P200", "20", "200", "0.2", "0")
+  expect empty_plan().refusal(undiluted(:stock, once(borrowed, "100"))) == :not_on_bench
+}
+
+test "the order covers the largest draws and the dead volume" {
+  var plan = empty_plan()
+  expect plan.stock_order() == 0
+  plan.add(hundredfold(:stock, none))
+  plan.add(hundredfold(:step(0), none))
+  expect (plan.stock_drawn, plan.stock_order()) == (ul("10.15"), ul("20"))
+}
