@@ -21,7 +21,7 @@ pub type Plan {
   claim @strengths.size == @steps.size and @drawn.size == @steps.size
   claim @stock_drawn == most_drawn(@steps, :stock) and @stock_drawn >= 0
   claim every at, _ in @steps {
-    @drawn[at] == most_drawn_from(@steps, at) and @drawn[at] >= 0
+    @drawn[at] == most_drawn(@steps, :step(at)) and @drawn[at] >= 0
   }
 
   // Only the technician's own equipment is used.
@@ -32,7 +32,7 @@ pub type Plan {
 
   // No tube gives more than it holds.
   claim every at, step in @steps {
-    most_drawn_from(@steps, at) + step.tube.dead_volume <= step.recipe.least()
+    most_drawn(@steps, :step(at)) + step.tube.dead_volume <= step.recipe.least()
   }
 
   // Dye comes from the stock or from an intermediate that's already made, and never from a
@@ -58,12 +58,6 @@ pub type Plan {
 
 pub spec fn most_drawn(steps: [Step], source: Source) -> Int {
   steps.sum(step => if step.source == source { step.recipe.dye_span().most } else { 0 })
-}
-
-pub spec fn most_drawn_from(steps: [Step], at: Int) -> Int {
-  steps.sum(step => {
-    if step.source is :step(from) and from == at { step.recipe.dye_span().most } else { 0 }
-  })
 }
 
 spec fn is_on_bench(request: Request, step: Step) -> Bool {

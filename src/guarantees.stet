@@ -1,0 +1,132 @@
+// What a plan promises about the real bench. A plan's own claims are about worst cases. These are
+// about whatever the pipettes happen to deliver, so they'd fail if those weren't really the worst.
+
+import ./mixing { allows, covers }
+import ./plans { Plan, Step }
+import ./units { hundred_percent }
+
+// What really went into one tube, in picoliters.
+pub spec data Pour { dye: Int, diluent: Int }
+
+pub spec data Fraction { amount: Int, per: Int }
+
+// There's a pour for each step, and no pipette was off by more than its stated error.
+pub spec fn could_happen(steps: [Step], pours: [Pour]) -> Bool {
+  pours.size == steps.size and every at, step in steps {
+    allows(step.recipe.dye_span(), pours[at].dye)
+      and allows(step.recipe.diluent_span(), pours[at].diluent)
+  }
+}
+
+pub spec fn is_near(real: Fraction, wanted: Int, share: Int) -> Bool {
+  real.per > 0
+    and real.amount * hundred_percent >= wanted * (hundred_percent - share) * real.per
+    and real.amount * hundred_percent <= wanted * (hundred_percent + share) * real.per
+}
+
+// A tube's exact concentration, given the stock's.
+pub spec fn real_concentration(steps: [Step], pours: [Pour], stock: Fraction, at: Int) -> Fraction {
+  decreases max(at, 0)
+
+  if not (0 <= at < steps.size and at < pours.size) { return stock }
+  source = if steps[at].source is :step(from) and from < at {
+    real_concentration(steps, pours, stock, from)
+  } else {
+    stock
+  }
+
+  pour = pours[at]
+  Fraction { amount: source.amount * pour.dye, per: source.per * (pour.dye + pour.diluent) }
+}
+
+// What the first `count` steps really took from a source.
+pub spec fn really_drawn(steps: [Step], pours: [Pour], source: plans.Source, count: Int) -> Int {
+  if not (0 < count <= steps.size and count <= pours.size) { return 0 }
+  last = if steps[count - 1].source == source { pours[count - 1].dye } else { 0 }
+  really_drawn(steps, pours, source, count - 1) + last
+}
+
+pub proof fn every_range_holds(plan: Plan, pours: [Pour], stock: Fraction, at: Size) {
+  require could_happen(plan.steps, pours), at < plan.steps.size
+  require is_near(stock, plan.request.stock.concentration, plan.request.stock.error)
+
+  spec real = real_concentration(plan.steps, pours, stock, at)
+  claim covers(plan.strengths[at], real.amount, real.per)
+
+  decreases at
+
+  spec step = plan.steps[at]
+  spec pour = pours[at]
+  match step.source {
+    :stock => {
+      spec label = plan.request.stock.strength()
+      label_covers(plan.request.stock.concentration, plan.request.stock.error, stock)
+      mixing.dilution_is_covered(
+        step.recipe, label, stock.amount, stock.per, pour.dye, pour.diluent,
+      )
+    }
+    :step(from) => {
+      every_range_holds(plan, pours, stock, from)
+      spec source = real_concentration(plan.steps, pours, stock, from)
+      spec range = plan.strengths[from]
+      mixing.dilution_is_covered(
+        step.recipe, range, source.amount, source.per, pour.dye, pour.diluent,
+      )
+    }
+  }
+}
+
+proof fn label_covers(label: units.Concentration, error: units.Share, stock: Fraction) {
+  require is_near(stock, label, error)
+
+  spec range = mixing.Strength.labeled(label, error)
+  claim covers(range, stock.amount, stock.per)
+
+  mul_monotonic(range.low * hundred_percent, label * (hundred_percent - error), stock.per)
+  mul_monotonic(label * (hundred_percent + error), range.high * hundred_percent, stock.per)
+}
+
+pub proof fn met_means_met(plan: Plan, pours: [Pour], stock: Fraction, index: Size, at: Size) {
+  require could_happen(plan.steps, pours), plan.standard_for(index) == at
+  require is_near(stock, plan.request.stock.concentration, plan.request.stock.error)
+
+  spec target = plan.request.targets[index]
+  spec real = real_concentration(plan.steps, pours, stock, at)
+  claim is_near(real, target.concentration, target.tolerance)
+  claim pours[at].dye + pours[at].diluent - plan.steps[at].tube.dead_volume >= target.volume
+  claim every step in plan.steps { step.source != :step(at) }
+
+  every_range_holds(plan, pours, stock, at)
+  spec range = plan.strengths[at]
+  spec lowest = target.concentration * (hundred_percent - target.tolerance)
+  spec highest = target.concentration * (hundred_percent + target.tolerance)
+  mul_monotonic(lowest, range.low * hundred_percent, real.per)
+  mul_monotonic(range.high * hundred_percent, highest, real.per)
+}
+
+pub proof fn no_tube_overflows_or_runs_dry(plan: Plan, pours: [Pour], at: Size) {
+  require could_happen(plan.steps, pours), at < plan.steps.size
+
+  spec filled = pours[at].dye + pours[at].diluent
+  spec tube = plan.steps[at].tube
+  claim filled <= tube.capacity
+  claim filled - really_drawn(plan.steps, pours, :step(at), plan.steps.size) >= tube.dead_volume
+
+  draws_are_bounded(plan.steps, pours, :step(at), plan.steps.size)
+}
+
+pub proof fn stock_never_runs_out(plan: Plan, pours: [Pour]) {
+  require could_happen(plan.steps, pours)
+
+  spec drawn = really_drawn(plan.steps, pours, :stock, plan.steps.size)
+  claim if drawn > 0 { plan.stock_order() - drawn >= plan.request.stock.dead_volume }
+
+  draws_are_bounded(plan.steps, pours, :stock, plan.steps.size)
+}
+
+proof fn draws_are_bounded(steps: [Step], pours: [Pour], source: plans.Source, count: Int) {
+  require could_happen(steps, pours), 0 <= count <= steps.size
+  claim really_drawn(steps, pours, source, count) <= plans.most_drawn(steps[..count], source)
+
+  if count > 0 { draws_are_bounded(steps, pours, source, count - 1) }
+}
