@@ -1,0 +1,94 @@
+// These tests run the real main on a simulated machine.
+import server/scenarios { CommandResult, run_command }
+
+const bench = """
+  stock: concentration 10 mM, dead volume 5 uL, sold by 10 uL
+  pipette P20: range 2 uL to 20 uL, step 0.02 uL, error 1% + 0.05 uL
+  pipette P1000: range 100 uL to 1000 uL, step 2 uL, error 1%
+  tube microtube: capacity 1.5 mL, dead volume 10 uL
+  """
+
+const direct = """
+  {bench}
+  target A: concentration 100 uM, volume 1 mL, tolerance 3%
+  target blank: concentration 0 uM, volume 500 uL, tolerance 3%
+  """
+
+fn with_tool(scene: fn()) {
+  files: [(Str, [u8])] = [("direct", direct), ("latin1", [0xb5, 'L'])]
+  scenarios.run(main, autostart: false, files: files, scene)
+}
+
+test "a request in a file or on standard input gets a sheet" with scenarios {
+  stdout = """
+    STOCK
+    10 mM (taken as exact)
+    Order 20 µL. The steps draw at most 10.3722 µL, and 5 µL is dead volume.
+
+    STEPS
+    Add the diluent first. Mix each tube well before going on.
+    1. Standard A, in a new tube (microtube)
+       Add 1.012 mL of diluent: P1000 set to 506 µL, 2 times
+       Add 10.22 µL of stock: P20 set to 10.22 µL
+    2. Standard blank, in a new tube (microtube)
+       Add 516 µL of diluent: P1000 set to 516 µL
+
+    TARGETS
+    Target  Wanted      Nominal   Guaranteed range      Usable volume      Status
+    A       100 µM ±3%  99.98 µM  97.53 µM to 102.5 µM  at least 1.001 mL  met
+    blank   0 µM ±3%    0 µM      0 µM to 0 µM          at least 500.8 µL  met
+
+    """
+
+  with_tool(() => {
+    expect run_command("direct") == CommandResult { stdout }
+    expect run_command("", input: direct) == CommandResult { stdout }
+    expect run_command("-", input: direct) == CommandResult { stdout }
+  })
+}
+
+test "targets that aren't met are explained, and use no stock" with scenarios {
+  input = """
+    {bench}
+    target strong: concentration 11 mM, volume 1 mL, tolerance 3%
+    target large: concentration 1 mM, volume 1.5 mL, tolerance 3%
+    target tight: concentration 1 mM, volume 1 mL, tolerance 1%
+    """
+
+  stdout = """
+    STOCK
+    10 mM (taken as exact)
+    None is needed.
+
+    TARGETS
+    Target  Wanted     Nominal  Guaranteed range  Usable volume  Status
+    strong  11 mM ±3%  -        -                 -              NOT MET
+    large   1 mM ±3%   -        -                 -              NOT MET
+    tight   1 mM ±1%   -        -                 -              NOT MET
+
+    NOT MET
+    These have no steps, and the order doesn't include them.
+    strong: it's stronger than the stock.
+    large: no tube holds 1.5 mL on top of its dead volume.
+    tight: no way was found to make it with these pipettes and tubes.
+
+    """
+
+  with_tool(() => {
+    expect run_command("", input: input) == CommandResult { exit_code: 1, stdout }
+  })
+}
+
+fn refused(message: Str) -> CommandResult {
+  CommandResult { exit_code: 2, stderr: "dilute: {message}\n" }
+}
+
+test "a request that can't be read gets no sheet" with scenarios {
+  with_tool(() => {
+    expect run_command("absent") == refused("\"absent\": no such file or folder")
+    expect run_command("latin1") == refused("the request has to be saved as UTF-8")
+    expect run_command("", input: "{bench}\ntarget A: concentration 1 mM")
+      == refused("line 5: the volume is missing")
+    expect run_command("direct direct").exit_code == 2
+  })
+}

@@ -1,0 +1,115 @@
+// Writes a plan as a sheet to take to the bench.
+
+import unicode
+import ./mixing { Strength }
+import ./pipettes { Transfer }
+import ./planner
+import ./plans { Plan }
+import ./requests { Target }
+import ./units { hundred_percent, rounded, share_text, volume_text }
+
+pub fn write(plan: Plan) -> Text {
+  [stock_section(plan), steps_section(plan), targets_section(plan), unmet_section(plan)]
+    .filter(section => not section.is_empty())
+    .join("\n")
+}
+
+fn stock_section(plan: Plan) -> Text {
+  stock = plan.request.stock
+  name = if stock.name.is_empty() { "" } else { "{stock.name}, " }
+  error = if stock.error == 0 { "taken as exact" } else { "±{share_text(stock.error)}" }
+  heading = "STOCK\n{name}{stock.unit.show(stock.concentration)} ({error})\n"
+  if plan.stock_drawn == 0 { return "{heading}None is needed.\n" }
+
+  drawn = volume_text(plan.stock_drawn)
+  dead = if stock.dead_volume == 0 {
+    ""
+  } else {
+    ", and {volume_text(stock.dead_volume)} is dead volume"
+  }
+
+  "{heading}Order {volume_text(plan.stock_order())}. The steps draw at most {drawn}{dead}.\n"
+}
+
+fn steps_section(plan: Plan) -> Text {
+  if plan.steps.is_empty() { return "" }
+  var text = "STEPS\nAdd the diluent first. Mix each tube well before going on.\n"
+  for at, step in plan.steps {
+    target = plan.request.targets[step.target else panic("every step makes a standard")]
+    text.add("{at + 1}. Standard {target.name}, in a new tube ({step.tube.name})\n")
+    if step.recipe.diluent is some(diluent) { text.add(transfer_line(diluent, "diluent")) }
+    if step.recipe.dye is some(dye) { text.add(transfer_line(dye, "stock")) }
+  }
+
+  text
+}
+
+fn transfer_line(transfer: Transfer, liquid: Str) -> Text {
+  repeats = if transfer.strokes == 1 { "" } else { ", {transfer.strokes} times" }
+  setting = "{transfer.pipette.name} set to {volume_text(transfer.setting)}{repeats}"
+  "   Add {volume_text(transfer.volume())} of {liquid}: {setting}\n"
+}
+
+const shown_digits = 4
+
+// Rounds outward, so that the range is still guaranteed.
+fn widened(strength: Strength, digits: Int) -> (i128, i128) {
+  claim result.0 <= strength.low and result.1 >= strength.high
+
+  (rounded(strength.low, digits, :down), rounded(strength.high, digits, :up))
+}
+
+// Uses more digits if rounding would make a met target's range seem to be out of tolerance.
+fn standard_range_text(strength: Strength, target: Target) -> Text {
+  allowed = target.concentration * target.tolerance / hundred_percent
+  var digits = shown_digits
+  loop {
+    (low, high) = widened(strength, digits)
+    if target.concentration - low <= allowed and high - target.concentration <= allowed {
+      return "{target.unit.show(low)} to {target.unit.show(high)}"
+    }
+
+    digits += 1
+  }
+}
+
+fn targets_section(plan: Plan) -> Text {
+  var rows: List<List<Text>> = [
+    ["Target", "Wanted", "Nominal", "Guaranteed range", "Usable volume", "Status"],
+  ]
+  for index, target in plan.request.targets {
+    wanted = "{target.unit.show(target.concentration)} ±{share_text(target.tolerance)}"
+    rows.push(
+      if plan.standard_for(index) is some(at) {
+        strength = plan.strengths[at]
+        nominal = target.unit.show(rounded(strength.nominal, shown_digits, :half_up))
+
+        // Rounding mustn't make it seem that there's less than was asked for.
+        usable = max(rounded(plan.spare(at), shown_digits, :down), target.volume)
+        volume = "at least {volume_text(usable)}"
+        [target.name, wanted, nominal, standard_range_text(strength, target), volume, "met"]
+      } else {
+        [target.name, wanted, "-", "-", "-", "NOT MET"]
+      }
+    )
+  }
+
+  "TARGETS\n{unicode.format_table(rows, [])}"
+}
+
+fn unmet_section(plan: Plan) -> Text {
+  var lines = ""
+  for index, target in plan.request.targets {
+    if plan.standard_for(index) is not none { continue }
+    reason = match planner.obstacle(plan.request, target) {
+      :stronger_than_stock => "it's stronger than the stock"
+      :no_tube_holds_it => "no tube holds {volume_text(target.volume)} on top of its dead volume"
+      :no_recipe_found => "no way was found to make it with these pipettes and tubes"
+    }
+
+    lines.add("{target.name}: {reason}.\n")
+  }
+
+  if lines.is_empty() { return "" }
+  "NOT MET\nThese have no steps, and the order doesn't include them.\n{lines}"
+}

@@ -1,0 +1,18 @@
+fn shown(low: i128, high: i128, wanted: units.Concentration) -> Text {
+  target = Target {
+    name: "a",
+    concentration: wanted,
+    unit: :picomolar,
+    volume: 1,
+    tolerance: 10_000,
+  }
+
+  standard_range_text(Strength { low, nominal: wanted, high }, target)
+}
+
+test "a range is rounded outward, but not out of tolerance" {
+  expect shown(995_999, 1_004_001, 1_000_000) == "0.9959 pM to 1.005 pM"
+
+  // The tolerance ends at 1.24634 pM.
+  expect shown(1_230_000, 1_246_210, 1_234_000) == "1.23 pM to 1.2463 pM"
+}
