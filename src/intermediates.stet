@@ -1,0 +1,54 @@
+// The ways of making an intermediate tube that the planner chooses from. An intermediate needn't
+// hit any given concentration, so these use round volumes, such as 10 µL in 1 mL.
+
+import ./mixing { Recipe }
+import ./pipettes { Pipette, Transfer, transfers_near }
+import ./recipes { Fill }
+import ./requests { Request }
+import ./units { Volume }
+
+// Returns the numbers 1, 2, 5, 10, 20, 50 and so on that are in the range.
+fn round_volumes(low: Int, high: Volume) -> List<Int> {
+  var volumes = List<Int>(), decade = 1
+  while decade <= high {
+    volumes.extend([decade, 2 * decade, 5 * decade].filter(volume => low <= volume <= high))
+    decade *= 10
+  }
+
+  volumes
+}
+
+// Prefers a small error, and then few strokes and a volume close to the one that's wanted.
+fn best_transfer(pipettes: [Frozen<Pipette>], wanted: Volume) -> Transfer? {
+  transfers_near(pipettes, wanted).min_by(transfer => {
+    volume = F64(transfer.volume())
+    error = F64(transfer.delivered().most) / volume - 1.0
+    error + 0.002 * F64(transfer.strokes) + 0.1 * (volume / F64(wanted)).ln().abs()
+  })
+}
+
+// Each of these dilutes at least twofold, so a chain of them soon passes any target.
+pub fn menu(request: Request) -> List<Fill> {
+  smallest = request.pipettes.map(pipette => pipette.lowest).min() else return []
+  largest = request.tubes.map(tube => tube.capacity).max() else return []
+
+  var dye_volumes = round_volumes(smallest, largest / 2)
+  for pipette in request.pipettes { dye_volumes.push_unique(pipette.lowest) }
+  var totals = round_volumes(2 * smallest, largest)
+  for tube in request.tubes { totals.push_unique(tube.capacity * 9 / 10) }
+
+  var fills = List<Fill>()
+  for dye_volume in dye_volumes {
+    dye = best_transfer(request.pipettes, dye_volume) else continue
+    for total in totals {
+      if total < 2 * dye.volume() { continue }
+      diluent = best_transfer(request.pipettes, total - dye.volume()) else continue
+      if diluent.volume() < dye.volume() { continue }
+      if Fill.of(Recipe { dye, diluent }, request.tubes, smallest) is some(fill) {
+        fills.push_unique(fill)
+      }
+    }
+  }
+
+  fills
+}

@@ -1,0 +1,17 @@
+import ./fixtures { bench_with, once, p1000, p20, ul }
+
+expect round_volumes(2, 100) == [2, 5, 10, 20, 50, 100]
+
+test "the menu has the usual dilutions, and all of them fit their tubes" {
+  fills = menu(bench_with("target a: concentration 1 uM, volume 1 mL, tolerance 5%"))
+  expect fills.any(
+    fill => fill.recipe == Recipe { dye: once(p20(), "10"), diluent: once(p1000(), "990") }
+  )
+  expect fills.any(
+    fill => fill.recipe == Recipe { dye: once(p20(), "2"), diluent: once(p20(), "18") }
+  )
+  for fill in fills {
+    expect fill.recipe.most() <= ul("1500") and fill.recipe.least() >= ul("12")
+    expect fill.recipe.volume() >= 2 * fill.recipe.dye_volume()
+  }
+}
