@@ -27,10 +27,10 @@ test "a request in a file or on standard input gets a sheet" with scenarios {
 
     STEPS
     Add the diluent first. Mix each tube well before going on.
-    1. Standard A, in a new tube (microtube)
+    1. Make standard A in a new tube (microtube)
        Add 1.012 mL of diluent: P1000 set to 506 µL, 2 times
        Add 10.22 µL of stock: P20 set to 10.22 µL
-    2. Standard blank, in a new tube (microtube)
+    2. Make standard blank in a new tube (microtube)
        Add 516 µL of diluent: P1000 set to 516 µL
 
     TARGETS

@@ -1,30 +1,70 @@
 // Decides which tubes to make. It can't break a rule, since the plan checks each step, but it may
 // overlook a way to meet a target.
 
-import ./plans { Plan, Step }
-import ./recipes { Supply }
-import ./requests { Request }
+import ./intermediates
+import ./plans { Plan, Source, Step }
+import ./recipes { Fill, Supply }
+import ./requests { Request, Target }
+import ./routes { Chain, Route }
 
 pub fn plan(request: Request) -> Plan {
   claim result.request == request
 
+  menu = intermediates.menu(request)
   var made = Plan(request)
-  supply = Supply { strength: request.stock.strength(), spare: none }
-  for index, target in request.targets {
-    found = recipes.best_standard(request, supply, target, :up_to_double)
-      else recipes.best_standard(request, supply, target, :any_that_fits)
-    if found?.fill is some(fill) {
-      made.add(Step { source: :stock, recipe: fill.recipe, tube: fill.tube, target: index })
+
+  // The weakest targets need the longest chains, whose tubes can then serve the stronger ones.
+  order = List
+    .filled_by(request.targets.size, index => index)
+    .sorted_by(index => (request.targets[index].concentration, request.targets[index].tolerance))
+  for index in order {
+    if choose_route(made, menu, request.targets[index]) is some(route) {
+      follow(edit made, route, index)
     }
   }
 
   made
 }
 
+fn from_stock(request: Request) -> Chain {
+  Chain { source: :stock, supply: Supply { strength: request.stock.strength(), spare: none } }
+}
+
+fn choose_route(made: Plan, menu: [Fill], target: Target) -> Route? {
+  request = made.request
+  if recipes.needed_volume(request.tubes, target) is none { return none }
+
+  var starts: List<Chain> = [from_stock(request)]
+  for at, step in made.steps {
+    if step.target is not none { continue }
+    supply = Supply { strength: made.strengths[at], spare: made.spare(at) }
+    starts.push(Chain { source: :step(at), supply })
+  }
+
+  // The search drops similar chains, so more starts can hide a route. Ending with the stock alone
+  // means that a target which can be met by itself is also met among others.
+  routes.find(request, menu, starts, target, :up_to_double)
+    else routes.find(request, menu, starts, target, :any_that_fits)
+    else routes.find(request, menu, starts[..1], target, :any_that_fits)
+}
+
+fn follow(edit made: Plan, route: Route, target: Size) {
+  var source = route.chain.source
+  for fill in route.chain.intermediates { source = add_step(edit made, source, fill, none) }
+  _ = add_step(edit made, source, route.standard, target)
+}
+
+// Returns the new tube, as a source for later steps.
+fn add_step(edit made: Plan, source: Source, fill: Fill, target: Size?) -> Source {
+  // allow(slow-guard): checking each step is what lets the search go unproved.
+  made.add(Step { source, recipe: fill.recipe, tube: fill.tube, target })
+  :step(made.steps.size - 1)
+}
+
 // Why a target wasn't met.
 pub type Obstacle = stronger_than_stock | no_tube_holds_it | no_recipe_found
 
-pub fn obstacle(request: Request, target: requests.Target) -> Obstacle {
+pub fn obstacle(request: Request, target: Target) -> Obstacle {
   if target.concentration > request.stock.concentration { return :stronger_than_stock }
   if recipes.needed_volume(request.tubes, target) is none { return :no_tube_holds_it }
   :no_recipe_found

@@ -31,14 +31,37 @@ fn stock_section(plan: Plan) -> Text {
   "{heading}Order {volume_text(plan.stock_order())}. The steps draw at most {drawn}{dead}.\n"
 }
 
+// Returns each step's label, as in "intermediate 2" or "standard A".
+fn tube_labels(plan: Plan) -> List<Text> {
+  var labels = List<Text>(), intermediate_count = 0
+  for step in plan.steps {
+    if step.target is some(index) {
+      labels.push("standard {plan.request.targets[index].name}")
+    } else {
+      intermediate_count += 1
+      labels.push("intermediate {intermediate_count}")
+    }
+  }
+
+  labels
+}
+
+// Returns the steps' positions, with the intermediates first and then the standards in the
+// request's order. Nothing is drawn from a standard, so each source is still made before it's used.
+fn bench_order(plan: Plan) -> List<Int> {
+  List.filled_by(plan.steps.size, at => at).sorted_by(at => plan.steps[at].target else -1)
+}
+
 fn steps_section(plan: Plan) -> Text {
   if plan.steps.is_empty() { return "" }
+  labels = tube_labels(plan)
   var text = "STEPS\nAdd the diluent first. Mix each tube well before going on.\n"
-  for at, step in plan.steps {
-    target = plan.request.targets[step.target else panic("every step makes a standard")]
-    text.add("{at + 1}. Standard {target.name}, in a new tube ({step.tube.name})\n")
+  for number, at in bench_order(plan) {
+    step = plan.steps[at]
+    source = if step.source is :step(from) { labels[from][..] } else { "stock" }
+    text.add("{number + 1}. Make {labels[at]} in a new tube ({step.tube.name})\n")
     if step.recipe.diluent is some(diluent) { text.add(transfer_line(diluent, "diluent")) }
-    if step.recipe.dye is some(dye) { text.add(transfer_line(dye, "stock")) }
+    if step.recipe.dye is some(dye) { text.add(transfer_line(dye, source)) }
   }
 
   text

@@ -1,0 +1,83 @@
+import ./fixtures { bench_with, ul }
+
+fn intermediate_count(made: Plan) -> Int { made.steps.count(step => step.target is none) }
+
+fn is_all_met(made: Plan) -> Bool {
+  made.request.targets.size.all_below(index => made.standard_for(index) is not none)
+}
+
+// Plans 500 µL of each concentration.
+fn plan_for(concentrations: [Str], tolerance: Str, more_lines: Str = "") -> Plan {
+  var lines = "{more_lines}\n"
+  for index, each in concentrations {
+    lines.add("target {index}: concentration {each}, volume 500 uL, tolerance {tolerance}\n")
+  }
+
+  made = plan(bench_with(lines))
+  if not is_all_met(made) { panic("a target wasn't met") }
+  made
+}
+
+test "an intermediate is added only when a direct transfer can't be measured well" {
+  expect intermediate_count(plan_for(["100 uM"], "5%")) == 0
+  expect intermediate_count(plan_for(["1 uM"], "10%")) == 1
+  expect intermediate_count(plan_for(["1 nM"], "20%")) == 2
+
+  // 2.6 µL can be set, but its error is too large for the tighter tolerance.
+  expect intermediate_count(plan_for(["25 uM"], "5%")) == 0
+  expect intermediate_count(plan_for(["10 uM"], "5%")) == 1
+}
+
+test "an intermediate is preferred to making far too much" {
+  made = plan_for(["1 uM"], "10%", "tube flask: capacity 50 mL")
+  expect intermediate_count(made) == 1
+  expect made.steps.all(step => step.recipe.volume() <= ul("1500"))
+}
+
+test "far too much is made if nothing else meets the tolerance" {
+  // A round concentration could instead be a portion of a large intermediate.
+  made = plan_for(["13 uM"], "2.6%", "tube flask: capacity 50 mL")
+  expect intermediate_count(made) == 0 and made.steps[0].tube.name == "flask"
+}
+
+test "targets share an intermediate, and take no more stock" {
+  together = plan_for(["2 uM", "0.5 uM", "1 uM"], "10%")
+  expect intermediate_count(together) == 1
+  expect together.stock_drawn == plan_for(["0.5 uM"], "10%").stock_drawn
+}
+
+test "another intermediate is made when one runs out" {
+  expect intermediate_count(plan_for(List.filled(40, "2 uM"), "10%")) > 1
+}
+
+test "the chain is as long as it has to be" {
+  expect intermediate_count(plan_for(["1 fM"], "30%")) == 4
+}
+
+data Wish { digits: Digits, decade: Decade, microliters: Microliters, percent: Percent }
+type Digits = Int where 0 <= it <= 999
+type Decade = Int where 0 <= it <= 8
+type Microliters = Int where 1 <= it <= 1600
+type Percent = Int where 0 <= it <= 100
+type Wishes = List<Wish> where 1 <= it.size <= 5
+
+fn Wish.line(self, name: Int) -> Text {
+  picomolar = @digits * 10.pow(@decade)
+  "target {name}: concentration {picomolar} pM, volume {@microliters} uL, tolerance {@percent}%\n"
+}
+
+test "a target that's met by itself is met among others" (wishes: Wishes) {
+  var lines = ""
+  for index, wish in wishes { lines.add(wish.line(index)) }
+  together = plan(bench_with(lines))
+  for index, wish in wishes {
+    if is_all_met(plan(bench_with(wish.line(0)))) {
+      expect together.standard_for(index) is not none
+    }
+  }
+
+  // No intermediate is made for nothing.
+  for at, step in together.steps {
+    expect step.target is not none or together.steps.any(later => later.source == :step(at))
+  }
+}

@@ -1,0 +1,126 @@
+// Searches for a chain of new intermediate tubes that leads from a source to one target.
+
+import ./mixing { Strength }
+import ./plans { Source }
+import ./recipes { Fill, Supply, Surplus }
+import ./requests { Request, Target }
+import ./units { hundred_percent }
+
+// A source, and the new intermediates that are made from it, each from the one before.
+pub data Chain {
+  source: Source,
+  intermediates: List<Fill> = [],
+  supply: Supply,        // what the last of those tubes offers
+  dye_taken: F64 = 0.0,  // the amount of dye that the first intermediate takes from the source
+  effort: F64 = 0.0,
+}
+
+pub data Route { chain: Chain, standard: Fill }
+
+// The width of the range, relative to its size. No later step can narrow it.
+fn spread(strength: Strength) -> F64 {
+  F64(strength.high - strength.low) / F64(strength.high + strength.low)
+}
+
+// Chains with the same Likeness can do much the same things, so only the most accurate is followed.
+data Likeness { is_from_stock: Bool, dye_taken: Int, concentration: Int, spare: Int }
+
+fn magnitude(amount: F64, classes_per_decade: F64) -> Int {
+  ((amount + 1.0).log10() * classes_per_decade).round().to_int() else panic("amounts are finite")
+}
+
+fn likeness(source: Source, dye_taken: F64, supply: Supply) -> Likeness {
+  Likeness {
+    is_from_stock: source is :stock,
+    dye_taken: magnitude(dye_taken, 3.0),
+    concentration: magnitude(F64(supply.strength.nominal), 3.0),
+    spare: magnitude(F64(supply.spare else 0), 2.0),
+  }
+}
+
+fn could_lead_to(strength: Strength, target: Target) -> Bool {
+  strength.nominal >= target.concentration
+    and (strength.high - strength.low) * hundred_percent
+      <= (strength.high + strength.low) * target.tolerance
+}
+
+// Adds one more intermediate to each chain, in every way that's worth following. `narrowest` has
+// the least spread of each kind of chain so far.
+fn lengthen(
+  chains: [Chain],
+  menu: [Fill],
+  target: Target,
+  edit narrowest: Map<Likeness, F64>,
+) -> List<Chain> {
+  var longer = Map<Likeness, Chain>()
+  for chain in chains {
+    for fill in menu {
+      recipe = fill.recipe
+      if not chain.supply.can_give(recipe) { continue }
+      strength = recipe.dilute(chain.supply.strength)
+      if not could_lead_to(strength, target) { continue }
+
+      supply = Supply { strength, spare: recipe.least() - fill.tube.dead_volume }
+      dye_taken = if chain.intermediates.is_empty() {
+        F64(recipe.dye_volume()) * F64(chain.supply.strength.nominal)
+      } else {
+        chain.dye_taken
+      }
+
+      kind = likeness(chain.source, dye_taken, supply)
+      if narrowest.get(kind) is some(rival) and rival <= spread(strength) { continue }
+      narrowest[kind] = spread(strength)
+      longer[kind] = Chain {
+        source: chain.source,
+        intermediates: chain.intermediates + [fill],
+        supply,
+        dye_taken,
+        effort: chain.effort + recipes.effort(recipe, 0.0),
+      }
+    }
+  }
+
+  longer.values()
+}
+
+// Dye that's already in an intermediate is paid for, so any chain from one comes before the
+// stock's.
+fn Chain.expense(self) -> (Bool, F64) {
+  if @source is :stock { (true, @dye_taken) } else { (false, 0.0) }
+}
+
+// Of the chains that can make the standard in one more step, takes the cheapest and then the
+// easiest.
+fn finish(request: Request, chains: [Chain], target: Target, surplus: Surplus) -> Route? {
+  var best: Route? = none, least_effort = F64.infinity()
+  for chain in chains.sorted_by(each => each.expense()) {
+    if best is some(route) and route.chain.expense() != chain.expense() { break }
+    standard = recipes.best_standard(request, chain.supply, target, surplus) else continue
+    if chain.effort + standard.effort < least_effort {
+      least_effort = chain.effort + standard.effort
+      best = Route { chain, standard: standard.fill }
+    }
+  }
+
+  best
+}
+
+// Returns a route with as few new intermediates as it can find. Each of `starts` has none yet.
+pub fn find(
+  request: Request,
+  menu: [Fill],
+  starts: [Chain],
+  target: Target,
+  surplus: Surplus,
+) -> Route? {
+  // No intermediate helps with a blank.
+  if target.concentration == 0 { return finish(request, starts, target, surplus) }
+
+  var chains = copy starts, narrowest = Map<Likeness, F64>()
+  while not chains.is_empty() {
+    if finish(request, chains, target, surplus) is some(route) { return route }
+    chains = lengthen(chains, menu, target, edit narrowest)
+  }
+
+  none
+}
