@@ -92,3 +92,12 @@ test "a request that can't be read gets no sheet" with scenarios {
     expect run_command("direct direct").exit_code == 2
   })
 }
+
+const example: [u8] = embed "../examples/fluorescein.txt"
+const example_sheet: [u8] = embed "../examples/fluorescein.sheet.txt"
+
+test "the example gets its sheet, with a tree of intermediates" with scenarios {
+  with_tool(() => {
+    expect run_command("", input: example) == CommandResult { stdout: example_sheet.utf8_lossy() }
+  })
+}

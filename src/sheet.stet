@@ -4,12 +4,18 @@ import unicode
 import ./mixing { Strength }
 import ./pipettes { Transfer }
 import ./planner
-import ./plans { Plan }
+import ./plans { Plan, Source }
 import ./requests { Target }
 import ./units { hundred_percent, rounded, share_text, volume_text }
 
 pub fn write(plan: Plan) -> Text {
-  [stock_section(plan), steps_section(plan), targets_section(plan), unmet_section(plan)]
+  [
+    stock_section(plan),
+    tree_section(plan),
+    steps_section(plan),
+    targets_section(plan),
+    unmet_section(plan),
+  ]
     .filter(section => not section.is_empty())
     .join("\n")
 }
@@ -50,6 +56,44 @@ fn tube_labels(plan: Plan) -> List<Text> {
 // request's order. Nothing is drawn from a standard, so each source is still made before it's used.
 fn bench_order(plan: Plan) -> List<Int> {
   List.filled_by(plan.steps.size, at => at).sorted_by(at => plan.steps[at].target else -1)
+}
+
+// Shows where each tube's dye comes from. Without an intermediate, there's nothing to show.
+fn tree_section(plan: Plan) -> Text {
+  if plan.steps.all(step => step.target is not none) { return "" }
+  var children = Map<Source, List<Int>>()
+  for at in bench_order(plan) {
+    step = plan.steps[at]
+    if step.recipe.dye is not none { children.get_or_insert(step.source, []).push(at) }
+  }
+
+  var captions = tube_labels(plan)
+  for at, step in plan.steps {
+    if step.target is not none { continue }
+    unit = plan.request.stock.unit.measure.unit_for(plan.strengths[at].nominal)
+    (low, high) = widened(plan.strengths[at], shown_digits)
+    captions[at].add(": {unit.show(low)} to {unit.show(high)}")
+  }
+
+  "TREE\nstock\n{branches(children, captions, :stock, "")}"
+}
+
+// Each level dilutes at least twofold, so the recursion is shallow.
+fn branches(
+  children: Map<Source, List<Int>>,
+  captions: [Text],
+  parent: Source,
+  indent: Str,
+) -> Text {
+  siblings = children.get(parent) else return ""
+  var text = ""
+  for position, at in siblings {
+    (fork, rail) = if position == siblings.size - 1 { ("└─ ", "   ") } else { ("├─ ", "│  ") }
+    text.add("{indent}{fork}{captions[at]}\n")
+    text.add(branches(children, captions, :step(at), "{indent}{rail}"))
+  }
+
+  text
 }
 
 fn steps_section(plan: Plan) -> Text {
