@@ -53,6 +53,7 @@ test "targets that aren't met are explained, and use no stock" with scenarios {
     target strong: concentration 11 mM, volume 1 mL, tolerance 3%
     target large: concentration 1 mM, volume 1.5 mL, tolerance 3%
     target tight: concentration 1 mM, volume 1 mL, tolerance 1%
+    target brim: concentration 1 mM, volume 1489 uL, tolerance 3%
     """
 
   stdout = """
@@ -65,12 +66,14 @@ test "targets that aren't met are explained, and use no stock" with scenarios {
     strong  11 mM ±3%  -        -                 -              NOT MET
     large   1 mM ±3%   -        -                 -              NOT MET
     tight   1 mM ±1%   -        -                 -              NOT MET
+    brim    1 mM ±3%   -        -                 -              NOT MET
 
     NOT MET
     These have no steps, and the order doesn't include them.
     strong: it's stronger than the stock.
     large: no tube holds 1.5 mL on top of its dead volume.
-    tight: no way was found to make it with these pipettes and tubes.
+    tight: no plan was found for this tolerance, but 1.9% can be met.
+    brim: no way was found to make this volume with these pipettes and tubes.
 
     """
 

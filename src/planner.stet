@@ -6,6 +6,7 @@ import ./plans { Plan, Source, Step }
 import ./recipes { Fill, Supply }
 import ./requests { Request, Target }
 import ./routes { Chain, Route }
+import ./units { Share, hundred_percent }
 
 pub fn plan(request: Request) -> Plan {
   claim result.request == request
@@ -45,7 +46,11 @@ fn choose_route(made: Plan, menu: [Fill], target: Target) -> Route? {
   // means that a target which can be met by itself is also met among others.
   routes.find(request, menu, starts, target, :up_to_double)
     else routes.find(request, menu, starts, target, :any_that_fits)
-    else routes.find(request, menu, starts[..1], target, :any_that_fits)
+    else route_from_stock_alone(request, menu, target)
+}
+
+fn route_from_stock_alone(request: Request, menu: [Fill], target: Target) -> Route? {
+  routes.find(request, menu, [from_stock(request)], target, :any_that_fits)
 }
 
 fn follow(edit made: Plan, route: Route, target: Size) {
@@ -62,10 +67,35 @@ fn add_step(edit made: Plan, source: Source, fill: Fill, target: Size?) -> Sourc
 }
 
 // Why a target wasn't met.
-pub type Obstacle = stronger_than_stock | no_tube_holds_it | no_recipe_found
+pub type Obstacle =
+  | stronger_than_stock
+  | no_tube_holds_it
+  | needs_tolerance(Share)
+  | no_recipe_found
 
 pub fn obstacle(request: Request, target: Target) -> Obstacle {
   if target.concentration > request.stock.concentration { return :stronger_than_stock }
   if recipes.needed_volume(request.tubes, target) is none { return :no_tube_holds_it }
-  :no_recipe_found
+  :needs_tolerance(workable_tolerance(request, target) else return :no_recipe_found)
+}
+
+const tenth_of_a_percent = hundred_percent / 1000
+
+// Bisects for a looser tolerance with which `plan` would meet the target.
+fn workable_tolerance(request: Request, target: Target) -> Share? {
+  menu = intermediates.menu(request)
+  var workable: Share? = none
+  var too_tight = target.tolerance / tenth_of_a_percent, loose_enough = 1001
+  while loose_enough - too_tight > 1 {
+    middle = (too_tight + loose_enough) / 2
+    looser = Target { ..target, tolerance: middle * tenth_of_a_percent }
+    if route_from_stock_alone(request, menu, looser) is none {
+      too_tight = middle
+    } else {
+      loose_enough = middle
+      workable = looser.tolerance
+    }
+  }
+
+  workable
 }

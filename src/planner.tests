@@ -81,3 +81,13 @@ test "a target that's met by itself is met among others" (wishes: Wishes) {
     expect step.target is not none or together.steps.any(later => later.source == :step(at))
   }
 }
+
+test "a suggested tolerance is looser, and is met" (wish: Wish) {
+  var request = bench_with(wish.line(0))
+  target = request.targets[0]
+  if is_all_met(plan(request)) { return }
+  :needs_tolerance(suggested) = obstacle(request, target) else return
+  expect suggested > target.tolerance
+  request.targets[0].tolerance = suggested
+  expect is_all_met(plan(request))
+}

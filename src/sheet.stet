@@ -171,7 +171,9 @@ fn unmet_section(plan: Plan) -> Text {
     reason = match planner.obstacle(plan.request, target) {
       :stronger_than_stock => "it's stronger than the stock"
       :no_tube_holds_it => "no tube holds {volume_text(target.volume)} on top of its dead volume"
-      :no_recipe_found => "no way was found to make it with these pipettes and tubes"
+      :needs_tolerance(share) =>
+        "no plan was found for this tolerance, but {share_text(share)} can be met"
+      :no_recipe_found => "no way was found to make this volume with these pipettes and tubes"
     }
 
     lines.add("{target.name}: {reason}.\n")
