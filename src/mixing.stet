@@ -38,6 +38,9 @@ pub fn Strength.worst_miss(self, wanted: Concentration) -> i128 {
   max(wanted - @low, @high - wanted)
 }
 
+// The width of the range, relative to its size. No later dilution can narrow it.
+pub fn Strength.spread(self) -> F64 { F64(@high - @low) / F64(@high + @low) }
+
 // A blank has no dye, and an undiluted portion has no diluent.
 pub data Recipe { dye: Transfer?, diluent: Transfer? } where dye is not none or diluent is not none
 

@@ -106,6 +106,39 @@ fn each_recipe_near(
   }
 }
 
+// Returns the least relative error of any transfer up to this volume, or none if there's no such
+// transfer.
+fn least_error(pipettes: [Frozen<Pipette>], volume: F64) -> F64? {
+  errors = pipettes.filter_map(pipette => {
+    if F64(pipette.lowest) > volume { return none }
+    fixed = F64(pipette.accuracy.fixed) / min(F64(pipette.highest), volume)
+    fixed + units.fraction(pipette.accuracy.relative)
+  })
+
+  errors.min_by(error => error)
+}
+
+// A quick and generous estimate that rules out most sources, for a total from `needed` to `limit`.
+fn is_hopeless(
+  pipettes: [Frozen<Pipette>],
+  supply: Supply,
+  target: Target,
+  needed: Int,
+  limit: Int,
+) -> Bool {
+  tolerance = units.fraction(target.tolerance)
+  dye_fraction = F64(target.concentration) / F64(supply.strength.nominal)
+  (least_fraction, most_fraction) =
+    (dye_fraction * (0.999 - tolerance), dye_fraction * (1.001 + tolerance))
+  most_dye = min(F64(limit) * most_fraction, F64(supply.spare else limit))
+  if least_fraction > 1.0 or most_dye < F64(needed) * least_fraction { return true }
+
+  dye_error = least_error(pipettes, most_dye) else return true
+  diluent_error = least_error(pipettes, F64(limit)) else return true
+  added_spread = (dye_error + diluent_error) * max(1.0 - most_fraction, 0.0)
+  (supply.strength.spread() + added_spread) * (0.999 - tolerance) > tolerance
+}
+
 pub data Standard { fill: Fill, effort: F64 }
 
 // Returns the easiest recipe that it finds to meet the target, or none if it finds none.
@@ -122,10 +155,8 @@ pub fn best_standard(
     :any_that_fits => largest
   }
 
-  // Most sources are so strong that even the smallest transfer would be over twice too much.
   wanted = target.concentration
-  smallest = try request.pipettes.map(pipette => pipette.lowest).min()
-  if wanted > 0 and supply.strength.low * smallest > 2 * wanted * limit { return none }
+  if wanted > 0 and is_hopeless(request.pipettes, supply, target, needed, limit) { return none }
 
   var best: Standard? = none
   for total in totals_to_try(request.tubes, target, needed, limit) {

@@ -43,3 +43,20 @@ test "a tube can be filled almost to the brim, and after that the next size is u
   expect found("target a: concentration 0 M, volume 1460 uL, tolerance 1%\ntube big: capacity 5 mL")
     == "nothing + 2 x 738 µL in big"
 }
+
+test "a source is ruled out if it's too strong, too weak, too low or too uncertain" {
+  request = bench_with("target a: concentration 100 uM, volume 500 uL, tolerance 5%")
+  target = request.targets[0]
+  for (micromolar, error, spare, is_ruled_out) in [
+    (10_000, 0, "6", false),
+    (96, 0, "600", false),
+    (100_000, 0, "600", true),
+    (94, 0, "600", true),
+    (10_000, 0, "4", true),
+    (10_000, 40_000, "600", true),
+  ] {
+    strength = mixing.Strength.labeled(micromolar * 1_000_000_000_000, error)
+    supply = Supply { strength, spare: ul(spare) }
+    expect is_hopeless(request.pipettes, supply, target, ul("510"), ul("1020")) == is_ruled_out
+  }
+}

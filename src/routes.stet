@@ -17,11 +17,6 @@ pub data Chain {
 
 pub data Route { chain: Chain, standard: Fill }
 
-// The width of the range, relative to its size. No later step can narrow it.
-fn spread(strength: Strength) -> F64 {
-  F64(strength.high - strength.low) / F64(strength.high + strength.low)
-}
-
 // Chains with the same Likeness can do much the same things, so only the most accurate is followed.
 data Likeness { is_from_stock: Bool, dye_taken: Int, concentration: Int, spare: Int }
 
@@ -68,8 +63,8 @@ fn lengthen(
       }
 
       kind = likeness(chain.source, dye_taken, supply)
-      if narrowest.get(kind) is some(rival) and rival <= spread(strength) { continue }
-      narrowest[kind] = spread(strength)
+      if narrowest.get(kind) is some(rival) and rival <= strength.spread() { continue }
+      narrowest[kind] = strength.spread()
       longer[kind] = Chain {
         source: chain.source,
         intermediates: chain.intermediates + [fill],

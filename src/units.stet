@@ -19,6 +19,8 @@ pub type Concentration = i128 where 0 <= it <= max_concentration
 // A percentage, in parts per million.
 pub type Share = Int where 0 <= it <= hundred_percent
 
+pub fn fraction(share: Share) -> F64 { F64(share) / F64(hundred_percent) }
+
 // Concentrations can only be compared if they have the same measure.
 pub type Measure = molar | mass | fold
 
