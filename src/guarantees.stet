@@ -2,6 +2,7 @@
 // about whatever the pipettes happen to deliver, so they'd fail if those weren't really the worst.
 
 import ./mixing { allows, covers }
+import ./pipettes
 import ./plans { Plan, Step }
 import ./units { hundred_percent }
 
@@ -44,6 +45,13 @@ pub spec fn really_drawn(steps: [Step], pours: [Pour], source: plans.Source, cou
   if not (0 < count <= steps.size and count <= pours.size) { return 0 }
   last = if steps[count - 1].source == source { pours[count - 1].dye } else { 0 }
   really_drawn(steps, pours, source, count - 1) + last
+}
+
+pub proof fn every_setting_is_on_the_dial(transfer: pipettes.Transfer) {
+  spec pipette = transfer.pipette
+  spec clicks = (transfer.setting - pipette.lowest) / pipette.step
+  claim clicks >= 0 and transfer.setting == pipette.lowest + clicks * pipette.step
+  claim transfer.setting <= pipette.highest
 }
 
 pub proof fn every_range_holds(plan: Plan, pours: [Pour], stock: Fraction, at: Size) {

@@ -7,11 +7,19 @@ import ./recipes { Fill }
 import ./requests { Request }
 import ./units { Volume }
 
-// Returns the numbers 1, 2, 5, 10, 20, 50 and so on that are in the range.
+// The search slows steeply as the menu grows. Volumes that span more than 0.1 µL to 2 L get a
+// coarser one.
+const widest_fine_range = 20_000_000
+
+// Returns the numbers 1, 2, 5, 10, 20, 50 and so on that are in the range, or in a very wide range
+// just the powers of ten.
 fn round_volumes(low: Int, high: Volume) -> List<Int> {
+  multiples: List<Int> = if high / low > widest_fine_range { [1] } else { [1, 2, 5] }
   var volumes = List<Int>(), decade = 1
   while decade <= high {
-    volumes.extend([decade, 2 * decade, 5 * decade].filter(volume => low <= volume <= high))
+    volumes.extend(
+      multiples.map(multiple => multiple * decade).filter(volume => low <= volume <= high)
+    )
     decade *= 10
   }
 

@@ -1,6 +1,7 @@
 import ./fixtures { bench_with, once, p1000, p20, ul }
 
 expect round_volumes(2, 100) == [2, 5, 10, 20, 50, 100]
+expect round_volumes(2, 100_000_000).size == 8
 
 test "the menu has the usual dilutions, and all of them fit their tubes" {
   fills = menu(bench_with("target a: concentration 1 uM, volume 1 mL, tolerance 5%"))

@@ -48,8 +48,17 @@ fn delivered(transfer: Transfer?) -> Span {
   if transfer is some(made) { made.delivered() } else { Span { least: 0, most: 0 } }
 }
 
-pub fn Recipe.dye_span(self) -> Span { delivered(@dye) }
-pub fn Recipe.diluent_span(self) -> Span { delivered(@diluent) }
+pub fn Recipe.dye_span(self) -> Span {
+  claim if @dye is some(dye) { result == dye.delivered() } else { result.most == 0 }
+
+  delivered(@dye)
+}
+
+pub fn Recipe.diluent_span(self) -> Span {
+  claim if @diluent is some(diluent) { result == diluent.delivered() } else { result.most == 0 }
+
+  delivered(@diluent)
+}
 
 pub fn Recipe.least(self) -> Int { @dye_span().least + @diluent_span().least }
 pub fn Recipe.most(self) -> Int { @dye_span().most + @diluent_span().most }

@@ -91,3 +91,14 @@ test "a suggested tolerance is looser, and is met" (wish: Wish) {
   request.targets[0].tolerance = suggested
   expect is_all_met(plan(request))
 }
+
+test "equipment that spans every volume is planned for in good time" {
+  request = Request.parse("""
+    stock: concentration 3.3 mM
+    pipette coarse: range 0.001 nL to 1000 L, step 1 L, error 0%
+    pipette fine: range 1 nL to 1000 L, step 0.001 nL, error 5%
+    tube vat: capacity 1000 L
+    target a: concentration 0.001 fM, volume 1 mL, tolerance 0.0001%
+    """)
+  expect not is_all_met(plan(request))
+}

@@ -16,3 +16,20 @@ test "a range is rounded outward, but not out of tolerance" {
   // The tolerance ends at 1.24634 pM.
   expect shown(1_230_000, 1_246_210, 1_234_000) == "1.23 pM to 1.2463 pM"
 }
+
+test "any equipment at all gets a sheet" (
+  stock: requests.Stock,
+  pipette: pipettes.Pipette,
+  tube: requests.Tube,
+  target: Target,
+) {
+  set_time_limit(120s)
+  request = requests.Request {
+    stock,
+    pipettes: [Frozen.of(pipette)],
+    tubes: [Frozen.of(tube)],
+    targets: [target],
+  }
+
+  expect write(planner.plan(request)).contains("TARGETS")
+}
