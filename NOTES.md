@@ -12,3 +12,16 @@
 4. The real concentration in each tube is inside the range that's printed for it.
 5. A target is marked met only if its whole range is within tolerance, and I get all the volume that I asked for.
 6. The stock that I order doesn't run out.
+
+## Other rules
+- Errors never cancel: every stroke may be off by its whole error, the same way.
+- Targets are planned from the weakest to the strongest. Each takes as few new intermediates as can be found, then the least stock, and then a balance of little liquid, few strokes and a narrow range.
+- An intermediate that has enough to spare is used before the stock is. Nothing is ever drawn from a standard.
+- A standard is made at up to twice the volume that's needed. More is made only if no chain of intermediates is found that avoids it.
+- A target that's met by itself is also met among others, and so is one that's given the suggested tolerance.
+- Each liquid goes in with one pipette at one setting, in as few strokes as that pipette allows. Only the largest pipette is used for more than ten strokes.
+- There's no limit on tubes of any size, or on diluent. The stock is taken to come in one vial, so its dead volume counts once.
+- A target that's stronger than the stock's label is met by undiluted stock if that's within its tolerance.
+- Ranges are printed to four significant digits, rounded outward, with more if four would seem to pass the tolerance. Settings are printed exactly.
+- A number is refused, and never rounded, if it's finer than 0.001 nL, 0.0001%, 10⁻¹⁸ M or g/L, or 10⁻¹⁵x, or above 1,000 L, 100%, 10,000 M or g/L, or 10,000,000x.
+- A request is refused if two lines of one kind share a name, if a pipette's error is as large as its lowest setting, or if a tube's dead volume is as large as its capacity.
