@@ -68,7 +68,6 @@ pub proof fn every_range_holds(plan: Plan, pours: [Pour], stock: Fraction, at: S
   match step.source {
     :stock => {
       spec label = plan.request.stock.strength()
-      label_covers(plan.request.stock.concentration, plan.request.stock.error, stock)
       mixing.dilution_is_covered(
         step.recipe, label, stock.amount, stock.per, pour.dye, pour.diluent,
       )
@@ -82,16 +81,6 @@ pub proof fn every_range_holds(plan: Plan, pours: [Pour], stock: Fraction, at: S
       )
     }
   }
-}
-
-proof fn label_covers(label: units.Concentration, error: units.Share, stock: Fraction) {
-  require is_near(stock, label, error)
-
-  spec range = mixing.Strength.labeled(label, error)
-  claim covers(range, stock.amount, stock.per)
-
-  mul_monotonic(range.low * hundred_percent, label * (hundred_percent - error), stock.per)
-  mul_monotonic(label * (hundred_percent + error), range.high * hundred_percent, stock.per)
 }
 
 pub proof fn met_means_met(plan: Plan, pours: [Pour], stock: Fraction, index: Size, at: Size) {
@@ -119,8 +108,6 @@ pub proof fn no_tube_overflows_or_runs_dry(plan: Plan, pours: [Pour], at: Size) 
   spec tube = plan.steps[at].tube
   claim filled <= tube.capacity
   claim filled - really_drawn(plan.steps, pours, :step(at), plan.steps.size) >= tube.dead_volume
-
-  draws_are_bounded(plan.steps, pours, :step(at), plan.steps.size)
 }
 
 pub proof fn stock_never_runs_out(plan: Plan, pours: [Pour]) {
@@ -128,13 +115,4 @@ pub proof fn stock_never_runs_out(plan: Plan, pours: [Pour]) {
 
   spec drawn = really_drawn(plan.steps, pours, :stock, plan.steps.size)
   claim if drawn > 0 { plan.stock_order() - drawn >= plan.request.stock.dead_volume }
-
-  draws_are_bounded(plan.steps, pours, :stock, plan.steps.size)
-}
-
-proof fn draws_are_bounded(steps: [Step], pours: [Pour], source: plans.Source, count: Int) {
-  require could_happen(steps, pours), 0 <= count <= steps.size
-  claim really_drawn(steps, pours, source, count) <= plans.most_drawn(steps[..count], source)
-
-  if count > 0 { draws_are_bounded(steps, pours, source, count - 1) }
 }

@@ -112,10 +112,6 @@ pub proof fn dilution_is_covered(
   spec diluents = recipe.diluent_span()
   stays_above(mixture.low, source.low, dyes.least, diluents.most, dye, diluent)
   stays_below(mixture.high, source.high, dyes.most, diluents.least, dye, diluent)
-  mul_monotonic(mixture.low * (dye + diluent), source.low * dye, per)
-  mul_monotonic(source.low * per, amount, dye)
-  mul_monotonic(source.high * dye, mixture.high * (dye + diluent), per)
-  mul_monotonic(amount, source.high * per, dye)
 }
 
 // More dye or less diluent never makes a mixture weaker.
@@ -123,9 +119,6 @@ proof fn stays_above(bound: Int, source: Int, dye: Int, diluent: Int, more: Int,
   require 0 <= bound <= source, dye <= more, less <= diluent
   require bound * (dye + diluent) <= source * dye
   claim bound * (more + less) <= source * more
-
-  mul_monotonic(dye, more, source - bound)
-  mul_monotonic(less, diluent, bound)
 }
 
 // Less dye or more diluent never makes a mixture stronger.
@@ -133,7 +126,4 @@ proof fn stays_below(bound: Int, source: Int, dye: Int, diluent: Int, less: Int,
   require 0 <= bound <= source, less <= dye, diluent <= more
   require bound * (dye + diluent) >= source * dye
   claim bound * (less + more) >= source * less
-
-  mul_monotonic(less, dye, source - bound)
-  mul_monotonic(diluent, more, bound)
 }
