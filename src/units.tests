@@ -19,6 +19,67 @@ test "concentrations keep their unit" {
   expect read_concentration("10001 M") fails :too_large
 }
 
+table si_power(prefix: Str) -> Int {
+  ""   => 0
+  "m"  => -3
+  "µ"  => -6
+  "n"  => -9
+  "p"  => -12
+  "f"  => -15
+  else => panic("that isn't an SI prefix")
+}
+
+// Works out a unit's measure and size from its symbol alone. NOTES.md has concentrations counted in
+// 10⁻¹⁸ M, 10⁻¹⁸ g/L or 10⁻¹⁵x, and the size is a power of ten of those.
+fn meaning_of(symbol: Str) -> (Measure, Int) {
+  if symbol == "x" { return (:fold, 15) }
+  if symbol.strip_suffix("M") is some(prefix) { return (:molar, 18 + si_power(prefix)) }
+  (grams, some(liters)) = symbol.cut_text("g/") else panic("that isn't a concentration")
+  (:mass, 18 + si_power(grams) - si_power(liters.trim_suffix("L")))
+}
+
+fn ten_to(power: Int) -> i128 {
+  if power == 0 { 1 } else { 10 * ten_to(power - 1) }
+}
+
+test "the units are the ones that README.md offers" {
+  expect Unit.all.map(unit => unit.symbol).join(" ")
+    == "M mM µM nM pM fM mg/mL µg/mL ng/mL pg/mL g/L mg/L µg/L ng/L µg/µL ng/µL x"
+}
+
+test "every unit of concentration is as large as its symbol says" {
+  unit = each(Unit.all)
+  (measure, power) = meaning_of(unit.symbol)
+  typed = each(unit.symbol, unit.symbol.replace("µ", "u").replace("L", "l"))
+  expect unit.measure == measure
+  expect read_concentration("2.5 {typed}") == (25 * ten_to(power - 1), unit)
+  expect unit.show(25 * ten_to(power - 1)).replace(" ", "") == "2.5{unit.symbol}"
+}
+
+test "every unit of volume is as large as its symbol says" {
+  symbol = each(VolumeUnit.all).symbol
+  expect read_volume("1 {symbol}") == ten_to(12 + si_power(symbol.trim_suffix("L")))
+}
+
+test "a number is read right up to each limit, and refused just past it" {
+  expect read_volume("0.001 nL") == 1
+  expect read_volume("0.0015 nL") fails :too_fine
+  expect read_volume("1000.000000000001 L") fails :too_large
+
+  expect read_share("0.0001%") == 1
+  expect read_share("0.00015%") fails :too_fine
+  expect read_share("100.0001%") fails :too_large
+
+  expect read_concentration(each("0.001 fM", "0.000000001 ng/L", "0.000000000000001x")).0 == 1
+  expect read_concentration(
+    each("0.0015 fM", "0.0000000015 ng/L", "0.0000000000000015x")
+  ) fails :too_fine
+  expect read_concentration(each("10000 M", "10000 g/L", "10000000x")).0 == ten_to(22)
+  expect read_concentration(
+    each("10000.000000000000000001 M", "10000.000000000000000001 g/L", "10000000.000000000000001x")
+  ) fails :too_large
+}
+
 test "percentages run from 0 to 100" {
   expect read_share("1.5%") == 15_000
   expect read_share("100 %") == hundred_percent
