@@ -7,21 +7,34 @@ import os
 import random
 import re
 import subprocess
+from decimal import Decimal
 from fractions import Fraction as F
 from itertools import product
 
-# Volumes are in µL, and concentrations in µM.
-UNITS = {"µL": 1, "mL": 1000, "M": 10**6, "mM": 1000, "µM": 1,
-         "nM": F(1, 10**3), "pM": F(1, 10**6), "fM": F(1, 10**9)}
+# A lab's volumes are in µL, and its concentrations in µM, mg/L or 0.001x. Its request says the same
+# in any units of the same kind.
+PREFIXES = {prefix: F(1, 1000**n) for n, prefix in enumerate(["", "m", "µ", "n", "p", "f"])}
+VOLUMES = {f"{prefix}L": PREFIXES[prefix] * 10**6 for prefix in ["", "m", "µ", "n"]}
+MOLAR = {f"{prefix}M": size * 10**6 for prefix, size in PREFIXES.items()}
+MASS = {f"{grams}g/{liters}L": PREFIXES[grams] / PREFIXES[liters] * 1000
+        for liters, choices in [("", ["", "m", "µ", "n"]), ("m", "mµnp"), ("µ", "µn")] for grams in choices}
+FOLD = {"x": F(1000)}
 
 # Lowest, highest and step. Some are coarse, fixed, or have steps that don't divide the range.
 PIPETTES = [("0.2", "2", "0.002"), ("0.5", "10", "0.2"), ("2", "20", "0.02"), ("20", "200", "1"),
             ("50", "50", "50"), ("100", "1000", "2"), ("1000", "1000", "1"), ("500", "5000", "70")]
 
 
-def quantity(text):
-    number, unit = text.split()
-    return F(number) * UNITS[unit]
+def quantity(text, units=VOLUMES):
+    number, unit = re.fullmatch(r"([\d.]+) ?(\D+)", text).groups()
+    return F(number) * units[unit]
+
+
+def spell(rng, amount, units):
+    unit = rng.choice(list(units))
+    number = F(amount) / units[unit]
+    typed = rng.choice([unit, unit.replace("µ", "u"), unit.replace("L", "l")])
+    return f"{Decimal(number.numerator) / number.denominator:f}{rng.choice(['', ' '])}{typed}"
 
 
 def make_lab(rng):
@@ -38,18 +51,22 @@ def make_lab(rng):
     return stock, pipettes, tubes, targets
 
 
-def request_text(stock, pipettes, tubes, targets):
-    lines = ["stock: concentration {} uM, error {}%, dead volume {} uL, sold by {} uL".format(*stock)]
+def request_text(rng, measure, stock, pipettes, tubes, targets):
+    lines = []
     for form, entries in [
-        ("pipette {}: range {} uL to {} uL, step {} uL, error {}% + {} uL", pipettes),
-        ("tube {}: capacity {} uL, dead volume {} uL", tubes),
-        ("target {}: concentration {} uM, volume {} uL, tolerance {}%", targets),
+        ("stock {}: concentration {C}, error {P}, dead volume {V}, sold by {V}", {"dye": stock}),
+        ("pipette {}: range {V} to {V}, step {V}, error {P} + {V}", pipettes),
+        ("tube {}: capacity {V}, dead volume {V}", tubes),
+        ("target {}: concentration {C}, volume {V}, tolerance {P}", targets),
     ]:
-        lines += [form.format(name, *values) for name, values in entries.items()]
+        kinds = [{"C": measure, "V": VOLUMES, "P": {"%": 1}}[kind] for kind in re.findall(r"{(\w)}", form)]
+        for name, values in entries.items():
+            spelled = [spell(rng, value, units) for value, units in zip(values, kinds)]
+            lines.append(re.sub(r"{\w}", "{}", form).format(name, *spelled))
     return "\n".join(lines)
 
 
-def check(sheet, stock, pipettes, tubes, targets):
+def check(sheet, measure, stock, pipettes, tubes, targets):
     """Returns how many targets were met, and how many intermediates that took."""
     label, error, stock_dead, sold_by = map(F, stock)
     strengths = {"stock": (label * (1 - error / 100), label * (1 + error / 100))}
@@ -80,7 +97,7 @@ def check(sheet, stock, pipettes, tubes, targets):
         strengths[name] = (min(corners), max(corners))
 
     def printed_range(name, low, high):
-        low, high = quantity(low), quantity(high)
+        low, high = quantity(low, measure), quantity(high, measure)
         real_low, real_high = strengths[name]
         assert low <= real_low and real_high <= high, f"{name} can leave its range"
         assert low >= real_low * F("0.998") and high <= real_high * F("1.002"), f"{name}'s range is loose"
@@ -112,10 +129,12 @@ def check(sheet, stock, pipettes, tubes, targets):
 
 
 def run(lab):
-    request = request_text(*lab)
+    rng = random.Random(str(lab))
+    measure = rng.choice([MOLAR, MOLAR, MASS, MASS, FOLD])
+    request = request_text(rng, measure, *lab)
     done = subprocess.run([os.environ["PROGRAM"]], input=request, capture_output=True, encoding="utf-8")
     try:
-        met, intermediates = check(done.stdout, *lab)
+        met, intermediates = check(done.stdout, measure, *lab)
         assert (done.returncode, done.stderr) == (0 if met == len(lab[3]) else 1, "")
     except Exception:
         print(request, done.stdout, done.stderr, sep="\n\n")
