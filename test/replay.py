@@ -7,6 +7,7 @@ import os
 import random
 import re
 import subprocess
+from dataclasses import make_dataclass
 from decimal import Decimal
 from fractions import Fraction as F
 from itertools import product
@@ -19,6 +20,7 @@ MOLAR = {f"{prefix}M": size * 10**6 for prefix, size in PREFIXES.items()}
 MASS = {f"{grams}g/{liters}L": PREFIXES[grams] / PREFIXES[liters] * 1000
         for liters, choices in [("", ["", "m", "µ", "n"]), ("m", "mµnp"), ("µ", "µn")] for grams in choices}
 FOLD = {"x": F(1000)}
+PERCENT = {"%": 1}
 
 # Lowest, highest and step. Some are coarse, fixed, or have steps that don't divide the range.
 PIPETTES = [("0.2", "2", "0.002"), ("0.5", "10", "0.2"), ("2", "20", "0.02"), ("20", "200", "1"),
@@ -59,86 +61,134 @@ def request_text(rng, measure, stock, pipettes, tubes, targets):
         ("tube {}: capacity {V}, dead volume {V}", tubes),
         ("target {}: concentration {C}, volume {V}, tolerance {P}", targets),
     ]:
-        kinds = [{"C": measure, "V": VOLUMES, "P": {"%": 1}}[kind] for kind in re.findall(r"{(\w)}", form)]
+        kinds = [{"C": measure, "V": VOLUMES, "P": PERCENT}[kind] for kind in re.findall(r"{(\w)}", form)]
         for name, values in entries.items():
             spelled = [spell(rng, value, units) for value, units in zip(values, kinds)]
             lines.append(re.sub(r"{\w}", "{}", form).format(name, *spelled))
     return "\n".join(lines)
 
 
-def check(sheet, measure, stock, pipettes, tubes, targets):
-    """Returns how many targets were met, and how many intermediates that took."""
-    label, error, stock_dead, sold_by = map(F, stock)
-    strengths = {"stock": (label * (1 - error / 100), label * (1 + error / 100))}
-    left = {"stock": 0}
-    for name, tube, adds in re.findall(r"^\d+\. Make (.+) in a new tube \((.+)\)\n((?:   .*\n)+)", sheet, re.M):
-        dye, diluent, source = (0, 0), (0, 0), "stock"
-        for line in adds.splitlines():
-            total, liquid, pipette, setting, strokes = re.fullmatch(
-                r"   Add (.+) of (.+): (.+) set to (\S+ \w+)(?:, (\d+) times)?", line).groups()
-            lowest, highest, step, percent, fixed = map(F, pipettes[pipette])
-            setting, strokes = quantity(setting), int(strokes or 1)
-            assert lowest <= setting <= highest and (setting - lowest) % step == 0, line
-            assert quantity(total) == setting * strokes, line
-            off = setting * percent / 100 + fixed
-            span = ((setting - off) * strokes, (setting + off) * strokes)
-            if liquid == "diluent":
-                diluent = span
-            else:
-                dye, source = span, liquid
+# `left` is the least that can still be pipetted out. The stock's starts at 0, and goes below it.
+Contents = make_dataclass("Contents", ["source", "low", "nominal", "high", "left"])
+
+
+def follow_transfer(line, pipettes):
+    """Returns the liquid, and the least, the nominal and the most that's delivered."""
+    total, liquid, pipette, setting, strokes = re.fullmatch(
+        r"   Add (.+) of (.+): (.+) set to (\S+ \w+)(?:, (\d+) times)?", line).groups()
+    lowest, highest, step, percent, fixed = map(F, pipettes[pipette])
+    setting, strokes = quantity(setting), int(strokes or 1)
+    assert lowest <= setting <= highest and (setting - lowest) % step == 0, line
+    assert quantity(total) == setting * strokes, line
+    off = setting * percent / 100 + fixed
+    return liquid, ((setting - off) * strokes, setting * strokes, (setting + off) * strokes)
+
+
+def follow_steps(sheet, stock, pipettes, tubes):
+    """Returns what the stock and each new tube hold at the end."""
+    label, error = map(F, stock[:2])
+    bench = {"stock": Contents(None, label * (1 - error / 100), label, label * (1 + error / 100), 0)}
+    for number, name, tube, adds in re.findall(r"^(\d+)\. Make (.+) in a new tube \((.+)\)\n((?:   .*\n)+)", sheet, re.M):
+        assert int(number) == len(bench) and name not in bench, f"{name} is misnumbered or made twice"
+        transfers = [follow_transfer(line, pipettes) for line in adds.splitlines()]
+        diluent = transfers.pop(0)[1] if transfers[0][0] == "diluent" else (0, 0, 0)
+        [(source_name, dye)] = transfers or [(None, (0, 0, 0))]
 
         capacity, dead = map(F, tubes[tube])
-        assert dye[1] + diluent[1] <= capacity, f"{name} overflows"
-        assert name not in left, f"{name} is made twice"
-        left[name] = dye[0] + diluent[0] - dead
-        left[source] -= dye[1]
-        assert source == "stock" or left[source] >= 0, f"{source} runs dry"
-        corners = [c * v / (v + d) for c, v, d in product(strengths[source], dye, diluent)]
-        strengths[name] = (min(corners), max(corners))
+        assert dye[2] + diluent[2] <= capacity, f"{name} overflows"
+        source = bench[source_name or "stock"]
+        source.left -= dye[2]
+        assert source is bench["stock"] or source.left >= 0, f"{source_name} runs dry"
+        assert not str(source_name).startswith("standard"), f"{name} is drawn from a standard"
+        corners = [c * v / (v + d) for c, v, d in product([source.low, source.high], dye[::2], diluent[::2])]
+        nominal = source.nominal * dye[1] / (dye[1] + diluent[1])
+        bench[name] = Contents(source_name, min(corners), nominal, max(corners), dye[0] + diluent[0] - dead)
+    return bench
 
-    def printed_range(name, low, high):
-        low, high = quantity(low, measure), quantity(high, measure)
-        real_low, real_high = strengths[name]
-        assert low <= real_low and real_high <= high, f"{name} can leave its range"
-        assert low >= real_low * F("0.998") and high <= real_high * F("1.002"), f"{name}'s range is loose"
-        return low, high
 
-    intermediates = re.findall(r"─ (intermediate \d+): (.+) to (.+)", sheet)
-    for intermediate in intermediates:
-        printed_range(*intermediate)
+def check_range(text, name, bench, measure):
+    low, high = (quantity(end, measure) for end in text.split(" to "))
+    real = bench[name]
+    assert low <= real.low and real.high <= high, f"{name} can leave its range"
+    assert low >= real.low * F("0.998") and high <= real.high * F("1.002"), f"{name}'s range is loose"
+    return low, high
 
-    met = 0
+
+def check_tree(sheet, bench, measure):
+    """Returns how many intermediates there are."""
+    path, drawn_sources, intermediates = ["stock"], {}, []
+    for indent, name, printed_range in re.findall(r"^([│ ]*)[├└]─ ([^:\n]+)(?:: (.+))?$", sheet, re.M):
+        path[len(indent) // 3 + 1:] = [name]
+        drawn_sources[name] = path[-2]
+        if name.startswith("intermediate"):
+            check_range(printed_range, name, bench, measure)
+            intermediates.append(name)
+
+    sources = {name: contents.source for name, contents in bench.items() if contents.source}
+    assert drawn_sources == (sources if intermediates else {}), "the tree doesn't match the steps"
+    assert set(intermediates) <= set(sources.values()), "an intermediate is made for nothing"
+    return len(intermediates)
+
+
+def check_targets(sheet, bench, measure, stock, tubes, targets):
+    """Returns the names of the targets that are met."""
+    met = set()
     for name, values in targets.items():
         wanted, volume, tolerance = map(F, values)
-        row = re.split(r"  +", re.search(rf"^{name}  .*", sheet, re.M)[0])
-        if row[-1] == "met":
-            met += 1
-            for end in printed_range(f"standard {name}", *row[3].split(" to ")):
+        _, asked, nominal, printed_range, usable, status = re.split(r"  +", re.search(rf"^{name}  .*", sheet, re.M)[0])
+        concentration, share = asked.split(" ±")
+        assert (quantity(concentration, measure), quantity(share, PERCENT)) == (wanted, tolerance), asked
+        if status == "met":
+            met.add(name)
+            real = bench[f"standard {name}"]
+            for end in check_range(printed_range, f"standard {name}", bench, measure):
                 assert abs(end - wanted) <= wanted * tolerance / 100, f"{name} isn't met"
-            assert volume <= quantity(row[4].removeprefix("at least ")) <= left[f"standard {name}"]
+            assert abs(quantity(nominal, measure) - real.nominal) <= real.nominal * F("0.0005"), nominal
+            assert max(volume, real.left * F("0.998")) <= quantity(usable.removeprefix("at least ")) <= real.left
         else:
-            assert row[-1] == "NOT MET" and f"\n{name}: " in sheet
-    assert len(strengths) == 1 + met + len(intermediates)
+            reason = re.search(rf"^{name}: (.*)", sheet, re.M)[1]
+            assert status == "NOT MET" and ("stronger than" in reason) == (wanted > F(stock[0]))
+            assert ("no tube holds" in reason) == all(volume + F(dead) > F(size) for size, dead in tubes.values())
+    return met
 
-    if left["stock"]:
-        order = quantity(re.search(r"Order (\S+ \w+)\.", sheet)[1])
-        assert order % sold_by == 0 and 0 <= order + left["stock"] - stock_dead < sold_by + F("0.001")
+
+def check_order(sheet, bench, measure, stock):
+    label, error, dead, sold_by = map(F, stock)
+    printed_label, printed_error = re.match(r"STOCK\ndye, (.+) \((?:taken as exact|±(.+)%)\)\n", sheet).groups("0")
+    assert (quantity(printed_label, measure), F(printed_error)) == (label, error)
+
+    drawn = -bench["stock"].left
+    if drawn:
+        order, printed_draw, printed_dead = map(quantity, re.search(
+            r"^Order (.+)\. The steps draw at most (\S+ \w+)(?:, and (.+) is dead volume)?\.$", sheet, re.M).groups("0 L"))
+        assert order % sold_by == 0 and 0 <= order - drawn - dead < sold_by + F("0.001")
+        assert 0 <= printed_draw - drawn < F("0.001") and printed_dead == dead
     else:
         assert "None is needed" in sheet
-    return met, len(intermediates)
 
 
-def run(lab):
-    rng = random.Random(str(lab))
+def run(stock, pipettes, tubes, targets):
+    """Returns the names of the targets that were met, and how many intermediates that took."""
+    rng = random.Random(str((stock, pipettes, tubes)))
     measure = rng.choice([MOLAR, MOLAR, MASS, MASS, FOLD])
-    request = request_text(rng, measure, *lab)
+    request = request_text(rng, measure, stock, pipettes, tubes, targets)
     done = subprocess.run([os.environ["PROGRAM"]], input=request, capture_output=True, encoding="utf-8")
+    sheet = done.stdout
     try:
-        met, intermediates = check(done.stdout, measure, *lab)
-        assert (done.returncode, done.stderr) == (0 if met == len(lab[3]) else 1, "")
+        bench = follow_steps(sheet, stock, pipettes, tubes)
+        intermediates = check_tree(sheet, bench, measure)
+        met = check_targets(sheet, bench, measure, stock, tubes, targets)
+        check_order(sheet, bench, measure, stock)
+        assert len(bench) == 1 + len(met) + intermediates
+        assert (done.returncode, done.stderr) == (0 if len(met) == len(targets) else 1, "")
     except Exception:
-        print(request, done.stdout, done.stderr, sep="\n\n")
+        print(request, sheet, done.stderr, sep="\n\n")
         raise
+
+    # A suggested tolerance is at the edge of what's possible, which is where a slip would show.
+    if suggested := dict(re.findall(r"^(\S+): .* but (.+)% can be met", sheet, re.M)):
+        loosened = {name: (*values[:2], suggested.get(name, values[2])) for name, values in targets.items()}
+        assert run(stock, pipettes, tubes, loosened)[0] >= set(suggested), request
     return met, intermediates
 
 
@@ -152,8 +202,9 @@ def largest_lab(rng):
 
 if __name__ == "__main__":
     rng = random.Random(1)
-    met, intermediates = map(sum, zip(*(run(make_lab(rng)) for _ in range(400))))
+    results = [run(*make_lab(rng)) for _ in range(400)]
+    met, intermediates = sum(len(names) for names, _ in results), sum(count for _, count in results)
     print(f"400 labs: {met} targets met, with {intermediates} intermediates")
     # A planner that gave up on everything would keep every rule.
     assert met >= 1300 and intermediates >= 300
-    assert run(largest_lab(rng))[0] == 2000
+    assert len(run(*largest_lab(rng))[0]) == 2000
