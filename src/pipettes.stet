@@ -69,20 +69,49 @@ pub fn Transfer.delivered(self) -> Span {
 // A smaller pipette may be the more accurate one, but nobody wants to use it fifty times.
 const max_small_pipette_strokes = 10
 
+spec fn top_setting(pipette: Pipette) -> Int {
+  pipette.highest - (pipette.highest - pipette.lowest) % pipette.step
+}
+
+// One stroke fewer would fall short, whatever the pipette was set to.
+spec fn has_fewest_strokes(transfer: Transfer) -> Bool {
+  (transfer.strokes - 1) * top_setting(transfer.pipette.value) < transfer.strokes * transfer.setting
+}
+
 // Returns the transfers that come closest to `volume` from below and from above, for each pipette
 // in as few strokes as it can. One whose range starts above `volume` gives its lowest setting.
 pub fn transfers_near(pipettes: [Frozen<Pipette>], volume: Volume) -> List<Transfer> {
   claim every transfer in result { pipettes.has(transfer.pipette) }
+  claim every transfer in result { has_fewest_strokes(transfer) }
+  claim every transfer in result {
+    transfer.strokes <= 10 or every other in pipettes { other.highest <= transfer.pipette.highest }
+  }
 
   largest = pipettes.map(pipette => pipette.highest).max() else return []
   var transfers = List<Transfer>()
   for pipette in pipettes {
-    strokes = max(volume.ceil_div(pipette.setting_below(pipette.highest)), 1)
+    invariant every transfer in transfers { has_fewest_strokes(transfer) }
+    invariant every transfer in transfers {
+      transfer.strokes <= 10 or transfer.pipette.highest >= largest
+    }
+
+    top = pipette.setting_below(pipette.highest)
+    prove top == top_setting(pipette.value)
+    strokes = max(volume.ceil_div(top), 1)
     if strokes > max_small_pipette_strokes and pipette.highest < largest { continue }
 
     below = pipette.setting_below(volume / strokes)
     above = pipette.setting_below(below + pipette.step)
-    if Transfer.of(pipette, below, strokes) is some(transfer) { transfers.push(transfer) }
+
+    // Rounding the setting down can lose so much that one stroke fewer at the top is as close.
+    from_below = if below * strokes <= top * (strokes - 1) {
+      Transfer.of(pipette, top, strokes - 1)
+    } else {
+      Transfer.of(pipette, below, strokes)
+    }
+
+    if from_below is some(transfer) { transfers.push(transfer) }
+    prove above * strokes >= volume
     if below * strokes < volume and Transfer.of(pipette, above, strokes) is some(transfer) {
       transfers.push(transfer)
     }

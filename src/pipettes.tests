@@ -9,7 +9,8 @@ test "steps are counted from the bottom of the range" {
   odd = pipette("odd", "0.5", "10", "0.2", "0")
   expect odd.value.can_set(ul(each("0.5", "0.7", "9.9")))
   expect not odd.value.can_set(ul(each("0.3", "0.6", "10", "10.1")))
-  expect near([odd], "10") == ["odd 2 x 4.9 µL", "odd 2 x 5.1 µL"]
+  expect near([odd], "10") == ["odd 1 x 9.9 µL", "odd 2 x 5.1 µL"]
+  expect near([odd], "12") == ["odd 2 x 5.9 µL", "odd 2 x 6.1 µL"]
 }
 
 test "every stroke adds its own error" {
@@ -26,6 +27,16 @@ test "a volume is bracketed by each pipette that's practical for it" {
     == ["P20 6 x 16.82 µL", "P20 6 x 16.84 µL", "P1000 1 x 100 µL", "P1000 1 x 102 µL"]
   expect near(both, "20000") == ["P1000 20 x 1000 µL"]
   expect near([], "10") == []
+}
+
+test "what fits in one stroke isn't split into two" {
+  expect near([p20()], "20.01") == ["P20 1 x 20 µL", "P20 2 x 10.02 µL"]
+  expect near([p1000()], "4001") == ["P1000 4 x 1000 µL", "P1000 5 x 802 µL"]
+}
+
+test "a smaller pipette is used for up to ten strokes" {
+  expect near([p20(), p1000()], "200") == ["P20 10 x 20 µL", "P1000 1 x 200 µL"]
+  expect near([p20(), p1000()], "220") == ["P1000 1 x 220 µL"]
 }
 
 test "some transfer reaches the volume" (only: Pipette, volume: Volume) {
