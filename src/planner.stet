@@ -1,6 +1,8 @@
 // Decides which tubes to make. It can't break a rule, since the plan checks each step, but it may
 // overlook a way to meet a target.
 
+part proofs/planner
+
 import ./intermediates
 import ./plans { Plan, Source, Step }
 import ./recipes { Fill, Supply }
@@ -8,8 +10,23 @@ import ./requests { Request, Target }
 import ./routes { Chain, Route }
 import ./units { Share, hundred_percent }
 
+pub spec fn is_met(made: Plan, index: Int) -> Bool {
+  any step in made.steps { step.target is some(met) and met == index }
+}
+
 pub fn plan(request: Request) -> Plan {
   claim result.request == request
+
+  // Whatever can be made from the stock alone is met. With one target, nothing else is.
+  claim every index, target in request.targets {
+    if route_from_stock_alone(request, intermediates.menu(request), target) is not none {
+      is_met(result, index)
+    }
+  }
+
+  claim if request.targets.size == 1 and is_met(result, 0) {
+    route_from_stock_alone(request, intermediates.menu(request), request.targets[0]) is not none
+  }
 
   menu = intermediates.menu(request)
   var made = Plan(request)
@@ -18,7 +35,19 @@ pub fn plan(request: Request) -> Plan {
   order = List
     .filled_by(request.targets.size, index => index)
     .sorted_by(index => (request.targets[index].concentration, request.targets[index].tolerance))
-  for index in order {
+  for done, index in order {
+    invariant made.request == request
+    invariant if done == 0 { made.steps.is_empty() }
+    invariant every earlier in order[..done] {
+      if route_from_stock_alone(request, menu, request.targets[earlier]) is not none {
+        is_met(made, earlier)
+      }
+    }
+
+    invariant if request.targets.size == 1 and is_met(made, 0) {
+      route_from_stock_alone(request, menu, request.targets[0]) is not none
+    }
+
     if choose_route(made, menu, request.targets[index]) is some(route) {
       follow(edit made, route, index)
     }
@@ -32,9 +61,11 @@ fn from_stock(request: Request) -> Chain {
 }
 
 fn choose_route(made: Plan, menu: [Fill], target: Target) -> Route? {
-  request = made.request
-  if recipes.needed_volume(request.tubes, target) is none { return none }
+  spec alone = route_from_stock_alone(made.request, menu, target)
+  claim if alone is not none { result is not none }
+  claim if made.steps.is_empty() and alone is none { result is none }
 
+  request = made.request
   var starts: List<Chain> = [from_stock(request)]
   for at, step in made.steps {
     if step.target is not none { continue }
@@ -42,18 +73,30 @@ fn choose_route(made: Plan, menu: [Fill], target: Target) -> Route? {
     starts.push(Chain { source: :step(at), supply })
   }
 
-  // The search drops similar chains, so more starts can hide a route. Ending with the stock alone
-  // means that a target which can be met by itself is also met among others.
+  if starts.size > 1 and route_from(request, menu, starts, target) is some(route) { return route }
+
+  // The search drops similar chains, so more starts could hide a route. Ending with the stock alone
+  // means that a target which can be met by itself is also met among others, however it drops them.
+  route_from_stock_alone(request, menu, target)
+}
+
+fn route_from(request: Request, menu: [Fill], starts: [Chain], target: Target) -> Route? {
+  if recipes.needed_volume(request.tubes, target) is none { return none }
   routes.find(request, menu, starts, target, :up_to_double)
     else routes.find(request, menu, starts, target, :any_that_fits)
-    else route_from_stock_alone(request, menu, target)
 }
 
 fn route_from_stock_alone(request: Request, menu: [Fill], target: Target) -> Route? {
-  routes.find(request, menu, [from_stock(request)], target, :any_that_fits)
+  route_from(request, menu, [from_stock(request)], target)
 }
 
 fn follow(edit made: Plan, route: Route, target: Size) {
+  claim made.request == old made.request
+  claim is_met(made, target)
+  claim every index: Size {
+    if is_met(old made, index) { is_met(made, index) }
+  }
+
   var source = route.chain.source
   for fill in route.chain.intermediates { source = add_step(edit made, source, fill, none) }
   _ = add_step(edit made, source, route.standard, target)
@@ -74,9 +117,20 @@ pub type Obstacle =
   | no_recipe_found
 
 pub fn obstacle(request: Request, target: Target) -> Obstacle {
+  claim if result is :needs_tolerance(tolerance) {
+    tolerance > target.tolerance
+      and recipes.needed_volume(request.tubes, target) is not none
+      and is_reachable(request, intermediates.menu(request), Target { ..target, tolerance })
+  }
+
   if target.concentration > request.stock.concentration { return :stronger_than_stock }
   if recipes.needed_volume(request.tubes, target) is none { return :no_tube_holds_it }
   :needs_tolerance(workable_tolerance(request, target) else return :no_recipe_found)
+}
+
+// This is quicker than `route_from_stock_alone`, since it doesn't look for a smaller volume first.
+fn is_reachable(request: Request, menu: [Fill], target: Target) -> Bool {
+  routes.find(request, menu, [from_stock(request)], target, :any_that_fits) is not none
 }
 
 const tenth_of_a_percent = hundred_percent / 1000
@@ -89,11 +143,11 @@ fn workable_tolerance(request: Request, target: Target) -> Share? {
   while loose_enough - too_tight > 1 {
     middle = (too_tight + loose_enough) / 2
     looser = Target { ..target, tolerance: middle * tenth_of_a_percent }
-    if route_from_stock_alone(request, menu, looser) is none {
-      too_tight = middle
-    } else {
+    if is_reachable(request, menu, looser) {
       loose_enough = middle
       workable = looser.tolerance
+    } else {
+      too_tight = middle
     }
   }
 

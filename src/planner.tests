@@ -82,6 +82,24 @@ test "a target that's met by itself is met among others" (wishes: Wishes) {
   }
 }
 
+// Here a chain from the weaker target's intermediate looks like the stock's chain that the stronger
+// one needs. Both `Likeness.is_from_stock` and the last try in `choose_route` keep it from being
+// lost.
+test "one target's intermediate doesn't hide another's only route" {
+  request = Request.parse("""
+    stock: concentration 10 mM, error 2%
+    pipette large: range 1000 uL, error 3%
+    pipette small: range 50 uL, error 0.3% + 0.1 uL
+    tube a: capacity 1500 uL, dead volume 10 uL
+    tube b: capacity 200 uL, dead volume 60 uL
+    tube c: capacity 2000 uL
+    target weaker: concentration 1423.65198623 uM, volume 1 mL, tolerance 5.5%
+    target stronger: concentration 1498.99578445 uM, volume 1 mL, tolerance 8.4%
+    """)
+  expect is_all_met(plan(Request { ..request, targets: [request.targets[1]] }))
+  expect is_all_met(plan(request))
+}
+
 test "a suggested tolerance is looser, and is met" (wish: Wish) {
   var request = bench_with(wish.line(0))
   target = request.targets[0]
