@@ -20,6 +20,7 @@ pub type Plan {
 }
   claim @strengths.size == @steps.size and @drawn.size == @steps.size
   claim @stock_drawn == most_drawn(@steps, :stock) and @stock_drawn >= 0
+  claim @stock_drawn <= @steps.size * 2 * units.max_volume
   claim every at, _ in @steps {
     @drawn[at] == most_drawn(@steps, :step(at)) and @drawn[at] >= 0
   }
@@ -151,6 +152,8 @@ pub fn Plan.standard_for(self, index: Size) -> Size? {
 
 // Returns the volume to buy, in picoliters.
 pub fn Plan.stock_order(self) -> i128 {
+  claim never panics
+
   spec stock = @request.stock
   spec drawn = most_drawn(@steps, :stock)
   claim if drawn == 0 {
