@@ -108,6 +108,11 @@ fn read_target(entry: Entry) -> Target {
 
 // The lines may come in any order.
 pub fn Request.parse(text: Str) -> Request {
+  // Concentrations are compared as bare numbers from here on, so they have to be of one kind.
+  claim if succeeds {
+    every target in result.targets { target.unit.measure == result.stock.unit.measure }
+  }
+
   var stock: Stock? = none, names = Set<(entries.Kind, Text)>()
   var pipettes = List<Frozen<Pipette>>(), tubes = List<Frozen<Tube>>(), targets = List<Target>()
   for index, line in text.trim_prefix("\u{feff}").lines() {

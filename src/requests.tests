@@ -78,6 +78,43 @@ test "a request needs every kind of line" {
 expect complaint(small.replace("5 uM", "5 ug/mL"))
   == "target low 1: µg/mL can't be converted to the stock's mM"
 
+test "any target has to be in the same kind of unit as the stock" {
+  (stock, target) = (each(Unit.all), each(Unit.all))
+  text = small.replace("10 mM", "10 {stock.symbol}").replace("5 uM", "5 {stock.symbol}")
+  expect complaint("{text}\ntarget b: concentration 1 {target.symbol}, volume 1 mL, tolerance 5%")
+    == if target.measure == stock.measure {
+      "accepted"
+    } else {
+      "target b: {target.symbol} can't be converted to the stock's {stock.symbol}"
+    }
+}
+
+// The sheet has only a name to say which pipette to set, or which standard is which.
+test "a name can be used only once for each kind of line" {
+  expect complaint_about("pipette  P20 : range 1 mL, error 1%")
+    == "there's already a pipette named P20"
+  expect complaint_about("target low  1: concentration 1 uM, volume 1 mL, tolerance 5%")
+    == "there's already a target named low 1"
+  expect complaint_about("tube P20: capacity 1 L") == "accepted"
+}
+
+test "nothing that a guarantee rests on is guessed" {
+  (part, label) = each(
+    ("range 2 uL to 20 uL, ", "range"),
+    (", error 1% + 0.05 uL", "error"),
+    ("tolerance 2%, ", "tolerance"),
+    ("concentration 5 uM, ", "concentration"),
+    (", volume 100 uL", "volume"),
+  )
+  expect complaint(small.replace(part, "")).ends_with(": the {label} is missing")
+}
+
+test "a line is a comment only if it begins with #" {
+  line = "target #2: concentration 1 uM, volume 1 mL, tolerance 5%"
+  expect Request.parse("{small}\n{line}").targets.size == 2
+  expect Request.parse("{small}\n  # {line}").targets.size == 1
+}
+
 test "damage anywhere is refused or read, and never crashes" (at: u8, length: u8, inserted: Text) {
   _ = complaint("{small.first_bytes(at)}{inserted}{small.last_bytes(length)}")
 }
