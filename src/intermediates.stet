@@ -37,6 +37,8 @@ fn best_transfer(pipettes: [Frozen<Pipette>], wanted: Volume) -> Transfer? {
 
 // Each of these dilutes at least twofold, so a chain of them soon passes any target.
 pub fn menu(request: Request) -> List<Fill> {
+  claim every fill in result { fill.recipe.volume() >= 2 * fill.recipe.dye_volume() }
+
   smallest = request.pipettes.map(pipette => pipette.lowest).min() else return []
   largest = request.tubes.map(tube => tube.capacity).max() else return []
 

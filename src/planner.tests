@@ -46,6 +46,38 @@ test "targets share an intermediate, and take no more stock" {
   expect together.stock_drawn == plan_for(["0.5 uM"], "10%").stock_drawn
 }
 
+test "an intermediate with enough to spare is used, even where the stock would do" {
+  expect intermediate_count(plan_for(["25 uM"], "10%")) == 0
+  together = plan_for(["25 uM", "1 uM"], "10%")
+  expect together.stock_drawn == plan_for(["1 uM"], "10%").stock_drawn
+}
+
+test "the weakest target is planned first, and of two equal ones the tighter" {
+  made = plan(bench_with("""
+    target third: concentration 2 mM, volume 500 uL, tolerance 5%
+    target second: concentration 1 mM, volume 500 uL, tolerance 10%
+    target first: concentration 1 mM, volume 500 uL, tolerance 5%
+    """))
+  expect made.steps.filter_map(step => step.target) == [2, 1, 0]
+}
+
+test "undiluted stock meets a stronger target only if it's within tolerance" {
+  made = plan_for(["10.5 mM"], "4.8%")
+  expect made.steps.size == 1 and made.steps[0].recipe.diluent is none
+
+  request = bench_with("target a: concentration 10.5 mM, volume 500 uL, tolerance 4.7%")
+  expect plan(request).steps.is_empty()
+  expect obstacle(request, request.targets[0]) == :stronger_than_stock
+}
+
+test "an exact pipette can fill a tube to its capacity" {
+  request = bench_with("""
+    pipette exact: range 1.5 mL, error 0%
+    target a: concentration 10 mM, volume 1490 uL, tolerance 0%
+    """)
+  expect is_all_met(plan(request))
+}
+
 test "another intermediate is made when one runs out" {
   expect intermediate_count(plan_for(List.filled(40, "2 uM"), "10%")) > 1
 }
@@ -108,6 +140,15 @@ test "a suggested tolerance is looser, and is met" (wish: Wish) {
   expect suggested > target.tolerance
   request.targets[0].tolerance = suggested
   expect is_all_met(plan(request))
+}
+
+test "the suggested tolerance is the tightest tenth of a percent, however loose that is" {
+  // Undiluted stock is off by just its label's error.
+  (error, suggested) =
+    each(("0.31%", 4_000), ("0.7%", 7_000), ("37.25%", 373_000), ("100%", 1_000_000))
+  var request = bench_with("target a: concentration 10 mM, volume 500 uL, tolerance 0%")
+  request.stock.error = units.read_share(error)
+  expect obstacle(request, request.targets[0]) == :needs_tolerance(suggested)
 }
 
 test "equipment that spans every volume is planned for in good time" {

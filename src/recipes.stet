@@ -148,6 +148,11 @@ pub fn best_standard(
   target: Target,
   surplus: Surplus,
 ) -> Standard? {
+  claim if result is some(standard) and surplus is :up_to_double {
+    needed_volume(request.tubes, target) is some(least)
+      and standard.fill.recipe.volume() <= 2 * least
+  }
+
   needed = try needed_volume(request.tubes, target)
   largest = try request.tubes.map(tube => tube.capacity).max()
   limit = match surplus {
@@ -160,7 +165,11 @@ pub fn best_standard(
 
   var best: Standard? = none
   for total in totals_to_try(request.tubes, target, needed, limit) {
+    invariant if best is some(standard) { standard.fill.recipe.volume() <= limit }
+
     each_recipe_near(request.pipettes, total, supply.strength.nominal, wanted, recipe => {
+      invariant if best is some(standard) { standard.fill.recipe.volume() <= limit }
+
       if recipe.volume() > limit or not supply.can_give(recipe) { return }
       strength = recipe.dilute(supply.strength)
       if not strength.is_within(target.tolerance, wanted) { return }
