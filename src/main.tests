@@ -1,5 +1,5 @@
 // These tests run the real main on a simulated machine.
-import server/scenarios { CommandResult, run_command }
+import server/scenarios { CommandResult, run_command, start_command }
 
 const bench = """
   stock: concentration 10 mM, dead volume 5 uL, sold by 10 uL
@@ -79,6 +79,19 @@ test "targets that aren't met are explained, and use no stock" with scenarios {
 
   with_tool(() => {
     expect run_command("", input: input) == CommandResult { exit_code: 1, stdout }
+  })
+}
+
+test "one unmet target among met ones is enough to exit with 1" with scenarios {
+  input = "{direct}\ntarget strong: concentration 11 mM, volume 1 mL, tolerance 3%"
+  with_tool(() => { expect run_command("", input: input).exit_code == 1 })
+}
+
+test "a sheet that can't be written isn't reported as done" with scenarios {
+  with_tool(() => {
+    process = start_command("direct", has_piped_output: true)
+    process.close_output()
+    expect process.wait_for_exit(5s) == 3
   })
 }
 

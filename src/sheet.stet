@@ -55,6 +55,13 @@ fn tube_labels(plan: Plan) -> List<Text> {
 // Returns the steps' positions, with the intermediates first and then the standards in the
 // request's order. Nothing is drawn from a standard, so each source is still made before it's used.
 fn bench_order(plan: Plan) -> List<Int> {
+  claim is_permutation(result, range_list(0, plan.steps.size))
+  claim every position, at in result {
+    every other, from in result {
+      if plan.steps[at].source is :step(source) and source == from { other < position }
+    }
+  }
+
   List.filled_by(plan.steps.size, at => at).sorted_by(at => plan.steps[at].target else -1)
 }
 
@@ -127,17 +134,35 @@ fn widened(strength: Strength, digits: Int) -> (i128, i128) {
 }
 
 // Uses more digits if rounding would make a met target's range seem to be out of tolerance.
-fn standard_range_text(strength: Strength, target: Target) -> Text {
+fn shown_range(strength: Strength, target: Target) -> (i128, i128) {
+  claim result.0 <= strength.low and result.1 >= strength.high
+  claim result.0 * hundred_percent >= target.concentration * (hundred_percent - target.tolerance)
+  claim result.1 * hundred_percent <= target.concentration * (hundred_percent + target.tolerance)
+
   allowed = target.concentration * target.tolerance / hundred_percent
   var digits = shown_digits
   loop {
     (low, high) = widened(strength, digits)
     if target.concentration - low <= allowed and high - target.concentration <= allowed {
-      return "{target.unit.show(low)} to {target.unit.show(high)}"
+      return (low, high)
     }
 
     digits += 1
   }
+}
+
+fn standard_range_text(strength: Strength, target: Target) -> Text {
+  (low, high) = shown_range(strength, target)
+  "{target.unit.show(low)} to {target.unit.show(high)}"
+}
+
+// Rounds a standard's usable volume down, but never so that it seems less than was asked for.
+fn shown_volume(plan: Plan, at: Size, target: Target) -> i128 {
+  spec step = plan.steps[at]
+  proved require at < plan.steps.size and plans.satisfies(step, plan.strengths[at], target)
+  claim target.volume <= result <= step.recipe.least() - step.tube.dead_volume
+
+  max(rounded(plan.spare(at), shown_digits, :down), target.volume)
 }
 
 fn targets_section(plan: Plan) -> Text {
@@ -150,10 +175,7 @@ fn targets_section(plan: Plan) -> Text {
       if plan.standard_for(index) is some(at) {
         strength = plan.strengths[at]
         nominal = target.unit.show(rounded(strength.nominal, shown_digits, :half_up))
-
-        // Rounding mustn't make it seem that there's less than was asked for.
-        usable = max(rounded(plan.spare(at), shown_digits, :down), target.volume)
-        volume = "at least {volume_text(usable)}"
+        volume = "at least {volume_text(shown_volume(plan, at, target))}"
         [target.name, wanted, nominal, standard_range_text(strength, target), volume, "met"]
       } else {
         [target.name, wanted, "-", "-", "-", "NOT MET"]

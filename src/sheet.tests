@@ -15,6 +15,9 @@ test "a range is rounded outward, but not out of tolerance" {
 
   // The tolerance ends at 1.24634 pM.
   expect shown(1_230_000, 1_246_210, 1_234_000) == "1.23 pM to 1.2463 pM"
+
+  // It starts at 1.22166 pM.
+  expect shown(1_221_790, 1_240_000, 1_234_000) == "1.2217 pM to 1.24 pM"
 }
 
 test "any equipment at all gets a sheet" (
