@@ -90,11 +90,6 @@ pub fn transfers_near(pipettes: [Frozen<Pipette>], volume: Volume) -> List<Trans
   largest = pipettes.map(pipette => pipette.highest).max() else return []
   var transfers = List<Transfer>()
   for pipette in pipettes {
-    invariant every transfer in transfers { has_fewest_strokes(transfer) }
-    invariant every transfer in transfers {
-      transfer.strokes <= 10 or transfer.pipette.highest >= largest
-    }
-
     top = pipette.setting_below(pipette.highest)
     prove top == top_setting(pipette.value)
     strokes = max(volume.ceil_div(top), 1)

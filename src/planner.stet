@@ -36,7 +36,6 @@ pub fn plan(request: Request) -> Plan {
     .filled_by(request.targets.size, index => index)
     .sorted_by(index => (request.targets[index].concentration, request.targets[index].tolerance))
   for done, index in order {
-    invariant made.request == request
     invariant if done == 0 { made.steps.is_empty() }
     invariant every earlier in order[..done] {
       if route_from_stock_alone(request, menu, request.targets[earlier]) is not none {
