@@ -18,7 +18,7 @@
 - Targets are planned from the weakest to the strongest. Each takes as few new intermediates as can be found, then the least stock, and then a balance of little liquid, few strokes and a narrow range.
 - An intermediate that has enough to spare is used before the stock is. Nothing is ever drawn from a standard.
 - A standard is made at up to twice the volume that's needed. More is made only if no chain of intermediates is found that avoids it.
-- A target that's met by itself is also met among others, and so is one that's given the suggested tolerance.
+- A target that's met by itself is also met among others, and so is one that's given the suggested tolerance. One that's met only through another target's intermediate can be lost when that target changes.
 - Each liquid goes in with one pipette at one setting, in as few strokes as that pipette allows. Only the largest pipette is used for more than ten strokes.
 - There's no limit on tubes of any size, or on diluent. The stock is taken to come in one vial, so its dead volume counts once.
 - A target that's stronger than the stock's label is met by undiluted stock if that's within its tolerance.

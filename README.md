@@ -39,7 +39,7 @@ A target that isn't met gets no steps and uses no stock. The sheet says why, and
 
 The guarantees assume that the stock and every stroke are within the errors that you gave, that tubes are mixed well, that volumes add up, and that no dye is lost or carried over.
 
-**Proved** (src/guarantees.stet), whatever the pipettes deliver within those errors:
+**Proved** (src/guarantees.stet), whatever the pipettes deliver within those errors, to the picoliter:
 - Every transfer is a volume that its pipette can be set to.
 - The real concentration in each tube is inside the range that's worked out for it.
 - The order covers all that's drawn from the stock, and its dead volume.
@@ -49,6 +49,17 @@ The guarantees assume that the stock and every stroke are within the errors that
 - No tube overflows, or gives more than it holds above its dead volume.
 - A target is met only if its whole range is within tolerance, and its whole volume is there to use.
 
+**Proved about the search,** as long as it finishes without stopping the program (src/proofs/planner.stet):
+- A target that's met by itself is met among any others, with the same stock, pipettes and tubes. So is one that's given its suggested tolerance. That the search meets any target at all is only tested.
+
+**Proved of one function each.** That the rest of the program uses these answers properly is only tested.
+- A request is accepted only if every target is in the stock's kind of unit.
+- The transfers that the search chooses from have no more strokes than their pipette needs, and only the largest pipette has more than ten.
+- The first search for a standard makes at most twice the volume that's needed.
+- The bench order has each tube once, and before anything that's drawn from it.
+- Rounding for the sheet never narrows a range, takes a met target's range out of tolerance, or overstates a standard's volume.
+
 **Only tested:**
-- Reading the request and writing the sheet. test/replay.py follows the printed sheets for 400 made-up labs in exact fractions, and checks all of the above again.
-- Finding a plan. The search isn't exhaustive, so it can miss a target that's only just possible, and another plan may use less stock.
+- Reading numbers and units. The proofs start from the numbers as they were read. Each unit's size is compared with what its SI prefixes say.
+- Writing the sheet's text, and the exit codes. test/replay.py writes requests for 400 made-up labs in every unit, and follows the printed sheets in exact fractions. It checks the settings, strokes, volumes, ranges, tree and order again, and tries each suggested tolerance.
+- Finding a plan, and choosing among plans. The search isn't exhaustive, so it can miss a target that's only just possible, and another plan may use less stock.
