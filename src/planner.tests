@@ -78,6 +78,31 @@ test "an exact pipette can fill a tube to its capacity" {
   expect is_all_met(plan(request))
 }
 
+// The bench's microtube has the same capacity, and a dead volume of 10 µL.
+const vial = "tube vial: capacity 1.5 mL, dead volume 200 uL"
+
+test "a tube that's listed first doesn't hide one with less dead volume" {
+  var request = bench_with("{vial}\ntarget a: concentration 1 mM, volume 1.3 mL, tolerance 5%")
+  request.tubes.reverse()
+  expect is_all_met(plan(request))
+}
+
+test "no stock is spent on the dead volume of a tube that needn't be used" {
+  var request = bench_with("""
+    {each(vial, "tube well: capacity 300 uL, dead volume 100 uL")}
+    target a: concentration 5 mM, volume 20 uL, tolerance 5%
+    """)
+  request.tubes.reverse()
+  made = plan(request)
+  expect is_all_met(made) and made.stock_drawn < ul("16")
+}
+
+test "an intermediate goes in a larger tube if the smallest would keep too much of it" {
+  line = "target a: concentration 10 uM, volume 1.3 mL, tolerance 6%"
+  with_cuvette = bench_with("{line}\ntube cuvette: capacity 1 mL, dead volume 300 uL")
+  expect plan(with_cuvette).stock_drawn == plan(bench_with(line)).stock_drawn
+}
+
 test "another intermediate is made when one runs out" {
   expect intermediate_count(plan_for(List.filled(40, "2 uM"), "10%")) > 1
 }
