@@ -38,3 +38,18 @@ pub fn bench_with(lines: Str) -> Request {
     """
   Request.parse("{bench}\n{lines}") catch e { panic("{e.message}") }
 }
+
+// Tubes to add to that bench. There are few sizes, so that they often tie, and a smaller tube often
+// has the larger dead volume.
+pub data Rack { tubes: List<(Capacity, DeadVolume)> } where tubes.size <= 3
+pub type Capacity = Int where 1 <= it <= 4    // in half milliliters
+pub type DeadVolume = Int where 0 <= it <= 4  // in hundreds of microliters
+
+pub fn Rack.lines(self) -> Text {
+  var lines = ""
+  for index, (capacity, dead) in @tubes {
+    lines.add("tube {index}: capacity {500 * capacity} uL, dead volume {100 * dead} uL\n")
+  }
+
+  lines
+}

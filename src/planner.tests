@@ -1,4 +1,4 @@
-import ./fixtures { bench_with, ul }
+import ./fixtures { Rack, bench_with, ul }
 
 fn intermediate_count(made: Plan) -> Int { made.steps.count(step => step.target is none) }
 
@@ -137,6 +137,13 @@ test "a target that's met by itself is met among others" (wishes: Wishes) {
   for at, step in together.steps {
     expect step.target is not none or together.steps.any(later => later.source == :step(at))
   }
+}
+
+test "the order of the tubes doesn't change what's made" (rack: Rack, wish: Wish) {
+  request = bench_with("{rack.lines()}{wish.line(0)}")
+  reversed = Request { ..request, tubes: request.tubes.reversed() }
+  expect plan(request).steps.map(step => (step.recipe, step.tube.capacity, step.tube.dead_volume))
+    == plan(reversed).steps.map(step => (step.recipe, step.tube.capacity, step.tube.dead_volume))
 }
 
 // Here a chain from the weaker target's intermediate looks like the stock's chain that the stronger

@@ -149,8 +149,11 @@ pub fn best_standard(
   surplus: Surplus,
 ) -> Standard? {
   claim if result is some(standard) and surplus is :up_to_double {
-    needed_volume(request.tubes, target) is some(least)
-      and standard.fill.recipe.volume() <= 2 * least
+    every tube in request.tubes {
+      if target.volume + tube.dead_volume <= tube.capacity {
+        standard.fill.recipe.volume() <= 2 * (target.volume + tube.dead_volume)
+      }
+    }
   }
 
   needed = try needed_volume(request.tubes, target)

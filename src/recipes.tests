@@ -1,4 +1,4 @@
-import ./fixtures { bench_with, ul }
+import ./fixtures { Rack, bench_with, ul }
 
 fn strokes_of(transfer: Transfer?) -> Text {
   made = transfer else return "nothing"
@@ -42,6 +42,28 @@ test "a tube can be filled almost to the brim, and after that the next size is u
   expect found("target a: concentration 0 M, volume 1460 uL, tolerance 1%") == "none"
   expect found("target a: concentration 0 M, volume 1460 uL, tolerance 1%\ntube big: capacity 5 mL")
     == "nothing + 2 x 738 µL in big"
+}
+
+type Micromolar = Int where 0 <= it <= 10_000
+type Microliters = Int where 1 <= it <= 2000
+type Percent = Int where 2 <= it <= 10
+
+test "having other tubes never loses a standard, or makes it harder" (
+  rack: Rack,
+  wanted: Micromolar,
+  volume: Microliters,
+  tolerance: Percent,
+) {
+  line = "target a: concentration {wanted} uM, volume {volume} uL, tolerance {tolerance}%"
+  request = bench_with("{rack.lines()}{line}")
+  supply = Supply { strength: request.stock.strength(), spare: none }
+  target = request.targets[0]
+  with_all = best_standard(request, supply, target, :any_that_fits)
+  for tube in request.tubes {
+    only = Request { ..request, tubes: [tube] }
+    with_one = best_standard(only, supply, target, :any_that_fits) else continue
+    expect with_all is some(standard) and standard.effort <= with_one.effort
+  }
 }
 
 test "a source is ruled out if it's too strong, too weak, too low or too uncertain" {
