@@ -20,6 +20,7 @@
 - A standard is made at up to twice the volume that's needed. More is made only if no chain of intermediates is found that avoids it.
 - A target that's met by itself is also met among others, and so is one that's given the suggested tolerance. One that's met only through another target's intermediate can be lost when that target changes.
 - Each liquid goes in with one pipette at one setting, in as few strokes as that pipette allows. Only the largest pipette is used for more than ten strokes.
+- A standard goes in the smallest tube that suits its recipe, and "the volume that's needed" includes the least dead volume of any tube that holds it. A larger tube is used if it saves enough liquid. The order of the tube lines doesn't matter.
 - There's no limit on tubes of any size, or on diluent. The stock is taken to come in one vial, so its dead volume counts once.
 - A target that's stronger than the stock's label is met by undiluted stock if that's within its tolerance.
 - Ranges are printed to four significant digits, rounded outward, with more if four would seem to pass the tolerance. Settings are printed exactly.

@@ -29,8 +29,8 @@ Add the diluent first. Mix each tube well before going on.
    Add 896 µL of diluent: P1000 set to 896 µL
    Add 23 µL of intermediate 1: P200 set to 23 µL
 6. Make standard D in a new tube (1.5 mL)
-   Add 1.0872 mL of diluent: P200 set to 181.2 µL, 6 times
-   Add 57.2 µL of intermediate 2: P200 set to 57.2 µL
+   Add 1.0572 mL of diluent: P200 set to 176.2 µL, 6 times
+   Add 55.6 µL of intermediate 2: P200 set to 55.6 µL
 7. Make standard blank in a new tube (1.5 mL)
    Add 918 µL of diluent: P1000 set to 918 µL
 
@@ -39,5 +39,5 @@ Target  Wanted      Nominal   Guaranteed range      Usable volume      Status
 A       100 µM ±4%  99.87 µM  97.11 µM to 102.7 µM  at least 900.4 µL  met
 B       5 µM ±5%    4.995 µM  4.816 µM to 5.18 µM   at least 901.4 µL  met
 C       250 nM ±6%  250 nM    237.3 nM to 263.3 nM  at least 902.1 µL  met
-D       10 nM ±6%   9.987 nM  9.405 nM to 10.6 nM   at least 1.126 mL  met
+D       10 nM ±6%   9.983 nM  9.4 nM to 10.6 nM     at least 1.095 mL  met
 blank   0 nM ±0%    0 nM      0 nM to 0 nM          at least 901.4 µL  met

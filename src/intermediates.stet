@@ -46,6 +46,7 @@ pub fn menu(request: Request) -> List<Fill> {
   for pipette in request.pipettes { dye_volumes.push_unique(pipette.lowest) }
   var totals = round_volumes(2 * smallest, largest)
   for tube in request.tubes { totals.push_unique(tube.capacity * 9 / 10) }
+  totals.sort()
 
   var fills = List<Fill>()
   for dye_volume in dye_volumes {
@@ -54,7 +55,7 @@ pub fn menu(request: Request) -> List<Fill> {
       if total < 2 * dye.volume() { continue }
       diluent = best_transfer(request.pipettes, total - dye.volume()) else continue
       if diluent.volume() < dye.volume() { continue }
-      if Fill.of(Recipe { dye, diluent }, request.tubes, smallest) is some(fill) {
+      for fill in recipes.fills_of(Recipe { dye, diluent }, request.tubes, smallest) {
         fills.push_unique(fill)
       }
     }

@@ -97,6 +97,10 @@ test "no stock is spent on the dead volume of a tube that needn't be used" {
   expect is_all_met(made) and made.stock_drawn < ul("16")
 }
 
+test "a far larger tube isn't used just to save a little dead volume" {
+  expect plan_for(["1 mM"], "5%", "tube flask: capacity 50 mL").steps[0].tube.name == "microtube"
+}
+
 test "an intermediate goes in a larger tube if the smallest would keep too much of it" {
   line = "target a: concentration 10 uM, volume 1.3 mL, tolerance 6%"
   with_cuvette = bench_with("{line}\ntube cuvette: capacity 1 mL, dead volume 300 uL")

@@ -14,50 +14,63 @@ pub fn Supply.can_give(self, recipe: Recipe) -> Bool {
 
 pub data Fill { recipe: Recipe, tube: Frozen<Tube> }
 
-// Puts the recipe in the smallest tube that holds it and lets `usable` be pipetted out again.
-pub fn Fill.of(recipe: Recipe, tubes: [Frozen<Tube>], usable: Int) -> Fill? {
+// Puts the recipe in each tube that holds it and lets `usable` be pipetted out again, from the
+// smallest up. A larger tube is left out unless it has less dead volume.
+pub fn fills_of(recipe: Recipe, tubes: [Frozen<Tube>], usable: Int) -> List<Fill> {
+  claim every fill in result { fill.recipe == recipe }
+
   (least, most) = (recipe.least(), recipe.most())
   suitable = tubes.filter(tube => most <= tube.capacity and least - tube.dead_volume >= usable)
-  Fill { recipe, tube: try suitable.min_by(tube => tube.capacity) }
+  var fills = List<Fill>()
+  for tube in suitable.sorted_by(each => (each.capacity, each.dead_volume)) {
+    if fills.all(fill => tube.dead_volume < fill.tube.dead_volume) {
+      fills.push(Fill { recipe, tube })
+    }
+  }
+
+  fills
 }
 
-// Ranks recipes that all work. One more stroke is as bad as making 5% more liquid, and so is a
-// range that reaches 1% farther from the target.
-pub fn effort(recipe: Recipe, relative_miss: F64) -> F64 {
-  F64(recipe.volume()).ln() + 0.05 * F64(recipe.strokes()) + 5.0 * relative_miss
+// Ranks fills that all work. One more stroke is as bad as making 5% more liquid. So is a range that
+// reaches 1% farther from the target, and so is a tube that's about three times as large.
+pub fn Fill.effort(self, relative_miss: F64) -> F64 {
+  F64(@recipe.volume()).ln()
+    + 0.05 * F64(@recipe.strokes())
+    + 5.0 * relative_miss
+    + 0.05 * F64(@tube.capacity).ln()
 }
 
 // How much more of a standard may be made than was asked for.
 pub type Surplus = up_to_double | any_that_fits
 
-// Returns the least that a tube has to be filled with for this target, or none if no tube holds it.
+// Returns the least that any tube has to be filled with for this target, or none if no tube holds
+// it.
 pub fn needed_volume(tubes: [Frozen<Tube>], target: Target) -> Volume? {
   tube = try tubes
     .filter(tube => target.volume + tube.dead_volume <= tube.capacity)
-    .min_by(tube => tube.capacity)
+    .min_by(tube => tube.dead_volume)
   target.volume + tube.dead_volume
 }
 
-// Returns the total volumes to aim at. They're closest together just above what's needed.
-fn totals_to_try(
-  tubes: [Frozen<Tube>],
-  target: Target,
-  needed: Volume,
-  limit: Volume,
-) -> List<Int> {
-  var totals = List<Int>(), total: Int = needed
-  while total <= limit {
-    totals.push(total)
-    total += max(((total - needed) / 2).clamp(needed / 200, total / 6), 1)
-  }
-
-  // When a tube is barely large enough, this is the total that leaves most room for error both
-  // ways.
+// Returns the total volumes to aim at. Each tube has its own, so one tube never hides a recipe that
+// suits another. They're closest together just above what that tube needs.
+fn totals_to_try(tubes: [Frozen<Tube>], target: Target, limit: Volume) -> List<Int> {
+  var totals = List<Int>()
   for tube in tubes {
-    middle = (target.volume + tube.dead_volume + tube.capacity) / 2
+    needed = target.volume + tube.dead_volume
+    var total = needed
+    while total <= min(limit, tube.capacity) {
+      totals.push(total)
+      total += max(((total - needed) / 2).clamp(needed / 200, total / 6), 1)
+    }
+
+    // When a tube is barely large enough, this total leaves most room for error both ways.
+    middle = (needed + tube.capacity) / 2
     if needed <= middle <= limit { totals.push(middle) }
   }
 
+  totals.sort()
+  totals.dedup()
   totals
 }
 
@@ -167,7 +180,7 @@ pub fn best_standard(
   if wanted > 0 and is_hopeless(request.pipettes, supply, target, needed, limit) { return none }
 
   var best: Standard? = none
-  for total in totals_to_try(request.tubes, target, needed, limit) {
+  for total in totals_to_try(request.tubes, target, limit) {
     invariant if best is some(standard) { standard.fill.recipe.volume() <= limit }
 
     each_recipe_near(request.pipettes, total, supply.strength.nominal, wanted, recipe => {
@@ -177,12 +190,10 @@ pub fn best_standard(
       strength = recipe.dilute(supply.strength)
       if not strength.is_within(target.tolerance, wanted) { return }
 
+      fill = fills_of(recipe, request.tubes, target.volume).first() else return
       miss = if wanted == 0 { 0.0 } else { F64(strength.worst_miss(wanted)) / F64(wanted) }
-      score = effort(recipe, miss)
-      if best is some(rival) and rival.effort <= score { return }
-      if Fill.of(recipe, request.tubes, target.volume) is some(fill) {
-        best = Standard { fill, effort: score }
-      }
+      effort = fill.effort(miss)
+      if best is not some(rival) or effort < rival.effort { best = Standard { fill, effort } }
     })
   }
 

@@ -3,7 +3,7 @@
 import ./mixing { Strength }
 import ./plans { Source }
 import ./recipes { Fill, Supply, Surplus }
-import ./requests { Request, Target }
+import ./requests { Request, Target, Tube }
 import ./units { hundred_percent }
 
 // A source, and the new intermediates that are made from it, each from the one before.
@@ -18,18 +18,25 @@ pub data Chain {
 pub data Route { chain: Chain, standard: Fill }
 
 // Chains with the same Likeness can do much the same things, so only the most accurate is followed.
-data Likeness { is_from_stock: Bool, dye_taken: Int, concentration: Int, spare: Int }
+data Likeness {
+  is_from_stock: Bool,
+  dye_taken: Int,
+  concentration: Int,
+  spare: Int,
+  dead_volume: Int,
+}
 
 fn magnitude(amount: F64, classes_per_decade: F64) -> Int {
   ((amount + 1.0).log10() * classes_per_decade).round().to_int() else panic("amounts are finite")
 }
 
-fn likeness(source: Source, dye_taken: F64, supply: Supply) -> Likeness {
+fn likeness(source: Source, dye_taken: F64, supply: Supply, tube: Tube) -> Likeness {
   Likeness {
     is_from_stock: source is :stock,
     dye_taken: magnitude(dye_taken, 3.0),
     concentration: magnitude(F64(supply.strength.nominal), 3.0),
     spare: magnitude(F64(supply.spare else 0), 2.0),
+    dead_volume: tube.dead_volume,
   }
 }
 
@@ -62,7 +69,7 @@ fn lengthen(
         chain.dye_taken
       }
 
-      kind = likeness(chain.source, dye_taken, supply)
+      kind = likeness(chain.source, dye_taken, supply, fill.tube.value)
       if narrowest.get(kind) is some(rival) and rival <= strength.spread() { continue }
       narrowest[kind] = strength.spread()
       longer[kind] = Chain {
@@ -70,7 +77,7 @@ fn lengthen(
         intermediates: chain.intermediates + [fill],
         supply,
         dye_taken,
-        effort: chain.effort + recipes.effort(recipe, 0.0),
+        effort: chain.effort + fill.effort(0.0),
       }
     }
   }
