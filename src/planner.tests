@@ -40,6 +40,18 @@ test "far too much is made if nothing else meets the tolerance" {
   expect intermediate_count(made) == 0 and made.steps[0].tube.name == "flask"
 }
 
+test "a large intermediate isn't made just to keep a standard small" {
+  made = plan(Request.parse("""
+    stock: concentration 10 mM, error 1%
+    pipette P20: range 2 uL to 20 uL, step 0.02 uL, error 0.5% + 0.1 uL
+    pipette P1000: range 100 uL to 1000 uL, step 2 uL, error 0.5% + 2 uL
+    tube vial: capacity 5 mL, dead volume 50 uL
+    target a: concentration 1.05 mM, volume 20 uL, tolerance 3%
+    """))
+  expect is_all_met(made)
+  expect made.stock_drawn < ul("21") and intermediate_count(made) == 0
+}
+
 test "targets share an intermediate, and take no more stock" {
   together = plan_for(["2 uM", "0.5 uM", "1 uM"], "10%")
   expect intermediate_count(together) == 1
