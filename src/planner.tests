@@ -155,6 +155,32 @@ test "a target that's met by itself is met among others" (wishes: Wishes) {
   }
 }
 
+// Small, strong and tight standards, where the pipettes force a choice between surplus and a chain.
+data Portion { micromolar: Micromolar, microliters: FewMicroliters, percent: TightPercent }
+type Micromolar = Int where 20 <= it <= 5000
+type FewMicroliters = Int where 5 <= it <= 100
+type TightPercent = Int where 2 <= it <= 6
+type Portions = List<Portion> where 1 <= it.size <= 3
+
+test "no plan takes more stock than making each standard straight from it" (portions: Portions) {
+  var lines = "tube large: capacity 15 mL, dead volume 100 uL\n"
+  for index, Portion { micromolar, microliters, percent } in portions {
+    lines.add("target {index}: concentration {micromolar} uM, volume {microliters} uL, ")
+    lines.add("tolerance {percent}%\n")
+  }
+
+  request = bench_with(lines)
+  var straight = 0
+  for target in request.targets {
+    standard =
+      recipes.best_standard(request, from_stock(request).supply, target, :any_that_fits) else return
+    straight += standard.fill.recipe.dye_span().most
+  }
+
+  made = plan(request)
+  expect is_all_met(made) and made.stock_drawn <= straight
+}
+
 test "the order of the tubes doesn't change what's made" (rack: Rack, wish: Wish) {
   request = bench_with("{rack.lines()}{wish.line(0)}")
   reversed = Request { ..request, tubes: request.tubes.reversed() }
