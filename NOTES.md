@@ -17,7 +17,7 @@
 - Errors never cancel: every stroke may be off by its whole error, the same way.
 - Targets are planned from the weakest to the strongest. Each takes as few new intermediates as can be found, then the least stock, and then a balance of little liquid, few strokes and a narrow range.
 - An intermediate that has enough to spare is used before the stock is. Nothing is ever drawn from a standard.
-- A standard is made at up to twice the volume that's needed. More is made only if no chain of intermediates is found that avoids it.
+- A standard is made at up to twice the volume that's needed. More is made only if that saves stock, or if no other way is found. A target never takes more stock than the recipe that's found for it straight from the stock.
 - A target that's met by itself is also met among others, and so is one that's given the suggested tolerance. One that's met only through another target's intermediate can be lost when that target changes.
 - Each liquid goes in with one pipette at one setting, in as few strokes as that pipette allows. Only the largest pipette is used for more than ten strokes.
 - A standard goes in the smallest tube that suits its recipe, and "the volume that's needed" includes the least dead volume of any tube that holds it. A larger tube is used if it saves enough liquid. The order of the tube lines doesn't matter.

@@ -79,10 +79,13 @@ fn choose_route(made: Plan, menu: [Fill], target: Target) -> Route? {
   route_from_stock_alone(request, menu, target)
 }
 
+// Keeps the standard small, unless making more of it saves stock.
 fn route_from(request: Request, menu: [Fill], starts: [Chain], target: Target) -> Route? {
   if recipes.needed_volume(request.tubes, target) is none { return none }
-  routes.find(request, menu, starts, target, :up_to_double)
-    else routes.find(request, menu, starts, target, :any_that_fits)
+  small = routes.find(request, menu, starts, target, :up_to_double)
+  if small?.stock_drawn() == 0 { return small }
+  large = routes.find(request, menu, starts, target, :any_that_fits) else return small
+  if small is some(route) and route.stock_drawn() <= large.stock_drawn() { route } else { large }
 }
 
 fn route_from_stock_alone(request: Request, menu: [Fill], target: Target) -> Route? {

@@ -28,7 +28,7 @@ test "an intermediate is added only when a direct transfer can't be measured wel
   expect intermediate_count(plan_for(["10 uM"], "5%")) == 1
 }
 
-test "an intermediate is preferred to making far too much" {
+test "an intermediate is preferred to making far too much, if it takes no more stock" {
   made = plan_for(["1 uM"], "10%", "tube flask: capacity 50 mL")
   expect intermediate_count(made) == 1
   expect made.steps.all(step => step.recipe.volume() <= ul("1500"))

@@ -17,6 +17,12 @@ pub data Chain {
 
 pub data Route { chain: Chain, standard: Fill }
 
+// Returns the most that following the route can take from the stock.
+pub fn Route.stock_drawn(self) -> Int {
+  if @chain.source is not :stock { return 0 }
+  (@chain.intermediates.first() else @standard).recipe.dye_span().most
+}
+
 // Chains with the same Likeness can do much the same things, so only the most accurate is followed.
 data Likeness {
   is_from_stock: Bool,

@@ -1,3 +1,5 @@
+import ./fixtures { bench_with }
+
 fn shown(low: i128, high: i128, wanted: units.Concentration) -> Text {
   target = Target {
     name: "a",
@@ -18,6 +20,24 @@ test "a range is rounded outward, but not out of tolerance" {
 
   // It starts at 1.22166 pM.
   expect shown(1_221_790, 1_240_000, 1_234_000) == "1.2217 pM to 1.24 pM"
+}
+
+test "each level of the tree is drawn under its source" {
+  request = bench_with("""
+    target A: concentration 1 mM, volume 500 uL, tolerance 10%
+    target B: concentration 1 uM, volume 500 uL, tolerance 10%
+    target C: concentration 10 nM, volume 500 uL, tolerance 10%
+    """)
+  expect tree_section(planner.plan(request)) == """
+    TREE
+    stock
+    ├─ intermediate 1: 19.11 µM to 20.91 µM
+    │  ├─ intermediate 2: 1.698 µM to 1.945 µM
+    │  │  └─ standard C
+    │  └─ standard B
+    └─ standard A
+
+    """
 }
 
 test "any equipment at all gets a sheet" (
