@@ -1,6 +1,9 @@
 # Notes
 
 ## Open questions
+- **Does `sold by` mean separate vials?** The order is taken to come in one vial, so its dead volume counts once. With `sold by 25 uL, dead volume 5 uL`, steps that draw 93 µL get an order of 100 µL. If that comes as four vials, only 80 µL can be pipetted out, and the stock runs out. The alternative is to count a dead volume for each vial.
+- **Should a smaller pipette ever be used for more than ten strokes?** It isn't, so listing one more pipette, which is larger and coarser, can lose a target or take far more stock. The alternative is to allow long runs of strokes where they meet a target or save stock.
+- **Should the least stock come before everything else?** It doesn't: fewer intermediates come first, and a standard's own recipe is a balance. Strictly least stock would save under 1% on those recipes, with a tenth more strokes and some standards at the weak end of their tolerance.
 - **Should a standard that can't be kept within tolerance be made anyway?** SPEC.md doesn't say. The stock is expensive, so such a target is marked not met, gets no steps and adds nothing to the order.
 - **Where do a pipette's steps start?** They're counted from the bottom of its range, so 0.5 to 10 µL in steps of 0.2 µL gives 0.5, 0.7, 0.9 and so on.
 - **Is a pipette's error a limit or a standard deviation?** A guarantee needs a limit, so it's taken as the most that any one stroke can be off, in either direction.
@@ -15,13 +18,13 @@
 
 ## Other rules
 - Errors never cancel: every stroke may be off by its whole error, the same way.
-- Targets are planned from the weakest to the strongest. Each takes as few new intermediates as can be found, then the least stock, and then a balance of little liquid, few strokes and a narrow range.
+- Targets are planned from the weakest to the strongest. Each takes as few new intermediates as can be found, and then the chain of them that takes the least stock. The standard's own recipe is a balance of little liquid, few strokes, a narrow range and a small tube, even where it's made straight from the stock.
 - An intermediate that has enough to spare is used before the stock is. Nothing is ever drawn from a standard.
 - A standard is made at up to twice the volume that's needed. More is made only if that saves stock, or if no other way is found. A target never takes more stock than the recipe that's found for it straight from the stock.
 - A target that's met by itself is also met among others, and so is one that's given the suggested tolerance. One that's met only through another target's intermediate can be lost when that target changes.
 - Each liquid goes in with one pipette at one setting, in as few strokes as that pipette allows. Only the largest pipette is used for more than ten strokes.
 - A standard goes in the smallest tube that suits its recipe, and "the volume that's needed" includes the least dead volume of any tube that holds it. A larger tube is used if it saves enough liquid. The order of the tube lines doesn't matter.
-- There's no limit on tubes of any size, or on diluent. The stock is taken to come in one vial, so its dead volume counts once.
+- There's no limit on tubes of any size, or on diluent.
 - A target that's stronger than the stock's label is met by undiluted stock if that's within its tolerance.
 - Ranges are printed to four significant digits, rounded outward, with more if four would seem to pass the tolerance. Settings are printed exactly.
 - A number is refused, and never rounded, if it's finer than 0.001 nL, 0.0001%, 10⁻¹⁸ M or g/L, or 10⁻¹⁵x, or above 1,000 L, 100%, 10,000 M or g/L, or 10,000,000x.

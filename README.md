@@ -22,7 +22,7 @@ Write one stock line, and a line for each pipette, tube size and target, in any 
 | stock | concentration | What the label says. The stock's name is optional. |
 | | error | How far off the label may be. Without it, the label is taken as exact. |
 | | dead volume | What a pipette can't get out of the vial. Without it, 0. |
-| | sold by | The order is rounded up to a multiple of this. Without it, 1 µL. |
+| | sold by | The order is rounded up to a multiple of this. Without it, 1 µL. If the order comes in several vials, give their total dead volume. |
 | pipette | range, step | Its settings. A fixed pipette has one volume, as in `range 50 uL`, and needs no step. |
 | | error | The most that one stroke can be off: a percentage of the setting, a volume, or both. |
 | tube | capacity | The most that may go in. Give less than the brim if you need room to mix. |
@@ -37,7 +37,7 @@ A target that isn't met gets no steps and uses no stock. The sheet says why, and
 
 ## How sure it is
 
-The guarantees assume that the stock and every stroke are within the errors that you gave, that tubes are mixed well, that volumes add up, and that no dye is lost or carried over.
+The guarantees assume that the stock and every stroke are within the errors that you gave, that the stock comes in one vial, that tubes are mixed well, that volumes add up, and that no dye is lost or carried over.
 
 **Proved** (src/guarantees.stet), whatever the pipettes deliver within those errors, to the picoliter:
 - Every transfer is a volume that its pipette can be set to.
@@ -55,11 +55,11 @@ The guarantees assume that the stock and every stroke are within the errors that
 **Proved of one function each.** That the rest of the program uses these answers properly is only tested.
 - A request is accepted only if every target is in the stock's kind of unit.
 - The transfers that the search chooses from have no more strokes than their pipette needs, and only the largest pipette has more than ten.
-- The first search for a standard makes at most twice the volume that's needed.
+- The search that keeps a standard small makes at most twice what's needed, which is your volume plus the tube's dead volume. A second search makes more, if that saves stock or is the only way.
 - The bench order has each tube once, and before anything that's drawn from it.
 - Rounding for the sheet never narrows a range, takes a met target's range out of tolerance, or overstates a standard's volume.
 
 **Only tested:**
 - Reading numbers and units. The proofs start from the numbers as they were read. Each unit's size is compared with what its SI prefixes say.
 - Writing the sheet's text, and the exit codes. test/replay.py writes requests for 400 made-up labs in every unit, and follows the printed sheets in exact fractions. It checks the settings, strokes, volumes, ranges, tree and order again, and tries each suggested tolerance.
-- Finding a plan, and choosing among plans. The search isn't exhaustive, so it can miss a target that's only just possible, and another plan may use less stock.
+- Finding a plan, and choosing among plans. The tests check that the order of the tubes doesn't matter, that another tube never loses a standard that can be made in one step, and that a plan takes no more stock than making each standard straight from it. The search isn't exhaustive. It can miss a target that's only just possible, or take several times the stock for one. It also never uses two pipettes for one liquid, or any but the largest for more than ten strokes.
