@@ -184,8 +184,6 @@ pub fn best_standard(
     invariant if best is some(standard) { standard.fill.recipe.volume() <= limit }
 
     each_recipe_near(request.pipettes, total, supply.strength.nominal, wanted, recipe => {
-      invariant if best is some(standard) { standard.fill.recipe.volume() <= limit }
-
       if recipe.volume() > limit or not supply.can_give(recipe) { return }
       strength = recipe.dilute(supply.strength)
       if not strength.is_within(target.tolerance, wanted) { return }
