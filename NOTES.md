@@ -3,7 +3,7 @@
 ## Open questions
 - **Does `sold by` mean separate vials?** The order is taken to come in one vial, so its dead volume counts once. With `sold by 25 uL, dead volume 5 uL`, steps that draw 93 µL get an order of 100 µL. If that comes as four vials, only 80 µL can be pipetted out, and the stock runs out. The alternative is to count a dead volume for each vial.
 - **Should a smaller pipette ever be used for more than ten strokes?** It isn't, so listing one more pipette, which is larger and coarser, can lose a target or take far more stock. The alternative is to allow long runs of strokes where they meet a target or save stock.
-- **Should the least stock come before everything else?** It doesn't: fewer intermediates come first, and a standard's own recipe is a balance. Strictly least stock would save under 1% on those recipes, with a tenth more strokes and some standards at the weak end of their tolerance.
+- **Should the least stock come before everything else?** It doesn't: fewer intermediates come first, and a standard's own recipe is a balance. Strictly least stock would save under 1% on average, with a tenth more strokes and some standards at the weak end of their tolerance.
 - **Should a standard that can't be kept within tolerance be made anyway?** SPEC.md doesn't say. The stock is expensive, so such a target is marked not met, gets no steps and adds nothing to the order.
 - **Where do a pipette's steps start?** They're counted from the bottom of its range, so 0.5 to 10 µL in steps of 0.2 µL gives 0.5, 0.7, 0.9 and so on.
 - **Is a pipette's error a limit or a standard deviation?** A guarantee needs a limit, so it's taken as the most that any one stroke can be off, in either direction.
