@@ -117,3 +117,73 @@ test "the example gets its sheet, with a tree of intermediates" with scenarios {
     expect run_command("", input: example) == CommandResult { stdout: example_sheet.utf8_lossy() }
   })
 }
+
+// With one fixed pipette, this can only be made from a stroke of each liquid.
+fn half_strength(stock_parts: Str, pipette: Str, capacity: Int, volume: Int) -> Text {
+  """
+    stock: concentration 10 mM, {stock_parts}
+    pipette F: {pipette}
+    tube T: capacity {capacity} uL
+    target A: concentration 5 mM, volume {volume} uL, tolerance 2%
+    """
+}
+
+const vials = "dead volume 5 uL, sold by 25 uL"
+const carry_over = "When a vial has too little for a stroke, pipette what's left into the next."
+
+fn order_lines(input: Str) -> Text {
+  run_command("", input: input).stdout.cut_text("\n\n").0.lines()[2..].join("\n")
+}
+
+test "each vial keeps its own dead volume" with scenarios {
+  input = half_strength(vials, "range 90 uL, error 1%", 190, 170)
+  stdout = """
+    STOCK
+    10 mM (taken as exact)
+    Order 125 µL (5 vials of 25 µL). The steps draw at most 90.9 µL, and 5 µL in each vial is dead volume.
+    {carry_over}
+
+    STEPS
+    Add the diluent first. Mix each tube well before going on.
+    1. Make standard A in a new tube (T)
+       Add 90 µL of diluent: F set to 90 µL
+       Add 90 µL of stock: F set to 90 µL
+
+    TARGETS
+    Target  Wanted    Nominal  Guaranteed range    Usable volume      Status
+    A       5 mM ±2%  5 mM     4.95 mM to 5.05 mM  at least 178.2 µL  met
+
+    """
+
+  with_tool(() => {
+    expect run_command("", input: input) == CommandResult { stdout }
+  })
+}
+
+test "vials that give exactly enough aren't joined by another" with scenarios {
+  with_tool(() => {
+    expect order_lines(half_strength(vials, "range 80 uL, error 0%", 170, 150)) == """
+      Order 100 µL (4 vials of 25 µL). The steps draw at most 80 µL, and 5 µL in each vial is dead volume.
+      {carry_over}
+      """
+    expect order_lines(half_strength(vials, "range 20 uL, error 0%", 50, 35))
+      == "Order 25 µL. The steps draw at most 20 µL, and 5 µL is dead volume."
+  })
+}
+
+test "the order mentions a dead volume or vials only if the stock has them" with scenarios {
+  with_tool(() => {
+    expect order_lines(half_strength("sold by 25 uL", "range 90 uL, error 1%", 190, 170))
+      == "Order 100 µL (4 vials of 25 µL). The steps draw at most 90.9 µL.\n{carry_over}"
+    expect order_lines(half_strength("dead volume 5 uL", "range 90 uL, error 1%", 190, 170))
+      == "Order 96 µL. The steps draw at most 90.9 µL, and 5 µL is dead volume."
+  })
+}
+
+test "a stock whose vials give nothing is refused" with scenarios {
+  stock_parts = "dead volume {each(25, 26)} uL, sold by 25 uL"
+  with_tool(() => {
+    expect run_command("", input: half_strength(stock_parts, "range 90 uL, error 1%", 190, 170))
+      == refused("line 1: the dead volume has to be less than the vial that it's sold by")
+  })
+}
