@@ -150,6 +150,8 @@ pub fn Plan.standard_for(self, index: Size) -> Size? {
   @steps.find_where(step => step.target == index)
 }
 
+const microliter = 1_000_000
+
 // Returns the volume to buy, in picoliters.
 pub fn Plan.stock_order(self) -> i128 {
   claim never panics
@@ -159,12 +161,12 @@ pub fn Plan.stock_order(self) -> i128 {
   claim if drawn == 0 {
     result == 0
   } else {
-    0 <= result - (drawn + stock.dead_volume) < stock.sold_by
+    0 <= result - (drawn + stock.dead_volume) < (stock.sold_by else microliter)
   }
 
-  claim result % stock.sold_by == 0
+  claim result % (stock.sold_by else microliter) == 0
 
   if @stock_drawn == 0 { return 0 }
-  sold_by = @request.stock.sold_by
+  sold_by = @request.stock.sold_by else microliter
   (@stock_drawn + @request.stock.dead_volume + sold_by - 1) / sold_by * sold_by
 }

@@ -12,7 +12,7 @@ pub data Stock {
   unit: Unit,
   error: Share,
   dead_volume: Volume,
-  sold_by: PositiveVolume,
+  sold_by: PositiveVolume?,  // the size of one vial
 }
 
 pub fn Stock.strength(self) -> Strength { Strength.labeled(@concentration, @error) }
@@ -34,8 +34,6 @@ pub data Request {
   targets: List<Target>,
 }
 
-const microliter = 1_000_000
-
 fn read_stock(entry: Entry) -> Stock {
   (concentration, unit) = entry.required("concentration", units.read_concentration)
   if concentration == 0 { fail mistake("the stock's concentration can't be zero") }
@@ -45,7 +43,7 @@ fn read_stock(entry: Entry) -> Stock {
     unit,
     error: entry.optional("error", units.read_share) else 0,
     dead_volume: entry.optional("dead volume", units.read_volume) else 0,
-    sold_by: entry.optional("sold by", positive_volume) else microliter,
+    sold_by: entry.optional("sold by", positive_volume),
   }
 }
 

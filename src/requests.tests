@@ -20,7 +20,7 @@ test "a request is read, with defaults for what's left out" {
   request = Request.parse(each(small, "\u{feff}{small.replace("\n", "\r\n")}"))
   expect request.pipettes == [p20()]
   expect request.tubes[0].value == Tube { name: "1.5 mL", capacity: ul("1500"), dead_volume: 0 }
-  expect (request.stock.error, request.stock.dead_volume, request.stock.sold_by) == (0, 0, ul("1"))
+  expect (request.stock.error, request.stock.dead_volume, request.stock.sold_by) == (0, 0, none)
   expect request.targets == [
     Target {
       name: "low 1",
