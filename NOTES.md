@@ -1,7 +1,6 @@
 # Notes
 
 ## Open questions
-- **Does `sold by` mean separate vials?** The order is taken to come in one vial, so its dead volume counts once. With `sold by 25 uL, dead volume 5 uL`, steps that draw 93 µL get an order of 100 µL. If that comes as four vials, only 80 µL can be pipetted out, and the stock runs out. The alternative is to count a dead volume for each vial.
 - **Should a smaller pipette ever be used for more than ten strokes?** It isn't, so listing one more pipette, which is larger and coarser, can lose a target or take far more stock. The alternative is to allow long runs of strokes where they meet a target or save stock.
 - **Should the least stock come before everything else?** It doesn't: fewer intermediates come first, and a standard's own recipe is a balance. Strictly least stock would save under 1% on average, with a tenth more strokes and some standards at the weak end of their tolerance.
 - **Should a standard that can't be kept within tolerance be made anyway?** SPEC.md doesn't say. The stock is expensive, so such a target is marked not met, gets no steps and adds nothing to the order.
@@ -14,7 +13,7 @@
 3. No tube is asked for more than it holds, even if it was filled short and every stroke takes too much.
 4. The real concentration in each tube is inside the range that's printed for it.
 5. A target is marked met only if its whole range is within tolerance, and I get all the volume that I asked for.
-6. The stock that I order doesn't run out.
+6. The stock that I order doesn't run out. What I can pipette out of its vials covers all that the steps can draw, and one vial fewer wouldn't.
 
 ## Other rules
 - Errors never cancel: every stroke may be off by its whole error, the same way.

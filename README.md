@@ -21,8 +21,8 @@ Write one stock line, and a line for each pipette, tube size and target, in any 
 |-|-|-|
 | stock | concentration | What the label says. The stock's name is optional. |
 | | error | How far off the label may be. Without it, the label is taken as exact. |
-| | dead volume | What a pipette can't get out of the vial. Without it, 0. |
-| | sold by | The order is rounded up to a multiple of this. Without it, 1 µL. If the order comes in several vials, give their total dead volume. |
+| | dead volume | What a pipette can't get out of each vial. Without it, 0. |
+| | sold by | The size of one vial, which has to be more than the dead volume. The order is the fewest vials that cover the most that the steps can draw. Without it, the order is one container, rounded up to 1 µL. |
 | pipette | range, step | Its settings. A fixed pipette has one volume, as in `range 50 uL`, and needs no step. |
 | | error | The most that one stroke can be off: a percentage of the setting, a volume, or both. |
 | tube | capacity | The most that may go in. Give less than the brim if you need room to mix. |
@@ -37,12 +37,12 @@ A target that isn't met gets no steps and uses no stock. The sheet says why, and
 
 ## How sure it is
 
-The guarantees assume that the stock and every stroke are within the errors that you gave, that the stock comes in one vial, that tubes are mixed well, that volumes add up, and that no dye is lost or carried over.
+The guarantees assume that the stock and every stroke are within the errors that you gave, that tubes are mixed well, that volumes add up, and that no dye is lost or strays from tube to tube. When a vial has too little for a stroke, you pipette what's left into the next, and a vial is assumed to have room for what's carried over.
 
 **Proved** (src/guarantees.stet), whatever the pipettes deliver within those errors, to the picoliter:
 - Every transfer is a volume that its pipette can be set to.
 - The real concentration in each tube is inside the range that's worked out for it.
-- The order covers all that's drawn from the stock, and its dead volume.
+- The order covers all that's drawn from the stock, with a dead volume left in each vial. One vial fewer wouldn't cover the most that can be drawn.
 
 **Checked on every step** as it's added to the plan. A step that failed would stop the program before it printed anything. It's proved that the check is enough for these:
 - Only your own pipettes and tubes are used.

@@ -3,8 +3,7 @@
 
 import ./mixing { allows, covers }
 import ./pipettes
-import ./plans { Plan, Step }
-import ./requests { Stock }
+import ./plans { Order, Plan, Step }
 import ./units { hundred_percent }
 
 // What really went into one tube, in picoliters.
@@ -111,22 +110,20 @@ pub proof fn no_tube_overflows_or_runs_dry(plan: Plan, pours: [Pour], at: Size) 
   claim filled - really_drawn(plan.steps, pours, :step(at), plan.steps.size) >= tube.dead_volume
 }
 
-// What can be pipetted out of an order. A stock that isn't sold by the vial comes in one container.
-spec fn obtainable(stock: Stock, order: Int) -> Int {
-  containers = if stock.sold_by is some(vial) { order.ceil_div(vial) } else { 1 }
-  max(order - containers * stock.dead_volume, 0)
-}
-
+// A dead volume stays behind in each vial.
 pub proof fn stock_never_runs_out(plan: Plan, pours: [Pour]) {
   require could_happen(plan.steps, pours)
 
   spec drawn = really_drawn(plan.steps, pours, :stock, plan.steps.size)
-  claim obtainable(plan.request.stock, plan.stock_order()) >= drawn
+  claim if drawn > 0 {
+    plan.stock_order() is some(Order { vials, vial_size })
+      and vials * vial_size - drawn >= vials * plan.request.stock.dead_volume
+  }
 }
 
 pub proof fn one_vial_fewer_could_run_out(plan: Plan) {
-  spec stock = plan.request.stock
-  claim if stock.sold_by is some(vial) and plan.stock_order() > 0 {
-    obtainable(stock, plan.stock_order() - vial) < plans.most_drawn(plan.steps, :stock)
+  spec drawn = plans.most_drawn(plan.steps, :stock)
+  claim if plan.stock_order() is some(Order { vials, vial_size }) {
+    (vials - 1) * vial_size - drawn < (vials - 1) * plan.request.stock.dead_volume
   }
 }

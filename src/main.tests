@@ -23,7 +23,8 @@ test "a request in a file or on standard input gets a sheet" with scenarios {
   stdout = """
     STOCK
     10 mM (taken as exact)
-    Order 20 µL. The steps draw at most 10.3722 µL, and 5 µL is dead volume.
+    Order 30 µL (3 vials of 10 µL). The steps draw at most 10.3722 µL, and 5 µL in each vial is dead volume.
+    {carry_over}
 
     STEPS
     Add the diluent first. Mix each tube well before going on.

@@ -152,21 +152,33 @@ pub fn Plan.standard_for(self, index: Size) -> Size? {
 
 const microliter = 1_000_000
 
-// Returns the volume to buy, in picoliters.
-pub fn Plan.stock_order(self) -> i128 {
+// What to buy. A stock with no `sold_by` comes in one vial, of any whole number of microliters.
+pub data Order { vials: i128, vial_size: i128 }
+
+// Returns none if no stock is needed.
+pub fn Plan.stock_order(self) -> Order? {
   claim never panics
 
   spec stock = @request.stock
   spec drawn = most_drawn(@steps, :stock)
-  claim if drawn == 0 {
-    result == 0
-  } else {
-    0 <= result - (drawn + stock.dead_volume) < (stock.sold_by else microliter)
+  claim (result is none) == (drawn == 0)
+  claim if result is some(order) {
+    match stock.sold_by {
+      some(size) => order.vial_size == size
+      none => order.vials == 1
+        and order.vial_size % microliter == 0
+        and 0 <= order.vial_size - (drawn + stock.dead_volume) < microliter
+    }
   }
 
-  claim result % (stock.sold_by else microliter) == 0
+  if @stock_drawn == 0 { return none }
+  dead_volume = @request.stock.dead_volume
+  if @request.stock.sold_by is some(vial_size) {
+    return Order { vials: portions_to_cover(@stock_drawn, vial_size - dead_volume), vial_size }
+  }
 
-  if @stock_drawn == 0 { return 0 }
-  sold_by = @request.stock.sold_by else microliter
-  (@stock_drawn + @request.stock.dead_volume + sold_by - 1) / sold_by * sold_by
+  microliters = portions_to_cover(@stock_drawn + dead_volume, microliter)
+  Order { vials: 1, vial_size: microliters * microliter }
 }
+
+fn portions_to_cover(volume: i128, portion: Int) -> i128 { (volume + portion - 1) / portion }

@@ -56,8 +56,9 @@ test "a pipette that the lab doesn't have is refused" {
 
 test "the order covers the largest draws and the dead volume" {
   var plan = empty_plan()
-  expect plan.stock_order() == 0
+  expect plan.stock_order() == none
   plan.add(hundredfold(:stock, none))
   plan.add(hundredfold(:step(0), none))
-  expect (plan.stock_drawn, plan.stock_order()) == (ul("10.15"), ul("20"))
+  expect plan.stock_drawn == ul("10.15")
+  expect plan.stock_order() == Order { vials: 3, vial_size: ul("10") }
 }

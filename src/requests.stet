@@ -13,7 +13,7 @@ pub data Stock {
   error: Share,
   dead_volume: Volume,
   sold_by: PositiveVolume?,  // the size of one vial
-}
+} where sold_by is not some(vial) or dead_volume < vial
 
 pub fn Stock.strength(self) -> Strength { Strength.labeled(@concentration, @error) }
 
@@ -37,14 +37,15 @@ pub data Request {
 fn read_stock(entry: Entry) -> Stock {
   (concentration, unit) = entry.required("concentration", units.read_concentration)
   if concentration == 0 { fail mistake("the stock's concentration can't be zero") }
-  Stock {
-    name: entry.name,
-    concentration,
-    unit,
-    error: entry.optional("error", units.read_share) else 0,
-    dead_volume: entry.optional("dead volume", units.read_volume) else 0,
-    sold_by: entry.optional("sold by", positive_volume),
+
+  error = entry.optional("error", units.read_share) else 0
+  dead_volume = entry.optional("dead volume", units.read_volume) else 0
+  sold_by = entry.optional("sold by", positive_volume)
+  if sold_by is some(vial) and dead_volume >= vial {
+    fail mistake("the dead volume has to be less than the vial that it's sold by")
   }
+
+  Stock { name: entry.name, concentration, unit, error, dead_volume, sold_by }
 }
 
 // Reads "2 uL to 20 uL", or the one volume of a fixed pipette.

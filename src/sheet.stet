@@ -4,7 +4,7 @@ import unicode
 import ./mixing { Strength }
 import ./pipettes { Transfer }
 import ./planner
-import ./plans { Plan, Source }
+import ./plans { Order, Plan, Source }
 import ./requests { Target }
 import ./units { hundred_percent, rounded, share_text, volume_text }
 
@@ -25,16 +25,24 @@ fn stock_section(plan: Plan) -> Text {
   name = if stock.name.is_empty() { "" } else { "{stock.name}, " }
   error = if stock.error == 0 { "taken as exact" } else { "±{share_text(stock.error)}" }
   heading = "STOCK\n{name}{stock.unit.show(stock.concentration)} ({error})\n"
-  if plan.stock_drawn == 0 { return "{heading}None is needed.\n" }
+  "{heading}{order_lines(plan)}\n"
+}
 
-  drawn = volume_text(plan.stock_drawn)
-  dead = if stock.dead_volume == 0 {
-    ""
-  } else {
-    ", and {volume_text(stock.dead_volume)} is dead volume"
+fn order_lines(plan: Plan) -> Text {
+  Order { vials, vial_size } = plan.stock_order() else return "None is needed."
+  var draw = "The steps draw at most {volume_text(plan.stock_drawn)}"
+  dead_volume = plan.request.stock.dead_volume
+  if dead_volume > 0 {
+    place = if vials == 1 { "" } else { " in each vial" }
+    draw.add(", and {volume_text(dead_volume)}{place} is dead volume")
   }
 
-  "{heading}Order {volume_text(plan.stock_order())}. The steps draw at most {drawn}{dead}.\n"
+  total = volume_text(vials * vial_size)
+  if vials == 1 { return "Order {total}. {draw}." }
+  """
+    Order {total} ({vials} vials of {volume_text(vial_size)}). {draw}.
+    When a vial has too little for a stroke, pipette what's left into the next.
+    """
 }
 
 // Returns each step's label, as in "intermediate 2" or "standard A".

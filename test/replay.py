@@ -42,6 +42,8 @@ def spell(rng, amount, units):
 def make_lab(rng):
     pick = rng.choice
     stock = (pick(["10000", "2500", "73.3"]), pick(["0", "0.5", "2"]), pick(["0", "5"]), pick(["1", "25"]))
+    if F(stock[2]) >= F(stock[3]):  # Such a vial would be refused, so this stock isn't sold by the vial.
+        stock = (*stock[:3], None)
     pipettes = {f"P{n}": (*settings, pick(["0", "0.3", "1", "3"]), pick(["0", "0.01", "0.1"]))
                 for n, settings in enumerate(rng.sample(PIPETTES, rng.randint(1, 4)))}
     tubes = {f"T{size}": (size, pick(["0", "10", "60"]))
@@ -56,7 +58,7 @@ def make_lab(rng):
 def request_text(rng, measure, stock, pipettes, tubes, targets):
     lines = []
     for form, entries in [
-        ("stock {}: concentration {C}, error {P}, dead volume {V}, sold by {V}", {"dye": stock}),
+        ("stock {}: concentration {C}, error {P}, dead volume {V}" + (", sold by {V}" if stock[3] else ""), {"dye": stock}),
         ("pipette {}: range {V} to {V}, step {V}, error {P} + {V}", pipettes),
         ("tube {}: capacity {V}, dead volume {V}", tubes),
         ("target {}: concentration {C}, volume {V}, tolerance {P}", targets),
@@ -155,16 +157,28 @@ def check_targets(sheet, bench, measure, stock, tubes, targets):
 
 
 def check_order(sheet, bench, measure, stock):
-    label, error, dead, sold_by = map(F, stock)
+    label, error, dead, sold_by = (F(value or 0) for value in stock)
     printed_label, printed_error = re.match(r"STOCK\ndye, (.+) \((?:taken as exact|±(.+)%)\)\n", sheet).groups("0")
     assert (quantity(printed_label, measure), F(printed_error)) == (label, error)
 
     drawn = -bench["stock"].left
     if drawn:
-        order, printed_draw, printed_dead = map(quantity, re.search(
-            r"^Order (.+)\. The steps draw at most (\S+ \w+)(?:, and (.+) is dead volume)?\.$", sheet, re.M).groups("0 L"))
-        assert order % sold_by == 0 and 0 <= order - drawn - dead < sold_by + F("0.001")
+        order, count, size, printed_draw, printed_dead, in_each, carry_over = re.search(
+            r"^Order (\S+ \w+)(?: \((\d+) vials of (.+)\))?\. The steps draw at most (\S+ \w+)"
+            r"(?:, and (\S+ \w+)( in each vial)? is dead volume)?\.\n(When a vial .*\n)?\n", sheet, re.M).groups()
+        order, printed_draw, printed_dead = map(quantity, [order, printed_draw, printed_dead or "0 L"])
         assert 0 <= printed_draw - drawn < F("0.001") and printed_dead == dead
+        if sold_by:
+            vials = order / sold_by
+            assert vials % 1 == 0 and (vials - 1) * (sold_by - dead) < printed_draw <= vials * (sold_by - dead)
+        else:
+            vials = 1
+            assert order % 1 == 0 and 0 <= order - printed_draw - dead < 1
+
+        if vials > 1:
+            assert (int(count), quantity(size), bool(in_each)) == (vials, sold_by, dead > 0) and carry_over
+        else:
+            assert not (count or in_each or carry_over)
     else:
         assert "None is needed" in sheet
 
