@@ -2,9 +2,9 @@
 // hit any given concentration, so these use round volumes, such as 10 µL in 1 mL.
 
 import ./mixing { Recipe }
-import ./pipettes { Pipette, Transfer, transfers_near }
+import ./pipettes { Kit, Transfer, transfers_near }
 import ./recipes { Fill }
-import ./requests { Request }
+import ./requests { Tube }
 import ./units { Volume }
 
 // The search slows steeply as the menu grows. Volumes that span more than 0.1 µL to 2 L get a
@@ -27,8 +27,8 @@ fn round_volumes(low: Int, high: Volume) -> List<Int> {
 }
 
 // Prefers a small error, and then few strokes and a volume close to the one that's wanted.
-fn best_transfer(pipettes: [Frozen<Pipette>], wanted: Volume) -> Transfer? {
-  transfers_near(pipettes, wanted).min_by(transfer => {
+fn best_transfer(kit: Kit, wanted: Volume) -> Transfer? {
+  transfers_near(kit, wanted).min_by(transfer => {
     volume = F64(transfer.volume())
     error = F64(transfer.delivered().most) / volume - 1.0
     error + 0.002 * F64(transfer.strokes) + 0.1 * (volume / F64(wanted)).ln().abs()
@@ -36,26 +36,26 @@ fn best_transfer(pipettes: [Frozen<Pipette>], wanted: Volume) -> Transfer? {
 }
 
 // Each of these dilutes at least twofold, so a chain of them soon passes any target.
-pub fn menu(request: Request) -> List<Fill> {
+pub fn menu(kit: Kit, tubes: [Frozen<Tube>]) -> List<Fill> {
   claim every fill in result { fill.recipe.volume() >= 2 * fill.recipe.dye_volume() }
 
-  smallest = request.pipettes.map(pipette => pipette.lowest).min() else return []
-  largest = request.tubes.map(tube => tube.capacity).max() else return []
+  smallest = kit.pipettes.map(pipette => pipette.lowest).min() else return []
+  largest = tubes.map(tube => tube.capacity).max() else return []
 
   var dye_volumes = round_volumes(smallest, largest / 2)
-  for pipette in request.pipettes { dye_volumes.push_unique(pipette.lowest) }
+  for pipette in kit.pipettes { dye_volumes.push_unique(pipette.lowest) }
   var totals = round_volumes(2 * smallest, largest)
-  for tube in request.tubes { totals.push_unique(tube.capacity * 9 / 10) }
+  for tube in tubes { totals.push_unique(tube.capacity * 9 / 10) }
   totals.sort()
 
   var fills = List<Fill>()
   for dye_volume in dye_volumes {
-    dye = best_transfer(request.pipettes, dye_volume) else continue
+    dye = best_transfer(kit, dye_volume) else continue
     for total in totals {
       if total < 2 * dye.volume() { continue }
-      diluent = best_transfer(request.pipettes, total - dye.volume()) else continue
+      diluent = best_transfer(kit, total - dye.volume()) else continue
       if diluent.volume() < dye.volume() { continue }
-      for fill in recipes.fills_of(Recipe { dye, diluent }, request.tubes, smallest) {
+      for fill in recipes.fills_of(Recipe { dye, diluent }, tubes, smallest) {
         fills.push_unique(fill)
       }
     }

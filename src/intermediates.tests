@@ -4,7 +4,8 @@ expect round_volumes(2, 100) == [2, 5, 10, 20, 50, 100]
 expect round_volumes(2, 100_000_000).size == 8
 
 test "the menu has the usual dilutions, and all of them fit their tubes" {
-  fills = menu(bench_with("target a: concentration 1 uM, volume 1 mL, tolerance 5%"))
+  request = bench_with("target a: concentration 1 uM, volume 1 mL, tolerance 5%")
+  fills = menu(Kit { pipettes: request.pipettes }, request.tubes)
   expect fills.any(
     fill => fill.recipe == Recipe { dye: once(p20(), "10"), diluent: once(p1000(), "990") }
   )
@@ -21,7 +22,7 @@ test "for any tube that holds a recipe, the menu offers one that's no larger and
   rack: Rack,
 ) {
   request = bench_with("{rack.lines()}target a: concentration 1 uM, volume 1 mL, tolerance 5%")
-  fills = menu(request)
+  fills = menu(Kit { pipettes: request.pipettes }, request.tubes)
   for recipe in fills.map(fill => fill.recipe) {
     for tube in request.tubes {
       if recipe.most() > tube.capacity or recipe.least() - tube.dead_volume < ul("2") { continue }

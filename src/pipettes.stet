@@ -66,8 +66,15 @@ pub fn Transfer.delivered(self) -> Span {
   Span { least: @strokes * (@setting - error), most: @strokes * (@setting + error) }
 }
 
-// A smaller pipette may be the more accurate one, but nobody wants to use it fifty times.
-const max_small_pipette_strokes = 10
+// The most strokes that a pipette may make for one liquid.
+pub table StrokeLimit | strokes: Int | exempts_largest: Bool {
+  strict              | 10           | false
+  usual               | 10           | true
+  long                | 50           | true
+}
+
+// The pipettes that one search may use, and how.
+pub data Kit { pipettes: List<Frozen<Pipette>>, limit: StrokeLimit = :usual }
 
 spec fn top_setting(pipette: Pipette) -> Int {
   pipette.highest - (pipette.highest - pipette.lowest) % pipette.step
@@ -80,20 +87,23 @@ spec fn has_fewest_strokes(transfer: Transfer) -> Bool {
 
 // Returns the transfers that come closest to `volume` from below and from above, for each pipette
 // in as few strokes as it can. One whose range starts above `volume` gives its lowest setting.
-pub fn transfers_near(pipettes: [Frozen<Pipette>], volume: Volume) -> List<Transfer> {
-  claim every transfer in result { pipettes.has(transfer.pipette) }
+pub fn transfers_near(kit: Kit, volume: Volume) -> List<Transfer> {
+  claim every transfer in result { kit.pipettes.has(transfer.pipette) }
   claim every transfer in result { has_fewest_strokes(transfer) }
   claim every transfer in result {
-    transfer.strokes <= 10 or every other in pipettes { other.highest <= transfer.pipette.highest }
+    transfer.strokes <= (if kit.limit is :long { 50 } else { 10 })
+      or (kit.limit is not :strict
+        and every other in kit.pipettes { other.highest <= transfer.pipette.highest })
   }
 
-  largest = pipettes.map(pipette => pipette.highest).max() else return []
+  largest = kit.pipettes.map(pipette => pipette.highest).max() else return []
   var transfers = List<Transfer>()
-  for pipette in pipettes {
+  for pipette in kit.pipettes {
     top = pipette.setting_below(pipette.highest)
     prove top == top_setting(pipette.value)
     strokes = max(volume.ceil_div(top), 1)
-    if strokes > max_small_pipette_strokes and pipette.highest < largest { continue }
+    is_exempt = kit.limit.exempts_largest and pipette.highest == largest
+    if strokes > kit.limit.strokes and not is_exempt { continue }
 
     below = pipette.setting_below(volume / strokes)
     above = pipette.setting_below(below + pipette.step)

@@ -1,7 +1,7 @@
 import ./fixtures { once, p1000, p20, pipette, repeated, ul }
 
-fn near(pipettes: [Frozen<Pipette>], microliters: Str) -> List<Text> {
-  transfers_near(pipettes, ul(microliters))
+fn near(pipettes: [Frozen<Pipette>], microliters: Str, limit: StrokeLimit = :usual) -> List<Text> {
+  transfers_near(Kit { pipettes, limit }, ul(microliters))
     .map(each => "{each.pipette.name} {each.strokes} x {units.volume_text(each.setting)}")
 }
 
@@ -39,8 +39,20 @@ test "a smaller pipette is used for up to ten strokes" {
   expect near([p20(), p1000()], "220") == ["P1000 1 x 220 µL"]
 }
 
+test "the long limit lets it make fifty" {
+  expect near([p20(), p1000()], "1000", :long) == ["P20 50 x 20 µL", "P1000 1 x 1000 µL"]
+  expect near([p20(), p1000()], "1020", :long) == ["P1000 2 x 510 µL"]
+}
+
+test "only the strict limit applies to the largest pipette" {
+  expect near([p20(), p1000()], "51000", each(:usual, :long)) == ["P1000 51 x 1000 µL"]
+  expect near([p20(), p1000()], "10000", :strict) == ["P1000 10 x 1000 µL"]
+  expect near([p20(), p1000()], "11000", :strict) == []
+}
+
 test "some transfer reaches the volume" (only: Pipette, volume: Volume) {
   // Nearer the limit, the one above may be too large to hold.
   if volume + only.highest > max_volume { return }
-  expect transfers_near([Frozen.of(only)], volume).any(transfer => transfer.volume() >= volume)
+  kit = Kit { pipettes: [Frozen.of(only)] }
+  expect transfers_near(kit, volume).any(transfer => transfer.volume() >= volume)
 }

@@ -3,11 +3,11 @@
 
 part proofs/planner
 
-import ./intermediates
+import ./pipettes { Kit }
 import ./plans { Plan, Source, Step }
 import ./recipes { Fill, Supply }
 import ./requests { Request, Target }
-import ./routes { Chain, Route }
+import ./routes { Bench, Chain, Route }
 import ./units { Share, hundred_percent }
 
 pub spec fn is_met(made: Plan, index: Int) -> Bool {
@@ -19,16 +19,16 @@ pub fn plan(request: Request) -> Plan {
 
   // Whatever can be made from the stock alone is met. With one target, nothing else is.
   claim every index, target in request.targets {
-    if route_from_stock_alone(request, intermediates.menu(request), target) is not none {
+    if route_from_stock_alone(request, usual_bench(request), target) is not none {
       is_met(result, index)
     }
   }
 
   claim if request.targets.size == 1 and is_met(result, 0) {
-    route_from_stock_alone(request, intermediates.menu(request), request.targets[0]) is not none
+    route_from_stock_alone(request, usual_bench(request), request.targets[0]) is not none
   }
 
-  menu = intermediates.menu(request)
+  bench = usual_bench(request)
   var made = Plan(request)
 
   // The weakest targets need the longest chains, whose tubes can then serve the stronger ones.
@@ -38,16 +38,16 @@ pub fn plan(request: Request) -> Plan {
   for done, index in order {
     invariant if done == 0 { made.steps.is_empty() }
     invariant every earlier in order[..done] {
-      if route_from_stock_alone(request, menu, request.targets[earlier]) is not none {
+      if route_from_stock_alone(request, bench, request.targets[earlier]) is not none {
         is_met(made, earlier)
       }
     }
 
     invariant if request.targets.size == 1 and is_met(made, 0) {
-      route_from_stock_alone(request, menu, request.targets[0]) is not none
+      route_from_stock_alone(request, bench, request.targets[0]) is not none
     }
 
-    if choose_route(made, menu, request.targets[index]) is some(route) {
+    if choose_route(made, bench, request.targets[index]) is some(route) {
       follow(edit made, route, index)
     }
   }
@@ -55,12 +55,16 @@ pub fn plan(request: Request) -> Plan {
   made
 }
 
+fn usual_bench(request: Request) -> Bench {
+  Bench(Kit { pipettes: request.pipettes }, request.tubes)
+}
+
 fn from_stock(request: Request) -> Chain {
   Chain { source: :stock, supply: Supply { strength: request.stock.strength(), spare: none } }
 }
 
-fn choose_route(made: Plan, menu: [Fill], target: Target) -> Route? {
-  spec alone = route_from_stock_alone(made.request, menu, target)
+fn choose_route(made: Plan, bench: Bench, target: Target) -> Route? {
+  spec alone = route_from_stock_alone(made.request, bench, target)
   claim if alone is not none { result is not none }
   claim if made.steps.is_empty() and alone is none { result is none }
 
@@ -72,24 +76,24 @@ fn choose_route(made: Plan, menu: [Fill], target: Target) -> Route? {
     starts.push(Chain { source: :step(at), supply })
   }
 
-  if starts.size > 1 and route_from(request, menu, starts, target) is some(route) { return route }
+  if starts.size > 1 and route_from(bench, starts, target) is some(route) { return route }
 
   // The search drops similar chains, so more starts could hide a route. Ending with the stock alone
   // means that a target which can be met by itself is also met among others, however it drops them.
-  route_from_stock_alone(request, menu, target)
+  route_from_stock_alone(request, bench, target)
 }
 
 // Keeps the standard small, unless making more of it saves stock.
-fn route_from(request: Request, menu: [Fill], starts: [Chain], target: Target) -> Route? {
-  if recipes.needed_volume(request.tubes, target) is none { return none }
-  small = routes.find(request, menu, starts, target, :up_to_double)
+fn route_from(bench: Bench, starts: [Chain], target: Target) -> Route? {
+  if recipes.needed_volume(bench.tubes, target) is none { return none }
+  small = routes.find(bench, starts, target, :up_to_double)
   if small?.stock_drawn() == 0 { return small }
-  large = routes.find(request, menu, starts, target, :any_that_fits) else return small
+  large = routes.find(bench, starts, target, :any_that_fits) else return small
   if small is some(route) and route.stock_drawn() <= large.stock_drawn() { route } else { large }
 }
 
-fn route_from_stock_alone(request: Request, menu: [Fill], target: Target) -> Route? {
-  route_from(request, menu, [from_stock(request)], target)
+fn route_from_stock_alone(request: Request, bench: Bench, target: Target) -> Route? {
+  route_from(bench, [from_stock(request)], target)
 }
 
 fn follow(edit made: Plan, route: Route, target: Size) {
@@ -122,7 +126,7 @@ pub fn obstacle(request: Request, target: Target) -> Obstacle {
   claim if result is :needs_tolerance(tolerance) {
     tolerance > target.tolerance
       and recipes.needed_volume(request.tubes, target) is not none
-      and is_reachable(request, intermediates.menu(request), Target { ..target, tolerance })
+      and is_reachable(request, usual_bench(request), Target { ..target, tolerance })
   }
 
   if target.concentration > request.stock.concentration { return :stronger_than_stock }
@@ -131,21 +135,21 @@ pub fn obstacle(request: Request, target: Target) -> Obstacle {
 }
 
 // This is quicker than `route_from_stock_alone`, since it doesn't look for a smaller volume first.
-fn is_reachable(request: Request, menu: [Fill], target: Target) -> Bool {
-  routes.find(request, menu, [from_stock(request)], target, :any_that_fits) is not none
+fn is_reachable(request: Request, bench: Bench, target: Target) -> Bool {
+  routes.find(bench, [from_stock(request)], target, :any_that_fits) is not none
 }
 
 const tenth_of_a_percent = hundred_percent / 1000
 
 // Bisects for a looser tolerance with which `plan` would meet the target.
 fn workable_tolerance(request: Request, target: Target) -> Share? {
-  menu = intermediates.menu(request)
+  bench = usual_bench(request)
   var workable: Share? = none
   var too_tight = target.tolerance / tenth_of_a_percent, loose_enough = 1001
   while loose_enough - too_tight > 1 {
     middle = (too_tight + loose_enough) / 2
     looser = Target { ..target, tolerance: middle * tenth_of_a_percent }
-    if is_reachable(request, menu, looser) {
+    if is_reachable(request, bench, looser) {
       loose_enough = middle
       workable = looser.tolerance
     } else {

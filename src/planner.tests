@@ -170,10 +170,10 @@ test "no plan takes more stock than making each standard straight from it" (port
   }
 
   request = bench_with(lines)
+  (kit, supply) = (Kit { pipettes: request.pipettes }, from_stock(request).supply)
   var straight = 0
   for target in request.targets {
-    standard =
-      recipes.best_standard(request, from_stock(request).supply, target, :any_that_fits) else return
+    standard = recipes.best_standard(kit, request.tubes, supply, target, :any_that_fits) else return
     straight += standard.fill.recipe.dye_span().most
   }
 

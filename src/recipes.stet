@@ -1,8 +1,8 @@
 // Searches for the best way to make one standard in a single step from a given source.
 
 import ./mixing { Recipe, Strength }
-import ./pipettes { Pipette, Transfer, transfers_near }
-import ./requests { Request, Target, Tube }
+import ./pipettes { Kit, Pipette, Transfer, transfers_near }
+import ./requests { Target, Tube }
 import ./units { Volume }
 
 // Something to take dye from. The stock has no limit, since it's ordered to suit the plan.
@@ -75,27 +75,16 @@ fn totals_to_try(tubes: [Frozen<Tube>], target: Target, limit: Volume) -> List<I
 }
 
 // Returns the transfers nearest to `volume * part / whole`, unless that's more than any tube holds.
-fn transfers_for(
-  pipettes: [Frozen<Pipette>],
-  volume: Int,
-  part: i128,
-  whole: i128,
-) -> List<Transfer> {
+fn transfers_for(kit: Kit, volume: Int, part: i128, whole: i128) -> List<Transfer> {
   share = volume * part / whole
-  if share > units.max_volume { [] } else { transfers_near(pipettes, Int(share)) }
+  if share > units.max_volume { [] } else { transfers_near(kit, Int(share)) }
 }
 
 // Visits recipes that make about `total` at about the concentration `wanted`. Either liquid's
 // pipette may have the coarser steps, so each takes a turn at being set first, and the other is
 // matched to it.
-fn each_recipe_near(
-  pipettes: [Frozen<Pipette>],
-  total: Int,
-  source: i128,
-  wanted: i128,
-  visit: fn(Recipe),
-) {
-  for only in transfers_near(pipettes, total) {
+fn each_recipe_near(kit: Kit, total: Int, source: i128, wanted: i128, visit: fn(Recipe)) {
+  for only in transfers_near(kit, total) {
     visit(
       if wanted == 0 {
         Recipe { dye: none, diluent: only }
@@ -106,14 +95,14 @@ fn each_recipe_near(
   }
 
   if wanted == 0 or wanted >= source { return }
-  for dye in transfers_for(pipettes, total, wanted, source) {
-    for diluent in transfers_for(pipettes, dye.volume(), source - wanted, wanted) {
+  for dye in transfers_for(kit, total, wanted, source) {
+    for diluent in transfers_for(kit, dye.volume(), source - wanted, wanted) {
       visit(Recipe { dye, diluent })
     }
   }
 
-  for diluent in transfers_for(pipettes, total, source - wanted, source) {
-    for dye in transfers_for(pipettes, diluent.volume(), wanted, source - wanted) {
+  for diluent in transfers_for(kit, total, source - wanted, source) {
+    for dye in transfers_for(kit, diluent.volume(), wanted, source - wanted) {
       visit(Recipe { dye, diluent })
     }
   }
@@ -156,39 +145,40 @@ pub data Standard { fill: Fill, effort: F64 }
 
 // Returns the easiest recipe that it finds to meet the target, or none if it finds none.
 pub fn best_standard(
-  request: Request,
+  kit: Kit,
+  tubes: [Frozen<Tube>],
   supply: Supply,
   target: Target,
   surplus: Surplus,
 ) -> Standard? {
   claim if result is some(standard) and surplus is :up_to_double {
-    every tube in request.tubes {
+    every tube in tubes {
       if target.volume + tube.dead_volume <= tube.capacity {
         standard.fill.recipe.volume() <= 2 * (target.volume + tube.dead_volume)
       }
     }
   }
 
-  needed = try needed_volume(request.tubes, target)
-  largest = try request.tubes.map(tube => tube.capacity).max()
+  needed = try needed_volume(tubes, target)
+  largest = try tubes.map(tube => tube.capacity).max()
   limit = match surplus {
     :up_to_double => min(2 * needed, largest)
     :any_that_fits => largest
   }
 
   wanted = target.concentration
-  if wanted > 0 and is_hopeless(request.pipettes, supply, target, needed, limit) { return none }
+  if wanted > 0 and is_hopeless(kit.pipettes, supply, target, needed, limit) { return none }
 
   var best: Standard? = none
-  for total in totals_to_try(request.tubes, target, limit) {
+  for total in totals_to_try(tubes, target, limit) {
     invariant if best is some(standard) { standard.fill.recipe.volume() <= limit }
 
-    each_recipe_near(request.pipettes, total, supply.strength.nominal, wanted, recipe => {
+    each_recipe_near(kit, total, supply.strength.nominal, wanted, recipe => {
       if recipe.volume() > limit or not supply.can_give(recipe) { return }
       strength = recipe.dilute(supply.strength)
       if not strength.is_within(target.tolerance, wanted) { return }
 
-      fill = fills_of(recipe, request.tubes, target.volume).first() else return
+      fill = fills_of(recipe, tubes, target.volume).first() else return
       miss = if wanted == 0 { 0.0 } else { F64(strength.worst_miss(wanted)) / F64(wanted) }
       effort = fill.effort(miss)
       if best is not some(rival) or effort < rival.effort { best = Standard { fill, effort } }

@@ -9,7 +9,9 @@ fn strokes_of(transfer: Transfer?) -> Text {
 fn found(lines: Str, surplus: Surplus = :up_to_double, spare: Int? = none) -> Text {
   request = bench_with(lines)
   supply = Supply { strength: request.stock.strength(), spare }
-  fill = best_standard(request, supply, request.targets[0], surplus)?.fill else return "none"
+  kit = Kit { pipettes: request.pipettes }
+  fill =
+    best_standard(kit, request.tubes, supply, request.targets[0], surplus)?.fill else return "none"
   "{strokes_of(fill.recipe.dye)} + {strokes_of(fill.recipe.diluent)} in {fill.tube.name}"
 }
 
@@ -58,10 +60,10 @@ test "having other tubes never loses a standard, or makes it harder" (
   request = bench_with("{rack.lines()}{line}")
   supply = Supply { strength: request.stock.strength(), spare: none }
   target = request.targets[0]
-  with_all = best_standard(request, supply, target, :any_that_fits)
+  kit = Kit { pipettes: request.pipettes }
+  with_all = best_standard(kit, request.tubes, supply, target, :any_that_fits)
   for tube in request.tubes {
-    only = Request { ..request, tubes: [tube] }
-    with_one = best_standard(only, supply, target, :any_that_fits) else continue
+    with_one = best_standard(kit, [tube], supply, target, :any_that_fits) else continue
     expect with_all is some(standard) and standard.effort <= with_one.effort
   }
 }

@@ -1,10 +1,19 @@
 // Searches for a chain of new intermediate tubes that leads from a source to one target.
 
+import ./intermediates
 import ./mixing { Strength }
+import ./pipettes { Kit }
 import ./plans { Source }
 import ./recipes { Fill, Supply, Surplus }
-import ./requests { Request, Target, Tube }
+import ./requests { Target, Tube }
 import ./units { hundred_percent }
+
+// All that one search has to work with.
+pub data Bench { kit: Kit, tubes: List<Frozen<Tube>>, menu: List<Fill> }
+
+pub fn Bench.new(kit: Kit, tubes: [Frozen<Tube>]) -> Bench {
+  Bench { kit, tubes, menu: intermediates.menu(kit, tubes) }
+}
 
 // A source, and the new intermediates that are made from it, each from the one before.
 pub data Chain {
@@ -99,11 +108,12 @@ fn Chain.expense(self) -> (Bool, F64) {
 
 // Of the chains that can make the standard in one more step, takes the cheapest and then the
 // easiest.
-fn finish(request: Request, chains: [Chain], target: Target, surplus: Surplus) -> Route? {
+fn finish(bench: Bench, chains: [Chain], target: Target, surplus: Surplus) -> Route? {
   var best: Route? = none, least_effort = F64.infinity()
   for chain in chains.sorted_by(each => each.expense()) {
     if best is some(route) and route.chain.expense() != chain.expense() { break }
-    standard = recipes.best_standard(request, chain.supply, target, surplus) else continue
+    standard =
+      recipes.best_standard(bench.kit, bench.tubes, chain.supply, target, surplus) else continue
     if chain.effort + standard.effort < least_effort {
       least_effort = chain.effort + standard.effort
       best = Route { chain, standard: standard.fill }
@@ -114,20 +124,14 @@ fn finish(request: Request, chains: [Chain], target: Target, surplus: Surplus) -
 }
 
 // Returns a route with as few new intermediates as it can find. Each of `starts` has none yet.
-pub fn find(
-  request: Request,
-  menu: [Fill],
-  starts: [Chain],
-  target: Target,
-  surplus: Surplus,
-) -> Route? {
+pub fn find(bench: Bench, starts: [Chain], target: Target, surplus: Surplus) -> Route? {
   // No intermediate helps with a blank.
-  if target.concentration == 0 { return finish(request, starts, target, surplus) }
+  if target.concentration == 0 { return finish(bench, starts, target, surplus) }
 
   var chains = copy starts, narrowest = Map<Likeness, F64>()
   while not chains.is_empty() {
-    if finish(request, chains, target, surplus) is some(route) { return route }
-    chains = lengthen(chains, menu, target, edit narrowest)
+    if finish(bench, chains, target, surplus) is some(route) { return route }
+    chains = lengthen(chains, bench.menu, target, edit narrowest)
   }
 
   none

@@ -10,10 +10,10 @@ spec fn has_same_bench(a: Request, b: Request) -> Bool {
 pub proof fn met_alone_is_met_among_others(alone: Request, together: Request, index: Size) {
   require has_same_bench(alone, together), index < together.targets.size
   require alone.targets == [together.targets[index]]
-  claim if intermediates.menu(alone) returns menu
-      and intermediates.menu(together) returns other_menu
-      and route_from_stock_alone(alone, menu, alone.targets[0]) returns _
-      and route_from_stock_alone(together, other_menu, together.targets[index]) returns _
+  claim if usual_bench(alone) returns bench
+      and usual_bench(together) returns other_bench
+      and route_from_stock_alone(alone, bench, alone.targets[0]) returns _
+      and route_from_stock_alone(together, other_bench, together.targets[index]) returns _
       and plan(alone) returns by_itself
       and plan(together) returns among_others {
     if is_met(by_itself, 0) { is_met(among_others, index) }
@@ -27,10 +27,10 @@ pub proof fn suggested_tolerance_is_met(
   index: Size,
 ) {
   require has_same_bench(first, second), index < second.targets.size
-  claim if intermediates.menu(first) returns menu
-      and intermediates.menu(second) returns other_menu
-      and is_reachable(first, menu, second.targets[index]) returns _
-      and route_from_stock_alone(second, other_menu, second.targets[index]) returns _
+  claim if usual_bench(first) returns bench
+      and usual_bench(second) returns other_bench
+      and is_reachable(first, bench, second.targets[index]) returns _
+      and route_from_stock_alone(second, other_bench, second.targets[index]) returns _
       and obstacle(first, target) returns found
       and plan(second) returns made {
     if found is :needs_tolerance(tolerance)
