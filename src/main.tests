@@ -188,3 +188,46 @@ test "a stock whose vials give nothing is refused" with scenarios {
       == refused("line 1: the dead volume has to be less than the vial that it's sold by")
   })
 }
+
+// Only that many strokes of F's diluent, and one of stock, are accurate enough for this target.
+fn needing_strokes(strokes: Int) -> Text {
+  """
+    stock: concentration {strokes + 1} mM
+    pipette F: range 1 mL, error 0.5%
+    pipette serological: range 5 mL to 25 mL, step 0.5 mL, error 5%
+    tube T: capacity {strokes + 2} mL
+    target A: concentration 1 mM, volume {strokes} mL, tolerance 1%
+    """
+}
+
+test "a smaller pipette makes up to fifty strokes to meet a target" with scenarios {
+  (strokes, low, usable) = each((12, "0.9908", "12.93"), (50, "0.9902", "50.74"))
+  stdout = """
+    STOCK
+    {strokes + 1} mM (taken as exact)
+    Order 1.005 mL. The steps draw at most 1.005 mL.
+
+    STEPS
+    Add the diluent first. Mix each tube well before going on.
+    1. Make standard A in a new tube (T)
+       Add {strokes} mL of diluent: F set to 1000 µL, {strokes} times
+       Add 1000 µL of stock: F set to 1000 µL
+
+    TARGETS
+    Target  Wanted    Nominal  Guaranteed range      Usable volume      Status
+    A       1 mM ±1%  1 mM     {low} mM to 1.01 mM  at least {usable} mL  met
+
+    """
+
+  with_tool(() => {
+    expect run_command("", input: needing_strokes(strokes)) == CommandResult { stdout }
+  })
+}
+
+test "only the largest pipette makes more than fifty" with scenarios {
+  input = needing_strokes(51)
+  with_tool(() => {
+    expect run_command("", input: input).exit_code == 1
+    expect run_command("", input: input.replace("pipette serological", "#")).exit_code == 0
+  })
+}

@@ -235,3 +235,47 @@ test "equipment that spans every volume is planned for in good time" {
     """)
   expect not is_all_met(plan(request))
 }
+
+// The equipment of examples/fluorescein.txt, and then these lines.
+fn example_with(lines: Str) -> Request {
+  Request.parse("""
+    stock: concentration 10 mM, error 0.5%, dead volume 5 uL, sold by 25 uL
+    pipette P20: range 2 uL to 20 uL, step 0.02 uL, error 0.5% + 0.1 uL
+    pipette P200: range 20 uL to 200 uL, step 0.2 uL, error 0.5% + 0.3 uL
+    pipette P1000: range 100 uL to 1000 uL, step 2 uL, error 0.5% + 2 uL
+    tube 1.5 mL: capacity 1.5 mL, dead volume 10 uL
+    tube 15 mL: capacity 15 mL, dead volume 100 uL
+    {lines}
+    """) catch e {
+    panic("{e.message}")
+  }
+}
+
+const serological = "pipette serological: range 1 mL to 10 mL, step 0.1 mL, error 2%"
+
+// Returns the most strokes for any one liquid.
+fn most_strokes(made: Plan) -> Int {
+  made.steps
+      .map(step => max(step.recipe.dye?.strokes else 0, step.recipe.diluent?.strokes else 0))
+      .max()
+    else 0
+}
+
+test "a larger pipette doesn't lose a standard that takes twelve strokes of a smaller one" {
+  made = plan(
+    example_with("{serological}\ntarget a: concentration 200 uM, volume 12 mL, tolerance 2.5%")
+  )
+  expect is_all_met(made) and most_strokes(made) == 12
+}
+
+test "a larger pipette doesn't displace the intermediate that a standard needs" {
+  made =
+    plan(example_with("{serological}\ntarget a: concentration 50 nM, volume 1 mL, tolerance 4%"))
+  expect is_all_met(made) and most_strokes(made) <= 10
+}
+
+test "a larger pipette doesn't take four times the stock" {
+  made =
+    plan(example_with("{serological}\ntarget a: concentration 1 uM, volume 12 mL, tolerance 5%"))
+  expect is_all_met(made) and made.stock_drawn <= ul("10.1")
+}
