@@ -279,3 +279,41 @@ test "a larger pipette doesn't take four times the stock" {
     plan(example_with("{serological}\ntarget a: concentration 1 uM, volume 12 mL, tolerance 5%"))
   expect is_all_met(made) and made.stock_drawn <= ul("10.1")
 }
+
+// A pipette that's larger than the example's, and where it's listed among them.
+data Larger { milliliters: LargerTop, percent: TightPercent, position: Position }
+type LargerTop = Int where 2 <= it <= 25
+type Position = Int where 0 <= it <= 3
+
+// Large or tight standards, which a coarse pipette often can't make.
+data Batch {
+  digits: Digits,
+  decade: BatchDecade,
+  quarter_milliliters: Quarters,
+  percent: TightPercent,
+}
+
+type BatchDecade = Int where 0 <= it <= 3
+type Quarters = Int where 1 <= it <= 56
+
+fn Batch.line(self) -> Text {
+  (nanomolar, microliters) = (@digits * 10.pow(@decade), 250 * @quarter_milliliters)
+  "target a: concentration {nanomolar} nM, volume {microliters} uL, tolerance {@percent}%"
+}
+
+fn example_with_larger(larger: Larger, batch: Batch) -> Request {
+  var request = example_with("""
+    pipette larger: range 1 mL to {larger.milliliters} mL, step 0.1 mL, error {larger.percent}%
+    {batch.line()}
+    """)
+  request.pipettes.insert(larger.position, request.pipettes.remove(3))
+  request
+}
+
+test "a larger pipette never loses a target, or doubles its stock" (larger: Larger, batch: Batch) {
+  before = plan(example_with(batch.line()))
+  if not is_all_met(before) { return }
+  after = plan(example_with_larger(larger, batch))
+  expect is_all_met(after)
+  expect after.stock_drawn == 0 or after.stock_drawn < 2 * before.stock_drawn
+}

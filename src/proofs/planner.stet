@@ -3,6 +3,8 @@
 
 part of planner
 
+import ../mixing
+
 spec fn has_same_bench(a: Request, b: Request) -> Bool {
   a.stock == b.stock and a.pipettes == b.pipettes and a.tubes == b.tubes
 }
@@ -38,4 +40,21 @@ pub proof fn suggested_tolerance_is_met(
       is_met(made, index)
     }
   }
+}
+
+// The new pipette may be listed anywhere, and the second request may have other targets too.
+pub proof fn larger_pipette_loses_no_target(alone: Request, more: Request, at: Size, index: Size) {
+  require alone.stock == more.stock and alone.tubes == more.tubes
+  require at < more.pipettes.size, alone.pipettes == more.pipettes[..at] + more.pipettes[at + 1..]
+  require every pipette in alone.pipettes { pipette.highest < more.pipettes[at].highest }
+  require index < more.targets.size, alone.targets == [more.targets[index]]
+  claim if plan(alone) returns without_it and plan(more) returns with_it {
+    if is_met(without_it, 0) and every step in without_it.steps { is_within_fifty(step.recipe) } {
+      is_met(with_it, index)
+    }
+  }
+}
+
+spec fn is_within_fifty(recipe: mixing.Recipe) -> Bool {
+  (recipe.dye?.strokes else 0) <= 50 and (recipe.diluent?.strokes else 0) <= 50
 }
