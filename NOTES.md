@@ -1,7 +1,6 @@
 # Notes
 
 ## Open questions
-- **Should a smaller pipette ever be used for more than ten strokes?** It isn't, so listing one more pipette, which is larger and coarser, can lose a target or take far more stock. The alternative is to allow long runs of strokes where they meet a target or save stock.
 - **Should the least stock come before everything else?** It doesn't: fewer intermediates come first, and a standard's own recipe is a balance. Strictly least stock would save under 1% on average, with a tenth more strokes and some standards at the weak end of their tolerance.
 - **Should a standard that can't be kept within tolerance be made anyway?** SPEC.md doesn't say. The stock is expensive, so such a target is marked not met, gets no steps and adds nothing to the order.
 - **Where do a pipette's steps start?** They're counted from the bottom of its range, so 0.5 to 10 µL in steps of 0.2 µL gives 0.5, 0.7, 0.9 and so on.
@@ -14,14 +13,17 @@
 4. The real concentration in each tube is inside the range that's printed for it.
 5. A target is marked met only if its whole range is within tolerance, and I get all the volume that I asked for.
 6. The stock that I order doesn't run out. What I can pipette out of its vials covers all that the steps can draw, and one vial fewer wouldn't.
+7. Listing a pipette that's larger than all my others never loses a target that was met by itself with at most fifty strokes for each liquid.
 
 ## Other rules
 - Errors never cancel: every stroke may be off by its whole error, the same way.
-- Targets are planned from the weakest to the strongest. Each takes as few new intermediates as can be found, and then the chain of them that takes the least stock. The standard's own recipe is a balance of little liquid, few strokes, a narrow range and a small tube, even where it's made straight from the stock.
+- Targets are planned from the weakest to the strongest. Each one's usual plan takes as few new intermediates as can be found, and then the chain of them that takes the least stock. The standard's own recipe is a balance of little liquid, few strokes, a narrow range and a small tube, even where it's made straight from the stock.
 - An intermediate that has enough to spare is used before the stock is. Nothing is ever drawn from a standard.
 - A standard is made at up to twice the volume that's needed. More is made only if that saves stock, or if no other way is found. A target never takes more stock than the recipe that's found for it straight from the stock.
 - A target that's met by itself is also met among others, and so is one that's given the suggested tolerance. One that's met only through another target's intermediate can be lost when that target changes.
-- Each liquid goes in with one pipette at one setting, in as few strokes as that pipette allows. Only the largest pipette is used for more than ten strokes.
+- Each liquid goes in with one pipette at one setting, in as few strokes as that pipette allows.
+- Ten strokes for one liquid is the usual limit. Any pipette may make up to fifty, where that meets a target that would otherwise be unmet, or at least halves the stock that it takes. The largest pipette has no limit.
+- A target's usual plan is the one that's found with all the pipettes and the usual limit. Others are looked for with fifty strokes, and without the larger pipettes. They're tried from the shortest run of strokes up, and each replaces the plan so far only if it at least halves the stock, even with more intermediates. A suggested tolerance may need one of them.
 - A standard goes in the smallest tube that suits its recipe, and "the volume that's needed" includes the least dead volume of any tube that holds it. A larger tube is used if it saves enough liquid. The order of the tube lines doesn't matter.
 - There's no limit on tubes of any size, or on diluent.
 - A target that's stronger than the stock's label is met by undiluted stock if that's within its tolerance.

@@ -33,6 +33,8 @@ Write one stock line, and a line for each pipette, tube size and target, in any 
 
 Volumes are in L, mL, uL or nL. Concentrations are molar (M, mM, uM, nM, pM, fM), by mass (mg/mL to pg/mL, g/L to ng/L, ug/uL, ng/uL) or relative (`100x`), and a target's has to be of the same kind as the stock's. You can write µ for u.
 
+A pipette usually makes at most ten strokes for one liquid. It may make up to fifty where that meets a target that would otherwise be unmet, or at least halves the stock that the target takes. Your largest pipette has no limit.
+
 A target that isn't met gets no steps and uses no stock. The sheet says why, and suggests a tolerance that can be met if it finds one.
 
 ## How sure it is
@@ -50,11 +52,15 @@ The guarantees assume that the stock and every stroke are within the errors that
 - A target is met only if its whole range is within tolerance, and its whole volume is there to use.
 
 **Proved about the search,** as long as it finishes without stopping the program (src/proofs/planner.stet):
-- A target that's met by itself is met among any others, with the same stock, pipettes and tubes. So is one that's given its suggested tolerance. That the search meets any target at all is only tested.
+- A target that's met by itself is met among any others, with the same stock, pipettes and tubes. So is one that's given its suggested tolerance.
+- A target that's met by itself, with at most fifty strokes for each liquid, is still met when you list a pipette that's larger than all your others.
+- Only your largest pipette makes more than fifty strokes for one liquid.
+
+That the search meets any target at all is only tested.
 
 **Proved of one function each.** That the rest of the program uses these answers properly is only tested.
 - A request is accepted only if every target is in the stock's kind of unit.
-- The transfers that the search chooses from have no more strokes than their pipette needs, and only the largest pipette has more than ten.
+- The transfers that the search chooses from have no more strokes than their pipette needs. Under the usual limit, only the largest pipette has more than ten.
 - The search that keeps a standard small makes at most twice what's needed, which is your volume plus the tube's dead volume. A second search makes more, if that saves stock or is the only way.
 - The bench order has each tube once, and before anything that's drawn from it.
 - Rounding for the sheet never narrows a range, takes a met target's range out of tolerance, or overstates a standard's volume.
@@ -62,4 +68,4 @@ The guarantees assume that the stock and every stroke are within the errors that
 **Only tested:**
 - Reading numbers and units. The proofs start from the numbers as they were read. Each unit's size is compared with what its SI prefixes say.
 - Writing the sheet's text, and the exit codes. test/replay.py writes requests for 400 made-up labs in every unit, and follows the printed sheets in exact fractions. It checks the settings, strokes, volumes, ranges, tree and order again, and tries each suggested tolerance.
-- Finding a plan, and choosing among plans. The tests check that the order of the tubes doesn't matter, that another tube never loses a standard that can be made in one step, and that a plan takes no more stock than making each standard straight from it. The search isn't exhaustive. It can miss a target that's only just possible, or take several times the stock for one. It also never uses two pipettes for one liquid, or any but the largest for more than ten strokes.
+- Finding a plan, and choosing among plans. The tests check that the order of the tubes doesn't matter, that another tube never loses a standard that can be made in one step, that a larger pipette doesn't double the stock that a target takes by itself, and that a plan takes no more stock than making each standard straight from it. The search isn't exhaustive. It can miss a target that's only just possible, or take several times the stock for one. It also never uses two pipettes for one liquid.

@@ -28,10 +28,12 @@ fn round_volumes(low: Int, high: Volume) -> List<Int> {
 
 // Prefers a small error, and then few strokes and a volume close to the one that's wanted.
 fn best_transfer(kit: Kit, wanted: Volume) -> Transfer? {
+  // Making all the strokes that the kit allows is as bad as 2% more error.
+  stroke_cost = 0.02 / F64(kit.limit.strokes)
   transfers_near(kit, wanted).min_by(transfer => {
     volume = F64(transfer.volume())
     error = F64(transfer.delivered().most) / volume - 1.0
-    error + 0.002 * F64(transfer.strokes) + 0.1 * (volume / F64(wanted)).ln().abs()
+    error + stroke_cost * F64(transfer.strokes) + 0.1 * (volume / F64(wanted)).ln().abs()
   })
 }
 

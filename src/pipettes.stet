@@ -76,6 +76,36 @@ pub table StrokeLimit | strokes: Int | exempts_largest: Bool {
 // The pipettes that one search may use, and how.
 pub data Kit { pipettes: List<Frozen<Pipette>>, limit: StrokeLimit = :usual }
 
+// Returns the usual kit, and then the others. A search can do worse with more pipettes to choose
+// from, so these include every kit that the lab would have without its larger pipettes.
+pub fn kits(pipettes: [Frozen<Pipette>]) -> List<Kit> {
+  claim every kit in result {
+    kit.pipettes == pipettes
+      or any largest in pipettes { kit.pipettes == no_larger_than(pipettes, largest.highest) }
+  }
+
+  claim every largest in pipettes {
+    every limit: StrokeLimit {
+      any kit in result {
+        kit.pipettes == no_larger_than(pipettes, largest.highest) and kit.limit == limit
+      }
+    }
+  }
+
+  var all: List<Kit> = [Kit { pipettes }]
+  for largest in pipettes {
+    for limit in StrokeLimit.all {
+      all.push_unique(Kit { pipettes: no_larger_than(pipettes, largest.highest), limit })
+    }
+  }
+
+  all
+}
+
+fn no_larger_than(pipettes: [Frozen<Pipette>], highest: Int) -> List<Frozen<Pipette>> {
+  pipettes.filter(pipette => pipette.highest <= highest)
+}
+
 spec fn top_setting(pipette: Pipette) -> Int {
   pipette.highest - (pipette.highest - pipette.lowest) % pipette.step
 }

@@ -12,6 +12,13 @@ pub fn Supply.can_give(self, recipe: Recipe) -> Bool {
   @spare is not some(spare) or recipe.dye_span().most <= spare
 }
 
+// If this is false, no series of dilutions can make the target from this supply.
+pub fn Supply.has_dye_for(self, target: Target) -> Bool {
+  weakest = Strength.labeled(target.concentration, target.tolerance).low
+  @strength.high >= weakest
+    and (@spare is not some(spare) or spare * @strength.high >= target.volume * weakest)
+}
+
 pub data Fill { recipe: Recipe, tube: Frozen<Tube> }
 
 // Puts the recipe in each tube that holds it and lets `usable` be pipetted out again, from the

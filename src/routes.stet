@@ -1,8 +1,8 @@
 // Searches for a chain of new intermediate tubes that leads from a source to one target.
 
 import ./intermediates
-import ./mixing { Strength }
-import ./pipettes { Kit }
+import ./mixing { Recipe, Strength }
+import ./pipettes { Kit, Pipette, Transfer }
 import ./plans { Source }
 import ./recipes { Fill, Supply, Surplus }
 import ./requests { Target, Tube }
@@ -30,6 +30,46 @@ pub data Route { chain: Chain, standard: Fill }
 pub fn Route.stock_drawn(self) -> Int {
   if @chain.source is not :stock { return 0 }
   (@chain.intermediates.first() else @standard).recipe.dye_span().most
+}
+
+pub fn Route.halves_stock_of(self, rival: Route) -> Bool {
+  rival.stock_drawn() > 0 and 2 * @stock_drawn() <= rival.stock_drawn()
+}
+
+pub spec fn Route.recipes(self) -> [Recipe] {
+  @chain.intermediates.map(fill => fill.recipe) + [@standard.recipe]
+}
+
+// Only the largest of these pipettes makes more than fifty strokes.
+pub spec fn is_allowed(recipe: Recipe, pipettes: [Frozen<Pipette>]) -> Bool {
+  every other in pipettes {
+    (if recipe.dye is some(dye) { dye.strokes <= 50 or other.highest <= dye.pipette.highest })
+      and (if recipe.diluent is some(diluent) {
+        diluent.strokes <= 50 or other.highest <= diluent.pipette.highest
+      })
+  }
+}
+
+// Returns the most strokes that any but the largest of these pipettes makes for one liquid.
+pub fn Route.longest_run(self, pipettes: [Frozen<Pipette>]) -> Int {
+  claim (result <= 50) == every recipe in @recipes() { is_allowed(recipe, pipettes) }
+
+  var longest = 0
+  fills = @chain.intermediates + [@standard]
+  prove @recipes() == fills.map(fill => fill.recipe)
+  for at, fill in fills {
+    invariant (longest <= 50) == every done in fills[..at] { is_allowed(done.recipe, pipettes) }
+
+    longest = max(longest, run_of(fill.recipe.dye, pipettes))
+    longest = max(longest, run_of(fill.recipe.diluent, pipettes))
+  }
+
+  longest
+}
+
+fn run_of(transfer: Transfer?, pipettes: [Frozen<Pipette>]) -> Int {
+  made = transfer else return 0
+  if pipettes.any(other => other.highest > made.pipette.highest) { made.strokes } else { 0 }
 }
 
 // Chains with the same Likeness can do much the same things, so only the most accurate is followed.

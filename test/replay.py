@@ -83,7 +83,7 @@ def follow_transfer(line, pipettes):
     assert lowest <= setting <= highest and (setting - lowest) % step == 0, line
     assert quantity(total) == setting * strokes, line
     assert (strokes - 1) * (highest - (highest - lowest) % step) < strokes * setting, f"too many strokes: {line}"
-    assert strokes <= 10 or highest == max(F(other[1]) for other in pipettes.values()), line
+    assert strokes <= 50 or highest == max(F(other[1]) for other in pipettes.values()), line
     off = setting * percent / 100 + fixed
     return liquid, ((setting - off) * strokes, setting * strokes, (setting + off) * strokes)
 
