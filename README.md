@@ -68,4 +68,4 @@ That the search meets any target at all is only tested.
 **Only tested:**
 - Reading numbers and units. The proofs start from the numbers as they were read. Each unit's size is compared with what its SI prefixes say.
 - Writing the sheet's text, and the exit codes. test/replay.py writes requests for 400 made-up labs in every unit, and follows the printed sheets in exact fractions. It checks the settings, strokes, volumes, ranges, tree and order again, and tries each suggested tolerance.
-- Finding a plan, and choosing among plans. The tests check that the order of the tubes doesn't matter, that another tube never loses a standard that can be made in one step, that a larger pipette doesn't double the stock that a target takes by itself, and that a plan takes no more stock than making each standard straight from it. The search isn't exhaustive. It can miss a target that's only just possible, or take several times the stock for one. It also never uses two pipettes for one liquid.
+- Finding a plan, and choosing among plans. The tests check that the order of the tubes doesn't matter, that another tube never loses a standard that can be made in one step, that a larger pipette doesn't double the stock that a target takes by itself, that the usual limit of ten strokes is passed only to meet a target or halve its stock, and that a plan takes no more stock than making each standard straight from it. The search isn't exhaustive. It can miss a target that's only just possible, take several times the stock for one, or use a long run of strokes where a shorter one would do. It also never uses two pipettes for one liquid.

@@ -317,3 +317,56 @@ test "a larger pipette never loses a target, or doubles its stock" (larger: Larg
   expect is_all_met(after)
   expect after.stock_drawn == 0 or after.stock_drawn < 2 * before.stock_drawn
 }
+
+test "the usual plan is given up only to halve the stock" (larger: Larger, batch: Batch) {
+  request = example_with_larger(larger, batch)
+  bench = Bench(Kit { pipettes: request.pipettes, limit: :usual }, request.tubes)
+  usual = route_on(request, bench, [], request.targets[0]) else return
+  made = plan(request)
+  expect 2 * made.stock_drawn <= usual.stock_drawn()
+    or made.steps.map(step => step.recipe)
+      == (usual.chain.intermediates + [usual.standard]).map(fill => fill.recipe)
+}
+
+// A portion of undiluted stock, from one stroke of the large pipette or twelve of the small one.
+test "a long run has to save at least half of the stock" {
+  (large, strokes) = each(("24", 12), ("23.999", 1))
+  made = plan(Request.parse("""
+    stock: concentration 10 mM
+    pipette small: range 1 uL, error 0%
+    pipette large: range {large} uL, error 0%
+    tube well: capacity 30 uL
+    target a: concentration 10 mM, volume 12 uL, tolerance 0%
+    """))
+  expect is_all_met(made) and most_strokes(made) == strokes
+}
+
+test "a long run can be used along with the largest pipette" {
+  made = plan(Request.parse("""
+    stock: concentration 10.3 mM
+    pipette small: range 1 uL, error 0%
+    pipette large: range 1 mL, error 0%
+    tube vial: capacity 1.1 mL
+    target a: concentration 300 uM, volume 1 mL, tolerance 1%
+    """))
+  expect is_all_met(made) and most_strokes(made) == 30
+}
+
+test "a long run from an intermediate can save all of a target's stock" {
+  made = plan(Request.parse("""
+    stock: concentration 1 M
+    pipette small: range 1 uL, error 0%
+    pipette large: range 1 mL, error 0%
+    tube vial: capacity 1.1 mL
+    tube flask: capacity 40 mL
+    target a: concentration 1 uM, volume 1 mL, tolerance 1%
+    target b: concentration 29 uM, volume 1 mL, tolerance 2%
+    """))
+  expect is_all_met(made) and made.stock_drawn == ul("1")
+}
+
+test "a larger pipette doesn't loosen the suggested tolerance" {
+  line = "target a: concentration 200 uM, volume 12 mL, tolerance 1%"
+  request = example_with("{each("", serological)}\n{line}")
+  expect obstacle(request, request.targets[0]) == :needs_tolerance(19_000)
+}

@@ -216,6 +216,16 @@ def largest_lab(rng):
     return ("10000", "0.5", "5", "25"), pipettes, tubes, targets
 
 
+def ordinary_lab(rng):
+    """Many of these targets can't be met, and those take the most searching."""
+    pipettes = {"P20": ("2", "20", "0.02", "0.5", "0.1"), "P200": ("20", "200", "0.2", "0.5", "0.3"),
+                "P1000": ("100", "1000", "2", "0.5", "2"), "serological": ("1000", "10000", "100", "2", "0")}
+    tubes = {"small": ("1500", "10"), "large": ("15000", "100")}
+    targets = {f"S{n}": (f"{10**rng.uniform(-3, 3):.6f}", rng.choice(["50", "1000", "12000"]), rng.choice("2345"))
+               for n in range(96)}
+    return ("10000", "0.5", "5", "25"), pipettes, tubes, targets
+
+
 if __name__ == "__main__":
     rng = random.Random(1)
     results = [run(*make_lab(rng)) for _ in range(400)]
@@ -224,3 +234,8 @@ if __name__ == "__main__":
     # A planner that gave up on everything would keep every rule.
     assert met >= 1300 and intermediates >= 300
     assert len(run(*largest_lab(rng))[0]) == 2000
+
+    # This is two runs, since the suggested tolerances are tried. The limit allows for a slow machine.
+    started = os.times().children_user
+    run(*ordinary_lab(rng))
+    assert os.times().children_user - started < 15, "an ordinary request should take a few seconds"
