@@ -1,10 +1,7 @@
 # Notes
 
 ## Open questions
-- **Should the least stock come before everything else?** It doesn't: fewer intermediates come first, and a standard's own recipe is a balance. Strictly least stock would save under 1% on average, with a tenth more strokes and some standards at the weak end of their tolerance.
-- **Should a standard that can't be kept within tolerance be made anyway?** SPEC.md doesn't say. The stock is expensive, so such a target is marked not met, gets no steps and adds nothing to the order.
-- **Where do a pipette's steps start?** They're counted from the bottom of its range, so 0.5 to 10 µL in steps of 0.2 µL gives 0.5, 0.7, 0.9 and so on.
-- **Is a pipette's error a limit or a standard deviation?** A guarantee needs a limit, so it's taken as the most that any one stroke can be off, in either direction.
+- **Should a long run of strokes have to halve the whole order?** It only has to halve the stock that its own target takes. So it may save little of a large order, and now and then it adds to one, because a later target can no longer share an intermediate.
 
 ## Rules that must always hold
 1. I'm never told to set a pipette to a volume that it can't be set to.
@@ -16,8 +13,11 @@
 7. Listing a pipette that's larger than all my others never loses a target that was met by itself with at most fifty strokes for each liquid.
 
 ## Other rules
-- Errors never cancel: every stroke may be off by its whole error, the same way.
-- Targets are planned from the weakest to the strongest. Each one's usual plan takes as few new intermediates as can be found, and then the chain of them that takes the least stock. The standard's own recipe is a balance of little liquid, few strokes, a narrow range and a small tube, even where it's made straight from the stock.
+- A target that can't be kept within tolerance isn't made. It gets no steps, and adds nothing to the order.
+- A pipette's steps count from the bottom of its range, so 0.5 to 10 µL in steps of 0.2 µL gives 0.5, 0.7, 0.9 and so on.
+- A pipette's error is a hard limit, in either direction. Errors never cancel: every stroke may be off by its whole error, the same way.
+- Targets are planned from the weakest to the strongest. Each one's usual plan takes as few new intermediates as can be found, and then the chain of them that takes the least stock. The standard's own recipe is a balance of little liquid, few strokes, a narrow range and a small tube, even where it's made straight from the stock, so it needn't take strictly the least stock.
+- The search needn't be exhaustive.
 - An intermediate that has enough to spare is used before the stock is. Nothing is ever drawn from a standard.
 - A standard is made at up to twice the volume that's needed. More is made only if that saves stock, or if no other way is found. A target never takes more stock than the recipe that's found for it straight from the stock.
 - A target that's met by itself is also met among others, and so is one that's given the suggested tolerance. One that's met only through another target's intermediate can be lost when that target changes.
