@@ -64,15 +64,8 @@ pub fn plan(request: Request) -> Plan {
     .sorted_by(index => (request.targets[index].concentration, request.targets[index].tolerance))
   for done, index in order {
     invariant if done == 0 { made.steps.is_empty() }
-    invariant every recipe in recipes_of(made) { is_allowed(recipe, request.pipettes) }
     invariant every earlier in order[..done] {
       if is_found(request, benches, request.targets[earlier]) { is_met(made, earlier) }
-    }
-
-    invariant if request.targets.size == 1 and is_met(made, 0) {
-      any bench in benches {
-        is_found_on(request, bench, request.targets[0], recipes_of(made))
-      }
     }
 
     if choose_route(made, benches, request.targets[index]) is some(route) {
@@ -269,10 +262,6 @@ fn workable_tolerance(request: Request, target: Target) -> Share? {
   benches = benches_of(request)
   var workable: Share? = none, loose_enough = 1001
   for position, bench in benches {
-    invariant if workable is some(tolerance) {
-      tolerance > target.tolerance and is_found(request, benches, Target { ..target, tolerance })
-    }
-
     var too_tight = target.tolerance / tenth_of_a_percent
 
     // Few of the later benches can do any better, which one search is enough to show.

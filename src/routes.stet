@@ -56,7 +56,6 @@ pub fn Route.longest_run(self, pipettes: [Frozen<Pipette>]) -> Int {
 
   var longest = 0
   fills = @chain.intermediates + [@standard]
-  prove @recipes() == fills.map(fill => fill.recipe)
   for at, fill in fills {
     invariant (longest <= 50) == every done in fills[..at] { is_allowed(done.recipe, pipettes) }
 

@@ -48,8 +48,6 @@ pub proof fn larger_pipette_loses_no_target(alone: Request, more: Request, at: S
 
   if plan(alone) returns without_it and plan(more) returns with_it and is_met(without_it, 0) {
     prove with_it.request == more
-    prove benches_of(more) returns _
-    prove alone.pipettes.size > 0
     larger_pipette_keeps_every_bench(alone, more, at)
     if every step in without_it.steps { is_within_fifty(step.recipe) } {
       prove every recipe in recipes_of(without_it) { is_allowed(recipe, more.pipettes) }
@@ -58,8 +56,6 @@ pub proof fn larger_pipette_loses_no_target(alone: Request, more: Request, at: S
           is_found_on(more, bench, more.targets[index], recipes_of(without_it))
         }
       }
-
-      prove is_found(more, benches_of(more), more.targets[index])
     }
   }
 }
@@ -71,8 +67,6 @@ proof fn larger_pipette_keeps_every_bench(alone: Request, more: Request, at: Siz
   require benches_of(alone) returns _, benches_of(more) returns _
   claim every bench in benches_of(alone) { benches_of(more).has(bench) } by {
     larger_pipette_keeps_every_kit(alone.pipettes, more.pipettes, at, bench.kit)
-    prove kits(alone.pipettes).has(bench.kit)
-    prove any other in benches_of(more) { other.kit == bench.kit }
   }
 }
 
