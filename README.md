@@ -60,7 +60,7 @@ That the search meets any target at all is only tested.
 
 **Proved of one function each.** That the rest of the program uses these answers properly is only tested.
 - A request is accepted only if every target is in the stock's kind of unit.
-- The transfers that the search chooses from have no more strokes than their pipette needs. Under the usual limit, only the largest pipette has more than ten.
+- The transfers that the search chooses from have no more strokes than their pipette needs. In the search that's tried first, only your largest pipette has more than ten.
 - The search that keeps a standard small makes at most twice what's needed, which is your volume plus the tube's dead volume. A second search makes more, if that saves stock or is the only way.
 - The bench order has each tube once, and before anything that's drawn from it.
 - Rounding for the sheet never narrows a range, takes a met target's range out of tolerance, or overstates a standard's volume.
