@@ -1,7 +1,7 @@
 # Notes
 
 ## Open questions
-- **Should a long run of strokes have to halve the whole order?** It only has to halve the stock that its own target takes. So it may save little of a large order, and now and then it adds to one, because a later target can no longer share an intermediate.
+None.
 
 ## Rules that must always hold
 1. I'm never told to set a pipette to a volume that it can't be set to.
@@ -11,6 +11,9 @@
 5. A target is marked met only if its whole range is within tolerance, and I get all the volume that I asked for.
 6. The stock that I order doesn't run out. What I can pipette out of its vials covers all that the steps can draw, and one vial fewer wouldn't.
 7. Listing a pipette that's larger than all my others never loses a target that was met by itself with at most fifty strokes for each liquid.
+8. I get a met standard's whole volume after all that's drawn from it, even if it was filled short and every stroke takes too much.
+9. Dye that has been in a standard reaches no standard outside its series, so that my check samples stay independent.
+10. Compared with typing every point as a target line, using series never loses a target, and draws no more stock if the same targets are met.
 
 ## Other rules
 - A target that can't be kept within tolerance isn't made. It gets no steps, and adds nothing to the order.
@@ -18,13 +21,17 @@
 - A pipette's error is a hard limit, in either direction. Errors never cancel: every stroke may be off by its whole error, the same way.
 - Targets are planned from the weakest to the strongest. Each one's usual plan takes as few new intermediates as can be found, and then the chain of them that takes the least stock. The standard's own recipe is a balance of little liquid, few strokes, a narrow range and a small tube, even where it's made straight from the stock, so it needn't take strictly the least stock.
 - The search needn't be exhaustive.
-- An intermediate that has enough to spare is used before the stock is. Nothing is ever drawn from a standard.
+- An intermediate that has enough to spare is used before the stock is. Nothing is ever drawn from a target line's standard.
 - A standard is made at up to twice the volume that's needed. More is made only if that saves stock, or if no other way is found. A target never takes more stock than the recipe that's found for it straight from the stock.
 - A target that's met by itself is also met among others, and so is one that's given the suggested tolerance. One that's met only through another target's intermediate can be lost when that target changes.
 - Each liquid goes in with one pipette at one setting, in as few strokes as that pipette allows.
-- Ten strokes for one liquid is the usual limit. Any pipette may make up to fifty, where that meets a target that would otherwise be unmet, or at least halves the stock that it takes. The largest pipette has no limit.
+- Ten strokes for one liquid is the usual limit. Any pipette may make up to fifty, where that meets a target that would otherwise be unmet, or at least halves the stock of its own target or series. The largest pipette has no limit.
 - A target's usual plan is the one that's found with all the pipettes and the usual limit. Others are looked for with fifty strokes, and without the larger pipettes. They're tried from the shortest run of strokes up, and each replaces the plan so far only if it at least halves the stock, even with more intermediates. A suggested tolerance may need one of them.
-- A standard goes in the smallest tube that suits its recipe, and "the volume that's needed" includes the least dead volume of any tube that holds it. A larger tube is used if it saves enough liquid. The order of the tube lines doesn't matter.
+- A standard goes in the smallest tube that suits its recipe, and "the volume that's needed" includes the least dead volume of any tube that holds it, and all that's drawn from it. A larger tube is used if it saves enough liquid. The order of the tube lines doesn't matter.
+- A series' standard may be made from any earlier standard of that series, directly or through intermediates.
+- A series is planned as a whole, to save stock. It needn't take strictly the least, and doesn't add tubes or many strokes to save a few percent. For equal stock, it takes fewer tubes.
+- The steps make the intermediates first, and then the standards in the request's order. But an intermediate whose dye has been in a standard comes just before the first standard that needs it. Intermediates are numbered in the order of the steps.
+- TREE appears whenever a tube is made from another. "Usable volume" is what's left after all draws.
 - There's no limit on tubes of any size, or on diluent.
 - A target that's stronger than the stock's label is met by undiluted stock if that's within its tolerance.
 - Ranges are printed to four significant digits, rounded outward, with more if four would seem to pass the tolerance. Settings are printed exactly.
