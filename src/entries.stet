@@ -13,6 +13,7 @@ pub table Kind | labels: Str {
   pipette      | "range, step, error"
   tube         | "capacity, dead volume"
   target       | "concentration, volume, tolerance"
+  series       | "concentration, factor, spacing, points, volume, tolerance"
 }
 
 pub type Entry { pub readonly kind: Kind, pub readonly name: Text, values: Map<Text, Text> }
@@ -22,7 +23,7 @@ pub fn Entry.parse(line: Str) -> Entry {
     line.cut(':') else fail mistake("expected a colon, as in \"tube small: …\"")
   words = head.words().list()
   kind = Kind.from_name(words.first() else "")
-    else fail mistake("a line has to begin with stock, pipette, tube or target")
+    else fail mistake("a line has to begin with stock, pipette, tube, target or series")
 
   name = words[1..].join(" ")
   if name.is_empty() and kind is not :stock { fail mistake("the {kind.name} needs a name") }

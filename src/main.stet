@@ -13,6 +13,10 @@ import ./sheet
 //   tube microtube: capacity 1.5 mL, dead volume 10 uL
 //   target A: concentration 2 mM, volume 50 uL, tolerance 5%
 //
+// A series stands for the targets S1, S2 and so on, which may be made from one another:
+//   series S: concentration 1 mM, factor 2, points 8, volume 50 uL, tolerance 10%
+//   series L: concentration 4 mM, spacing 1 mM, points 5, volume 50 uL, tolerance 5%
+//
 // Exits with 0 if every target is met, 1 if one isn't, and 2 if the request can't be read.
 data Options { file: cli.FileOrDash? }
 

@@ -3,6 +3,7 @@
 import ./entries { Entry, Mistake, mistake, positive_volume }
 import ./mixing { Strength }
 import ./pipettes { Accuracy, Pipette }
+import ./points
 import ./units { Concentration, Misread, PositiveVolume, Share, Unit, Volume }
 
 // A dead volume is what a pipette can't get out of a container.
@@ -27,11 +28,15 @@ pub data Target {
   tolerance: Share,
 }
 
+// A series' points are the request's `targets[start..end]`, from the strongest to the weakest.
+pub data Series { start: Size, end: Size }
+
 pub data Request {
   stock: Stock,
   pipettes: List<Frozen<Pipette>>,
   tubes: List<Frozen<Tube>>,
   targets: List<Target>,
+  series: List<Series> = [],
 }
 
 fn read_stock(entry: Entry) -> Stock {
@@ -105,6 +110,20 @@ fn read_target(entry: Entry) -> Target {
   }
 }
 
+fn read_series(entry: Entry) -> List<Target> {
+  first = read_target(entry)
+  concentrations = points.concentrations(entry, first.concentration, first.unit.measure)
+  List.filled_by(concentrations.size, at => Target {
+    ..first,
+    name: "{entry.name}{at + 1}",
+    concentration: concentrations[at],
+  })
+}
+
+fn reserve_name(edit names: Set<(entries.Kind, Text)>, kind: entries.Kind, name: Str) {
+  if not names.add((kind, name)) { fail mistake("there's already a {kind.name} named {name}") }
+}
+
 // The lines may come in any order.
 pub fn Request.parse(text: Str) -> Request {
   // Concentrations are compared as bare numbers from here on, so they have to be of one kind.
@@ -114,6 +133,7 @@ pub fn Request.parse(text: Str) -> Request {
 
   var stock: Stock? = none, names = Set<(entries.Kind, Text)>()
   var pipettes = List<Frozen<Pipette>>(), tubes = List<Frozen<Tube>>(), targets = List<Target>()
+  var series = List<Series>(), line_of_point = Map<Text, Int>()
   for index, line in text.trim_prefix("\u{feff}").lines() {
     if line.is_blank() or line.trim().starts_with("#") { continue }
     {
@@ -124,11 +144,19 @@ pub fn Request.parse(text: Str) -> Request {
         :pipette => pipettes.push(Frozen.of(read_pipette(entry)))
         :tube => tubes.push(Frozen.of(read_tube(entry)))
         :target => targets.push(read_target(entry))
+        :series => {
+          start = targets.size
+          for point in read_series(entry) {
+            reserve_name(edit names, :target, point.name)
+            line_of_point[point.name] = index + 1
+            targets.push(point)
+          }
+
+          series.push(Series { start, end: targets.size })
+        }
       }
 
-      if not names.add((entry.kind, entry.name)) {
-        fail mistake("there's already a {entry.kind.name} named {entry.name}")
-      }
+      reserve_name(edit names, entry.kind, entry.name)
     } catch e {
       fail mistake("line {index + 1}: {e.message}")
     }
@@ -140,10 +168,16 @@ pub fn Request.parse(text: Str) -> Request {
   if targets.is_empty() { fail mistake("there's no target line") }
 
   if targets.first_where(each => each.unit.measure != the_stock.unit.measure) is some(target) {
+    place = if line_of_point.get(target.name) is some(number) {
+      "line {number}"
+    } else {
+      "target {target.name}"
+    }
+
     fail mistake(
-      "target {target.name}: {target.unit.symbol} can't be converted to the stock's {the_stock.unit.symbol}"
+      "{place}: {target.unit.symbol} can't be converted to the stock's {the_stock.unit.symbol}"
     )
   }
 
-  Request { stock: the_stock, pipettes, tubes, targets }
+  Request { stock: the_stock, pipettes, tubes, targets, series }
 }

@@ -49,7 +49,7 @@ test "a pipette may be fixed, and its error may have one part" {
 test "a mistake on a line is named" {
   expect complaint("{small}\ntube") == "line 7: expected a colon, as in \"tube small: …\""
   expect complaint_about(each("flask a: capacity 1 L", ":"))
-    == "a line has to begin with stock, pipette, tube or target"
+    == "a line has to begin with stock, pipette, tube, target or series"
   expect complaint_about("tube: capacity 1 L") == "the tube needs a name"
   expect complaint_about("tube \u{1b}[2J: capacity 1 L") == "a name can't have control characters"
   expect complaint_about("tube a: capacity 1,5 mL")
@@ -70,8 +70,8 @@ test "a mistake on a line is named" {
     == "line 2: the stock's concentration can't be zero"
 }
 
-test "a request needs every kind of line" {
-  kind = each(entries.Kind.all)
+test "a request needs every kind of line but a series" {
+  kind = each(entries.Kind.all.filter(other => other is not :series))
   expect complaint(small.replace("\n{kind.name}", "\n#")) == "there's no {kind.name} line"
 }
 
@@ -117,4 +117,44 @@ test "a line is a comment only if it begins with #" {
 
 test "damage anywhere is refused or read, and never crashes" (at: u8, length: u8, inserted: Text) {
   _ = complaint("{small.first_bytes(at)}{inserted}{small.last_bytes(length)}")
+}
+
+fn series_line(name: Str, points: Int = 2) -> Text {
+  "series {name}: concentration 4 mM, factor 2, points {points}, volume 90 uL, tolerance 4%"
+}
+
+test "a series stands for its points, at its place among the targets" {
+  last = "target last: concentration 1 uM, volume 1 mL, tolerance 5%"
+  request = Request.parse("{small}\n{series_line("S")}\n{last}")
+  expect request.series == [Series { start: 1, end: 3 }]
+  expect Request { ..request, series: [] } == Request.parse("""
+    {small}
+    target S1: concentration 4 mM, volume 90 uL, tolerance 4%
+    target S2: concentration 2 mM, volume 90 uL, tolerance 4%
+    {last}
+    """)
+}
+
+test "a request with a series needs no target line" {
+  expect complaint(small.replace("target low", "{series_line("S")}\n#")) == "accepted"
+}
+
+test "a point can't be named like another point or a target" {
+  other = each(series_line("S1"), "target S11: concentration 1 uM, volume 1 mL, tolerance 5%")
+  lines = each("{other}\n{series_line("S", 11)}", "{series_line("S", 11)}\n{other}")
+  expect complaint("{small}\n{lines}") == "line 8: there's already a target named S11"
+}
+
+test "a series in the wrong kind of unit is refused by its line, even above the stock's" {
+  expect complaint("{series_line("S").replace("mM", "g/L")}\n{small}")
+    == "line 1: g/L can't be converted to the stock's mM"
+}
+
+test "a series needs a target's parts too" {
+  (part, label) = each(
+    ("concentration 4 mM, ", "concentration"),
+    (", volume 90 uL", "volume"),
+    (", tolerance 4%", "tolerance"),
+  )
+  expect complaint_about(series_line("S").replace(part, "")) == "the {label} is missing"
 }

@@ -56,6 +56,7 @@ pub table Misread     | message: Str {
   not_a_volume        | "expected a volume such as 20 uL, in L, mL, uL or nL"
   not_a_concentration | "expected a concentration such as 10 mM, 2.5 ug/mL or 100x"
   not_a_percentage    | "expected a percentage such as 1.5%"
+  not_a_number        | "expected a number with no unit, such as 2"
   too_fine            | "the number has too many decimal places"
   too_large           | "the number is too large"
   zero                | "it has to be more than zero"
@@ -104,6 +105,12 @@ pub fn read_concentration(text: Str) -> (Concentration, Unit) {
 pub fn read_share(text: Str) -> Share {
   (number, "%") = split_quantity(text) else fail Misread.not_a_percentage
   Int(scaled(number, 4, hundred_percent))
+}
+
+// Returns a bare number times 10^places.
+pub fn read_number(text: Str, places: decimal.Places) -> Int {
+  (number, "") = split_quantity(text) else fail Misread.not_a_number
+  Int(scaled(number, places, Int.max_value()))
 }
 
 fn number_text(count: i128, places: decimal.Places) -> Text {
