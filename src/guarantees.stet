@@ -90,8 +90,13 @@ pub proof fn met_means_met(plan: Plan, pours: [Pour], stock: Fraction, index: Si
   spec target = plan.request.targets[index]
   spec real = real_concentration(plan.steps, pours, stock, at)
   claim is_near(real, target.concentration, target.tolerance)
-  claim pours[at].dye + pours[at].diluent - plan.steps[at].tube.dead_volume >= target.volume
-  claim every step in plan.steps { step.source != :step(at) }
+
+  spec drawn = really_drawn(plan.steps, pours, :step(at), plan.steps.size)
+  claim pours[at].dye + pours[at].diluent - drawn - plan.steps[at].tube.dead_volume >= target.volume
+
+  // Nothing is drawn from a target line's standard.
+  claim (any series in plan.request.series { series.start <= index < series.end })
+    or every step in plan.steps { step.source != :step(at) }
 
   every_range_holds(plan, pours, stock, at)
   spec range = plan.strengths[at]
@@ -99,6 +104,41 @@ pub proof fn met_means_met(plan: Plan, pours: [Pour], stock: Fraction, index: Si
   spec highest = target.concentration * (hundred_percent + target.tolerance)
   mul_monotonic(lowest, range.low * hundred_percent, real.per)
   mul_monotonic(range.high * hundred_percent, highest, real.per)
+}
+
+// Whether a tube's dye has been in the tube `earlier`, however many others it passed through since.
+pub spec fn has_been_in(steps: [Step], at: Int, earlier: Int) -> Bool {
+  decreases max(at, 0)
+
+  0 <= at < steps.size
+    and steps[at].source is :step(from)
+    and from < at
+    and (from == earlier or has_been_in(steps, from, earlier))
+}
+
+pub proof fn dye_stays_in_its_series(plan: Plan, at: Size, earlier: Size) {
+  require at < plan.steps.size, earlier < plan.steps.size, has_been_in(plan.steps, at, earlier)
+  claim if plan.steps[earlier].target is some(giver) and plan.steps[at].target is some(taker) {
+    any series in plan.request.series { series.start <= giver < taker < series.end }
+  }
+
+  if plan.steps[earlier].target is some(giver) {
+    last_standard_is_in_series(plan, at, earlier, giver)
+  }
+}
+
+proof fn last_standard_is_in_series(plan: Plan, at: Size, earlier: Size, giver: Size) {
+  require at < plan.steps.size, earlier < plan.steps.size, has_been_in(plan.steps, at, earlier)
+  require plan.steps[earlier].target == giver
+  claim plan.last_standards[at] is some(last)
+    and (plan.request.is_earlier_in_series(giver, last)
+      or (last == giver and plan.steps[at].target is none))
+
+  decreases at
+
+  if plan.steps[at].source is :step(from) and from != earlier {
+    last_standard_is_in_series(plan, from, earlier, giver)
+  }
 }
 
 pub proof fn no_tube_overflows_or_runs_dry(plan: Plan, pours: [Pour], at: Size) {

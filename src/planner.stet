@@ -92,10 +92,11 @@ fn from_stock(request: Request) -> Chain {
   Chain { source: :stock, supply: Supply { strength: request.stock.strength(), spare: none } }
 }
 
+// Leaves out those whose dye has been in a standard.
 fn from_intermediates(made: Plan) -> List<Chain> {
   var chains = List<Chain>()
-  for at, step in made.steps {
-    if step.target is not none { continue }
+  for at, last_standard in made.last_standards {
+    if last_standard is not none { continue }
     supply = Supply { strength: made.strengths[at], spare: made.spare(at) }
     chains.push(Chain { source: :step(at), supply })
   }

@@ -15,10 +15,14 @@ pub type Plan {
   pub readonly request: Request,
   pub readonly steps: List<Step>,
   pub readonly strengths: List<Strength>,  // one for each step
+
+  // For each step, the target of the last standard that its dye has been in, counting its own.
+  pub readonly last_standards: List<Size?>,
   pub readonly stock_drawn: i128,
   drawn: List<Int>,  // one for each step
 }
   claim @strengths.size == @steps.size and @drawn.size == @steps.size
+  claim @last_standards.size == @steps.size
   claim @stock_drawn == most_drawn(@steps, :stock) and @stock_drawn >= 0
   claim @stock_drawn <= @steps.size * 2 * units.max_volume
   claim every at, _ in @steps {
@@ -36,10 +40,21 @@ pub type Plan {
     most_drawn(@steps, :step(at)) + step.tube.dead_volume <= step.recipe.least()
   }
 
-  // Dye comes from the stock or from an intermediate that's already made, and never from a
-  // standard.
+  // Dye comes from the stock or from a tube that's already made.
   claim every at, step in @steps {
-    if step.source is :step(from) { from < at and @steps[from].target is none }
+    match step.source {
+      :stock => @last_standards[at] == step.target
+      :step(from) => from < at and @last_standards[at] == (step.target else @last_standards[from])
+    }
+  }
+
+  // Dye leaves a standard only if that's in a series, and reaches only its later points.
+  claim every step in @steps {
+    if step.source is :step(from)
+        and from < @steps.size
+        and @last_standards[from] is some(earlier) {
+      may_pass_on(@request, earlier, step.target)
+    }
   }
 
   // Each range follows from its source's.
@@ -50,12 +65,25 @@ pub type Plan {
     }
   }
 
-  // Each standard is what was asked for.
+  // Each standard is what was asked for, even after all that's drawn from it.
   claim every at, step in @steps {
     if step.target is some(index) {
-      index < @request.targets.size and satisfies(step, @strengths[at], @request.targets[index])
+      index < @request.targets.size
+        and satisfies(step, @strengths[at], @request.targets[index])
+        and most_drawn(@steps, :step(at)) + @request.targets[index].volume + step.tube.dead_volume
+          <= step.recipe.least()
     }
   }
+
+// Whether dye that has been in one target's standard may go into another's, or into an
+// intermediate.
+fn may_pass_on(request: Request, from: Size, to: Size?) -> Bool {
+  if to is some(later) {
+    request.is_earlier_in_series(from, later)
+  } else {
+    request.series_of(from) is not none
+  }
+}
 
 pub spec fn most_drawn(steps: [Step], source: Source) -> Int {
   steps.sum(step => if step.source == source { step.recipe.dye_span().most } else { 0 })
@@ -78,7 +106,7 @@ pub spec fn satisfies(step: Step, strength: Strength, target: requests.Target) -
 pub fn Plan.new(take request: Request) -> Plan {
   claim result.request == request and result.steps.is_empty()
 
-  Plan { request, steps: [], strengths: [], stock_drawn: 0, drawn: [] }
+  Plan { request, steps: [], strengths: [], last_standards: [], stock_drawn: 0, drawn: [] }
 }
 
 pub fn Plan.strength_of(self, source: Source) -> Strength {
@@ -88,9 +116,22 @@ pub fn Plan.strength_of(self, source: Source) -> Strength {
   }
 }
 
-// Returns how much more can safely be drawn from the tube that this step filled.
-pub fn Plan.spare(self, at: Size) -> Int {
+fn Plan.last_standard_of(self, source: Source) -> Size? {
+  match source {
+    :stock => none
+    :step(at) => @last_standards[at]
+  }
+}
+
+// Returns how much can still be pipetted out of the tube that this step filled.
+pub fn Plan.usable(self, at: Size) -> Int {
   @steps[at].recipe.least() - @steps[at].tube.dead_volume - @drawn[at]
+}
+
+// Returns how much of that may go into other tubes. A standard keeps its target's volume.
+pub fn Plan.spare(self, at: Size) -> Int {
+  index = @steps[at].target else return @usable(at)
+  @usable(at) - @request.targets[index].volume
 }
 
 pub type Refusal =
@@ -114,7 +155,11 @@ pub fn Plan.refusal(self, step: Step) -> Refusal? {
   if usable < 0 { return :underfilled }
 
   if step.source is :step(from) {
-    if from >= @steps.size or @steps[from].target is not none { return :bad_source }
+    if from >= @steps.size { return :bad_source }
+    if @last_standards[from] is some(earlier) and not may_pass_on(@request, earlier, step.target) {
+      return :bad_source
+    }
+
     if recipe.dye_span().most > @spare(from) { return :source_runs_dry }
   }
 
@@ -130,6 +175,7 @@ pub fn Plan.add(edit self, step: Step) {
   claim @steps == old @steps + [step] and @request == old @request
 
   strength = step.recipe.dilute(@strength_of(step.source))
+  last_standard = step.target else @last_standard_of(step.source)
   match step.source {
     :stock => @stock_drawn += step.recipe.dye_span().most
     :step(from) => @drawn[from] += step.recipe.dye_span().most
@@ -137,6 +183,7 @@ pub fn Plan.add(edit self, step: Step) {
 
   @steps.push(step)
   @strengths.push(strength)
+  @last_standards.push(last_standard)
   @drawn.push(0)
 }
 

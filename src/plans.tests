@@ -43,7 +43,7 @@ test "draws on an intermediate add up" {
   expect plan.refusal(undiluted(:step(0), once(p1000(), "472"))) == :source_runs_dry
 }
 
-test "dye can't come from a standard, or from a tube that isn't made yet" {
+test "dye can't come from a target line's standard, or from a tube that isn't made yet" {
   var plan = empty_plan()
   plan.add(hundredfold(:stock, 0))
   expect plan.refusal(hundredfold(:step(each(0, 1)), none)) == :bad_source
@@ -61,4 +61,40 @@ test "the order covers the largest draws and the dead volume" {
   plan.add(hundredfold(:step(0), none))
   expect plan.stock_drawn == ul("10.15")
   expect plan.stock_order() == Order { vials: 3, vial_size: ul("10") }
+}
+
+// S2 is made, with 10.15 µL to spare. T1 and the check have S3's concentration.
+fn plan_with_series() -> Plan {
+  var plan = Plan(bench_with("""
+    series S: concentration 10 mM, factor 100, points 3, volume 969.8 uL, tolerance 6%
+    series T: concentration 1 uM, factor 1.01, points 2, volume 100 uL, tolerance 9%
+    target check: concentration 1 uM, volume 100 uL, tolerance 6%
+    """))
+  plan.add(hundredfold(:stock, 1))
+  plan
+}
+
+test "a standard gives only what it has beyond its own volume" {
+  var plan = plan_with_series()
+  recipe = Recipe { dye: once(p20(), "10.02"), diluent: once(p1000(), "990") }
+  expect plan.refusal(Step { ..hundredfold(:step(0), 2), recipe }) == :source_runs_dry
+  plan.add(hundredfold(:step(0), 2))
+  expect (plan.usable(0), plan.spare(0)) == (ul("969.8"), 0)
+}
+
+test "a standard's dye stays in its series, even through an intermediate" {
+  var plan = plan_with_series()
+  outsider = each(3, 5)
+  expect plan.refusal(hundredfold(:step(0), outsider)) == :bad_source
+  plan.add(hundredfold(:step(0), none))
+  portion = undiluted(:step(1), once(p1000(), "200"))
+  expect plan.refusal(Step { ..portion, target: outsider }) == :bad_source
+}
+
+test "a standard isn't made from a later point" {
+  var plan = plan_with_series()
+  plan.add(hundredfold(:stock, none))
+  plan.add(hundredfold(:step(1), 4))
+  expect plan.refusal(Step { ..undiluted(:step(2), once(p1000(), "200")), target: 3 })
+    == :bad_source
 }

@@ -39,6 +39,15 @@ pub data Request {
   series: List<Series> = [],
 }
 
+// Returns the position of a target's series, or none for a target line.
+pub fn Request.series_of(self, target: Size) -> Size? {
+  @series.find_where(series => series.start <= target < series.end)
+}
+
+pub fn Request.is_earlier_in_series(self, earlier: Size, later: Size) -> Bool {
+  earlier < later and @series_of(earlier) is not none and @series_of(earlier) == @series_of(later)
+}
+
 fn read_stock(entry: Entry) -> Stock {
   (concentration, unit) = entry.required("concentration", units.read_concentration)
   if concentration == 0 { fail mistake("the stock's concentration can't be zero") }

@@ -47,21 +47,41 @@ fn order_lines(plan: Plan) -> Text {
 
 // Returns each step's label, as in "intermediate 2" or "standard A".
 fn tube_labels(plan: Plan) -> List<Text> {
-  var labels = List<Text>(), intermediate_count = 0
-  for step in plan.steps {
-    if step.target is some(index) {
-      labels.push("standard {plan.request.targets[index].name}")
+  var labels: List<Text> = List.filled(plan.steps.size, ""), intermediate_count = 0
+  for at in bench_order(plan) {
+    if plan.steps[at].target is some(index) {
+      labels[at] = "standard {plan.request.targets[index].name}"
     } else {
       intermediate_count += 1
-      labels.push("intermediate {intermediate_count}")
+      labels[at] = "intermediate {intermediate_count}"
     }
   }
 
   labels
 }
 
+// Returns the first target whose standard needs each step's tube, or is that tube.
+fn first_needs(plan: Plan) -> List<Int> {
+  claim result.size == plan.steps.size and every need in result { need >= 0 }
+  claim every at, step in plan.steps {
+    if step.source is :step(from) { result[from] <= result[at] }
+  }
+
+  var needs: List<Int> = plan.steps.map(step => step.target else plan.request.targets.size)
+  for at, step in reverse plan.steps {
+    invariant needs.size == plan.steps.size and every need in needs { need >= 0 }
+    invariant every done in at..plan.steps.size {
+      if plan.steps[done].source is :step(from) { needs[from] <= needs[done] }
+    }
+
+    if step.source is :step(from) { needs[from] = min(needs[from], needs[at]) }
+  }
+
+  needs
+}
+
 // Returns the steps' positions, with the intermediates first and then the standards in the
-// request's order. Nothing is drawn from a standard, so each source is still made before it's used.
+// request's order. An intermediate whose dye has been in a standard waits until it's needed.
 fn bench_order(plan: Plan) -> List<Int> {
   claim is_permutation(result, range_list(0, plan.steps.size))
   claim every position, at in result {
@@ -70,12 +90,15 @@ fn bench_order(plan: Plan) -> List<Int> {
     }
   }
 
-  List.filled_by(plan.steps.size, at => at).sorted_by(at => plan.steps[at].target else -1)
+  needs = first_needs(plan)
+  List
+    .filled_by(plan.steps.size, at => at)
+    .sorted_by(at => if plan.last_standards[at] is none { -1 } else { needs[at] })
 }
 
-// Shows where each tube's dye comes from. Without an intermediate, there's nothing to show.
+// Shows where each tube's dye comes from, unless it all comes straight from the stock.
 fn tree_section(plan: Plan) -> Text {
-  if plan.steps.all(step => step.target is not none) { return "" }
+  if plan.steps.all(step => step.source is :stock) { return "" }
   var children = Map<Source, List<Int>>()
   for at in bench_order(plan) {
     step = plan.steps[at]
@@ -93,7 +116,7 @@ fn tree_section(plan: Plan) -> Text {
   "TREE\nstock\n{branches(children, captions, :stock, "")}"
 }
 
-// Each level dilutes at least twofold, so the recursion is shallow.
+// A series is short, and so is a chain of intermediates, so the recursion is shallow.
 fn branches(
   children: Map<Source, List<Int>>,
   captions: [Text],
@@ -167,10 +190,13 @@ fn standard_range_text(strength: Strength, target: Target) -> Text {
 // Rounds a standard's usable volume down, but never so that it seems less than was asked for.
 fn shown_volume(plan: Plan, at: Size, target: Target) -> i128 {
   spec step = plan.steps[at]
-  proved require at < plan.steps.size and plans.satisfies(step, plan.strengths[at], target)
-  claim target.volume <= result <= step.recipe.least() - step.tube.dead_volume
+  proved require at < plan.steps.size
+    and step.target is some(index)
+    and plan.request.targets[index] == target
+  spec drawn = plans.most_drawn(plan.steps, :step(at))
+  claim target.volume <= result <= step.recipe.least() - step.tube.dead_volume - drawn
 
-  max(rounded(plan.spare(at), shown_digits, :down), target.volume)
+  max(rounded(plan.usable(at), shown_digits, :down), target.volume)
 }
 
 fn targets_section(plan: Plan) -> Text {

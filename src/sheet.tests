@@ -1,4 +1,4 @@
-import ./fixtures { bench_with }
+import ./fixtures { bench_with, once, p1000 }
 
 fn shown(low: i128, high: i128, wanted: units.Concentration) -> Text {
   target = Target {
@@ -55,4 +55,30 @@ test "any equipment at all gets a sheet" (
   }
 
   expect write(planner.plan(request)).contains("TARGETS")
+}
+
+test "an intermediate that's made from a standard waits for the first standard that needs it" {
+  var plan = Plan(bench_with("""
+    series S: concentration 1 mM, factor 10, points 4, volume 500 uL, tolerance 10%
+    target check: concentration 100 uM, volume 500 uL, tolerance 10%
+    """))
+  recipe = mixing.Recipe { dye: once(p1000(), "100"), diluent: once(p1000(), "900") }
+  steps: List<(Source, Size?)> = [
+    (:stock, 0),
+    (:step(0), none),
+    (:step(1), none),
+    (:step(2), 3),
+    (:step(1), 2),
+    (:step(0), 1),
+    (:stock, none),
+    (:step(6), 4),
+  ]
+  for (source, target) in steps {
+    plan.add(plans.Step { source, recipe, tube: plan.request.tubes[0], target })
+  }
+
+  labels = tube_labels(plan)
+  expect bench_order(plan).map(at => labels[at].trim_prefix("standard ")).join(", ")
+    == "intermediate 1, S1, S2, intermediate 2, S3, intermediate 3, S4, check"
+  expect targets_section(plan).lines()[2].contains("at least 778 µL")
 }
