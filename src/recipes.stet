@@ -90,7 +90,7 @@ fn transfers_for(kit: Kit, volume: Int, part: i128, whole: i128) -> List<Transfe
 // Visits recipes that make about `total` at about the concentration `wanted`. Either liquid's
 // pipette may have the coarser steps, so each takes a turn at being set first, and the other is
 // matched to it.
-fn each_recipe_near(kit: Kit, total: Int, source: i128, wanted: i128, visit: fn(Recipe)) {
+pub fn each_recipe_near(kit: Kit, total: Int, source: i128, wanted: i128, visit: fn(Recipe)) {
   for only in transfers_near(kit, total) {
     visit(
       if wanted == 0 {

@@ -59,11 +59,14 @@ pub fn Route.longest_run(self, pipettes: [Frozen<Pipette>]) -> Int {
   for at, fill in fills {
     invariant (longest <= 50) == every done in fills[..at] { is_allowed(done.recipe, pipettes) }
 
-    longest = max(longest, run_of(fill.recipe.dye, pipettes))
-    longest = max(longest, run_of(fill.recipe.diluent, pipettes))
+    longest = max(longest, longest_run(fill.recipe, pipettes))
   }
 
   longest
+}
+
+pub fn longest_run(recipe: Recipe, pipettes: [Frozen<Pipette>]) -> Int {
+  max(run_of(recipe.dye, pipettes), run_of(recipe.diluent, pipettes))
 }
 
 fn run_of(transfer: Transfer?, pipettes: [Frozen<Pipette>]) -> Int {
@@ -80,7 +83,7 @@ data Likeness {
   dead_volume: Int,
 }
 
-fn magnitude(amount: F64, classes_per_decade: F64) -> Int {
+pub fn magnitude(amount: F64, classes_per_decade: F64) -> Int {
   ((amount + 1.0).log10() * classes_per_decade).round().to_int() else panic("amounts are finite")
 }
 

@@ -1,0 +1,90 @@
+// The ways to make one tube from another in a single step, in every size. A series has to choose
+// among them, since a larger tube has more to give and is usually more accurate.
+
+import ./pipettes { Kit, StrokeLimit }
+import ./recipes { Fill }
+import ./requests { Request, Target }
+import ./routes
+import ./units
+
+// The fill's concentration is from `low` to `high` times its source's.
+pub data Link {
+  fill: Fill,
+  low: F64,
+  high: F64,
+  drawn: Int,   // the most that it takes from its source
+  usable: Int,  // the least that can be pipetted out again
+  miss: F64,    // how far this step alone may be from what's wanted, as a fraction
+  effort: F64,
+  has_long_run: Bool,
+}
+
+// Each is about 8% more than the one before, but they're closer just above what a tube needs and
+// just below what it holds.
+fn totals_to_try(request: Request, volume: Int) -> List<Int> {
+  var totals = List<Int>(), total = volume
+  while request.tubes.any(tube => total <= tube.capacity) {
+    totals.push(total)
+    total += total.ceil_div(12)
+  }
+
+  for tube in request.tubes {
+    needed = volume + tube.dead_volume
+    for percent in [0, 1, 2, 4] {
+      for near in [needed + needed * percent / 100, tube.capacity - tube.capacity * percent / 100] {
+        if needed <= near <= tube.capacity { totals.push_unique(near) }
+      }
+    }
+  }
+
+  totals
+}
+
+// Of the links that are about the same size, the best in each of these is kept.
+type Merit = accuracy | ease
+
+fn Link.cost(self, merit: Merit) -> F64 {
+  match merit {
+    :accuracy => @miss + 0.0002 * F64(@fill.recipe.strokes())
+    :ease => @effort
+  }
+}
+
+// Returns links from a source at that concentration, which each make at least the wanted volume and
+// would be within tolerance if the source were exact.
+pub fn between(request: Request, source: i128, wanted: Target) -> List<Link> {
+  kit = Kit { pipettes: request.pipettes, limit: :long }
+  ratio = F64(wanted.concentration) / F64(source)
+  var best = Map<(Int, Int, Bool, Merit), Link>()
+  for total in totals_to_try(request, wanted.volume) {
+    recipes.each_recipe_near(kit, total, source, wanted.concentration, recipe => {
+      (dye, diluent) = (recipe.dye_span(), recipe.diluent_span())
+      low = F64(dye.least) / F64(dye.least + diluent.most)
+      high = F64(dye.most) / F64(dye.most + diluent.least)
+      miss = max(ratio - low, high - ratio) / ratio
+      if miss > units.fraction(wanted.tolerance) + rounding_error { return }
+
+      has_long_run = routes.longest_run(recipe, request.pipettes) > StrokeLimit.usual.strokes
+      for fill in recipes.fills_of(recipe, request.tubes, wanted.volume) {
+        usable = dye.least + diluent.least - fill.tube.dead_volume
+        effort = fill.effort(miss)
+        link = Link { fill, low, high, drawn: dye.most, usable, miss, effort, has_long_run }
+        size = routes.magnitude(F64(usable), 30.0)
+        for merit in Merit.all {
+          kind = (size, fill.tube.dead_volume, has_long_run, merit)
+          if best.get(kind) is not some(rival) or link.cost(merit) < rival.cost(merit) {
+            best[kind] = link
+          }
+        }
+      }
+    })
+  }
+
+  var links = best.values().sorted_by(link => link.usable)
+  links.dedup()
+  links
+}
+
+// A series is searched for in floats, and checked exactly afterward. This allowance keeps the
+// search from missing a plan that's right at its tolerance.
+pub const rounding_error = 1e-12
