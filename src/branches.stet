@@ -1,0 +1,215 @@
+// Works back from a series' weakest point, to find what each tube must be like if the points after
+// it are to be made from it. Only this way round is it known how much of a standard to make, and
+// how accurately. Each branch of the tree makes a run of consecutive points.
+
+import ./links { Link, rounding_error }
+import ./pipettes { StrokeLimit }
+import ./recipes { Fill }
+import ./requests { Request, Target }
+import ./routes
+import ./units
+
+// A tube that the series might use: a point's standard, or an intermediate that's made only if it's
+// needed. Its branch begins with the request's target at `start`.
+pub data Level { wanted: Target, start: Size, is_standard: Bool }
+
+// One series' search, for the request's `targets[start..end]`.
+pub data Search {
+  start: Size,
+  end: Size,
+  levels: List<Level>,  // each may be made from those before it
+  required: Set<Size>,  // the points that are met as target lines
+  limit: StrokeLimit,   // it's passed only to meet a point
+}
+
+// What some steps cost, other than stock. The worst comes first.
+pub data Work {
+  lost: Int = 0,  // required points that aren't met
+  unmet: Int = 0,
+  long_runs: Int = 0,
+  tubes: Int = 0,
+  effort: F64 = 0.0,
+  strokes: Int = 0,
+}
+
+pub fn Work.flaws(self) -> (Int, Int, Int) { (@lost, @unmet, @long_runs) }
+pub fn Work.rank(self) -> ((Int, Int, Int), Int, F64) { (@flaws(), @tubes, @effort) }
+
+pub fn Work.plus(self, other: Work) -> Work {
+  Work {
+    lost: @lost + other.lost,
+    unmet: @unmet + other.unmet,
+    long_runs: @long_runs + other.long_runs,
+    tubes: @tubes + other.tubes,
+    effort: @effort + other.effort,
+    strokes: @strokes + other.strokes,
+  }
+}
+
+// What it takes of a source to make the points up to `end`. Its whole range has to be from `low` to
+// `high`, and it has to have `drawn` to spare.
+pub data Need {
+  end: Size,
+  low: F64 = 0.0,
+  high: F64 = F64.infinity(),
+  drawn: Int = 0,
+  work: Work = Work {},
+}
+
+fn Need.and_then(self, next: Need) -> Need {
+  Need {
+    end: next.end,
+    low: max(@low, next.low),
+    high: min(@high, next.high),
+    drawn: @drawn + next.drawn,
+    work: @work.plus(next.work),
+  }
+}
+
+fn Level.kept_volume(self) -> Int {
+  if @is_standard { @wanted.volume } else { 0 }
+}
+
+// Turns what's needed of a level's tube into what's needed of its source, if it's made by this
+// link. Returns none if the link makes too little.
+pub fn Need.through(self, link: Link, level: Level, limit: StrokeLimit) -> Need? {
+  if link.usable < level.kept_volume() + @drawn { return none }
+  long_runs = if link.has_long_run and limit is not :long { 1 } else { 0 }
+  work = Work { long_runs, tubes: 1, effort: link.effort, strokes: link.fill.recipe.strokes() }
+  Need {
+    end: @end,
+    low: @low / link.low,
+    high: @high / link.high,
+    drawn: link.drawn,
+    work: @work.plus(work),
+  }
+}
+
+// A tube, and all that are made from it.
+pub data Branch { fill: Fill, target: Size?, children: List<Frozen<Branch>> }
+
+// Some branches, and what they need of the source that they share.
+pub data Demand { need: Need, branches: List<Frozen<Branch>> }
+
+pub fn Demand.branch(self, link: Link, level: Level) -> Frozen<Branch> {
+  target: Size? = if level.is_standard { level.start } else { none }
+  Frozen.of(Branch { fill: link.fill, target, children: @branches })
+}
+
+// Needs with the same Likeness ask much the same of a tube, so only the least work is kept.
+data Likeness { end: Size, leeway: Int, volume: Int }
+
+// The demands that one level's tube might meet.
+type Shortlist {
+  wanted: Target,
+  least_spread: F64,
+  most_spare: Int,
+  demands: Map<Likeness, Demand>,
+}
+
+fn Shortlist.new(request: Request, level: Level) -> Shortlist {
+  most_usable = request.tubes.map(tube => tube.capacity - tube.dead_volume).max() else 0
+  Shortlist {
+    wanted: level.wanted,
+    least_spread: request.stock.strength().spread() - rounding_error,
+    most_spare: most_usable - level.kept_volume(),
+    demands: Map(),
+  }
+}
+
+const leeway_classes = 40
+
+fn Shortlist.offer(edit self, need: Need, branches: fn() -> List<Frozen<Branch>>) {
+  if need.drawn > @most_spare { return }
+  if need.high * (1.0 - @least_spread) < need.low * (1.0 + @least_spread) { return }
+
+  nominal = F64(@wanted.concentration)
+  tolerance = nominal * (units.fraction(@wanted.tolerance) + rounding_error)
+  leeway = min(nominal - need.low, need.high - nominal) / tolerance
+  likeness = Likeness {
+    end: need.end,
+    leeway: (leeway * F64(leeway_classes)).to_int_clamped(-leeway_classes, leeway_classes),
+    volume: routes.magnitude(F64(@wanted.volume + need.drawn), 30.0),
+  }
+
+  if @demands.get(likeness) is some(rival) and rival.need.work.rank() <= need.work.rank() { return }
+  @demands[likeness] = Demand { need, branches: branches() }
+}
+
+// Returns those that end there, with the least work first. One is left out if an easier one asks no
+// more of the tube.
+fn Shortlist.ending_at(self, end: Size) -> List<Demand> {
+  var kept = List<Likeness>()
+  candidates = @demands.keys().filter(likeness => likeness.end == end)
+  for likeness in candidates.sorted_by(each => @demands[each].need.work.rank()) {
+    if not kept.any(
+      easier => easier.leeway >= likeness.leeway and easier.volume <= likeness.volume
+    ) {
+      kept.push(likeness)
+    }
+  }
+
+  kept.map(likeness => @demands[likeness])
+}
+
+fn Shortlist.all(self, search: Search) -> List<Demand> {
+  var demands = List<Demand>()
+  for end in search.start..=search.end { demands.append(@ending_at(end)) }
+  demands
+}
+
+// A standard has to meet its own target, and an intermediate has nothing of its own to meet.
+fn Level.own_need(self) -> Need {
+  if not @is_standard { return Need { end: @start } }
+  wanted = @wanted.concentration
+  margin = wanted * @wanted.tolerance / units.hundred_percent
+  Need { end: @start + 1, low: F64(wanted - margin), high: F64(wanted + margin) }
+}
+
+// Returns the single branches from `source` that begin with the point `start`. `known` has the
+// demands on each of the levels after it.
+fn Search.branches_from(
+  self,
+  request: Request,
+  source: Level,
+  start: Size,
+  known: [List<Demand>],
+) -> List<Demand> {
+  var found = Shortlist(request, source)
+  if not @required.has(start) {
+    found.offer(Need { end: start + 1, work: Work { unmet: 1 } }, () => [])
+  }
+
+  for at, level in @levels {
+    if level.start != start or known[at].is_empty() { continue }
+    for link in links.between(request, source.wanted.concentration, level.wanted) {
+      for demand in known[at] {
+        need = demand.need.through(link, level, @limit) else continue
+        found.offer(need, () => [demand.branch(link, level)])
+      }
+    }
+  }
+
+  found.all(self)
+}
+
+// Returns the demands that are worth making on each level's tube.
+pub fn Search.demands(self, request: Request) -> List<List<Demand>> {
+  var known = List.filled(@levels.size, List<Demand>())
+  for at, level in reverse @levels {
+    var found = Shortlist(request, level)
+    found.offer(level.own_need(), () => [])
+    for next in level.own_need().end..@end {
+      further = @branches_from(request, level, next, known)
+      for so_far in found.ending_at(next) {
+        for more in further {
+          found.offer(so_far.need.and_then(more.need), () => so_far.branches + more.branches)
+        }
+      }
+    }
+
+    known[at] = found.all(self).filter(demand => level.is_standard or demand.need.drawn > 0)
+  }
+
+  known
+}
