@@ -39,7 +39,22 @@ pub fn bench_with(lines: Str) -> Request {
   Request.parse("{bench}\n{lines}") catch e { panic("{e.message}") }
 }
 
-// Tubes to add to that bench. There are few sizes, so that they often tie, and a smaller tube often
+// The equipment of examples/fluorescein.txt, and then these lines.
+pub fn example_with(lines: Str) -> Request {
+  Request.parse("""
+    stock: concentration 10 mM, error 0.5%, dead volume 5 uL, sold by 25 uL
+    pipette P20: range 2 uL to 20 uL, step 0.02 uL, error 0.5% + 0.1 uL
+    pipette P200: range 20 uL to 200 uL, step 0.2 uL, error 0.5% + 0.3 uL
+    pipette P1000: range 100 uL to 1000 uL, step 2 uL, error 0.5% + 2 uL
+    tube 1.5 mL: capacity 1.5 mL, dead volume 10 uL
+    tube 15 mL: capacity 15 mL, dead volume 100 uL
+    {lines}
+    """) catch e {
+    panic("{e.message}")
+  }
+}
+
+// Tubes to add to a bench. There are few sizes, so that they often tie, and a smaller tube often
 // has the larger dead volume.
 pub data Rack { tubes: List<(Capacity, DeadVolume)> } where tubes.size <= 3
 pub type Capacity = Int where 1 <= it <= 4    // in half milliliters

@@ -104,6 +104,9 @@ fn from_intermediates(made: Plan) -> List<Chain> {
   chains
 }
 
+// Returns all that any target may be made from.
+pub fn sources(made: Plan) -> List<Chain> { [from_stock(made.request)] + from_intermediates(made) }
+
 // Another bench's route is taken only if it meets the target where the usual one doesn't, or at
 // least halves the stock. Those with shorter runs of strokes get the first turn.
 fn choose_route(made: Plan, benches: [Bench], target: Target) -> Route? {

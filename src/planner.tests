@@ -1,4 +1,4 @@
-import ./fixtures { Rack, bench_with, ul }
+import ./fixtures { Rack, bench_with, example_with, ul }
 
 fn intermediate_count(made: Plan) -> Int { made.steps.count(step => step.target is none) }
 
@@ -234,21 +234,6 @@ test "equipment that spans every volume is planned for in good time" {
     target a: concentration 0.001 fM, volume 1 mL, tolerance 0.0001%
     """)
   expect not is_all_met(plan(request))
-}
-
-// The equipment of examples/fluorescein.txt, and then these lines.
-fn example_with(lines: Str) -> Request {
-  Request.parse("""
-    stock: concentration 10 mM, error 0.5%, dead volume 5 uL, sold by 25 uL
-    pipette P20: range 2 uL to 20 uL, step 0.02 uL, error 0.5% + 0.1 uL
-    pipette P200: range 20 uL to 200 uL, step 0.2 uL, error 0.5% + 0.3 uL
-    pipette P1000: range 100 uL to 1000 uL, step 2 uL, error 0.5% + 2 uL
-    tube 1.5 mL: capacity 1.5 mL, dead volume 10 uL
-    tube 15 mL: capacity 15 mL, dead volume 100 uL
-    {lines}
-    """) catch e {
-    panic("{e.message}")
-  }
 }
 
 const serological = "pipette serological: range 1 mL to 10 mL, step 0.1 mL, error 2%"

@@ -1,0 +1,191 @@
+// Chooses the steps for one series, by hanging its branches on the stock or on tubes that are
+// already made.
+
+import ./branches { Branch, Demand, Level, Search, Work }
+import ./links { rounding_error }
+import ./mixing { Strength }
+import ./pipettes { Kit }
+import ./planner
+import ./plans { Plan, Source, Step }
+import ./recipes { Supply }
+import ./requests { Request, Series, Target }
+import ./routes { Bench, Chain }
+
+pub data Cost { stock: i128 = 0, work: Work = Work {} }
+
+// One more tube has to save about 13% of the stock. A stroke has to save about 1%, or less among
+// very many.
+fn Cost.weighted_stock(self) -> F64 {
+  F64(@stock).ln() + 0.14 * F64(@work.tubes) + 0.5 * F64(@work.strokes + 30).ln()
+}
+
+pub fn Cost.beats(self, rival: Cost) -> Bool {
+  if @work.flaws() != rival.work.flaws() or @stock == rival.stock {
+    return @work.rank() < rival.work.rank()
+  }
+
+  if @stock < rival.stock and @work.tubes < rival.work.tubes { return true }
+  if @stock > rival.stock and @work.tubes > rival.work.tubes { return false }
+  @weighted_stock() < rival.weighted_stock()
+}
+
+// Steps to add to a plan, for a series' first few points.
+data Draft { steps: List<Step> = [], supplies: Map<Source, Supply>, cost: Cost = Cost {} }
+
+// Returns false if a standard turns out to be just outside its tolerance.
+fn Draft.add(edit self, made: Plan, source: Source, branch: Branch) -> Bool {
+  (recipe, tube) = (branch.fill.recipe, branch.fill.tube)
+  strength = recipe.dilute(@supplies[source].strength)
+  if edit @supplies[source].spare is some(left) { left -= recipe.dye_span().most }
+
+  var spare = recipe.least() - tube.dead_volume
+  if branch.target is some(index) {
+    target = made.request.targets[index]
+    if not strength.is_within(target.tolerance, target.concentration) { return false }
+    spare -= target.volume
+  }
+
+  filled: Source = :step(made.steps.size + @steps.size)
+  @steps.push(Step { source, recipe, tube, target: branch.target })
+  @supplies[filled] = Supply { strength, spare }
+  for child in branch.children {
+    if not @add(made, filled, child.value) { return false }
+  }
+
+  true
+}
+
+// Visits the easiest branch that each link from a supply to this level can carry, for each point
+// that it might end at.
+fn each_branch(
+  request: Request,
+  supply: Supply,
+  level: Level,
+  demands: [Demand],
+  limit: pipettes.StrokeLimit,
+  visit: fn(branches.Need, Frozen<Branch>),
+) {
+  if demands.is_empty() or not supply.has_dye_for(level.wanted) { return }
+  low = F64(supply.strength.low) * (1.0 + rounding_error)
+  high = F64(supply.strength.high) * (1.0 - rounding_error)
+  for link in links.between(request, supply.strength.nominal, level.wanted) {
+    if not supply.can_give(link.fill.recipe) { continue }
+    var reached = level.start
+    for demand in demands {
+      if demand.need.end == reached { continue }
+      need = demand.need.through(link, level, limit) else continue
+      if need.low <= low and high <= need.high {
+        reached = need.end
+        visit(need, demand.branch(link, level))
+      }
+    }
+  }
+}
+
+// Keeps to `allowance` of stock, unless taking more meets more points.
+fn best_draft(made: Plan, search: Search, allowance: i128) -> Draft {
+  demands = search.demands(made.request)
+  supplies = Map.of(planner.sources(made), chain => (chain.source, chain.supply))
+
+  // The best draft for the points before each one.
+  var best = Map.of_pairs([(search.start, Draft { supplies })])
+  for start in search.start..search.end {
+    draft = copy best[start]
+    passed_over = if search.required.has(start) { Work { lost: 1 } } else { Work { unmet: 1 } }
+    without = Cost { ..draft.cost, work: draft.cost.work.plus(passed_over) }
+    if is_better(without, best.get(start + 1)?.cost, allowance) {
+      best[start + 1] = Draft { ..draft, cost: without }
+    }
+
+    for at, level in search.levels {
+      if level.start != start { continue }
+      for source, supply in draft.supplies {
+        each_branch(made.request, supply, level, demands[at], search.limit, (need, branch) => {
+          stock = draft.cost.stock + if source is :stock { need.drawn } else { 0 }
+          cost = Cost { stock, work: draft.cost.work.plus(need.work) }
+          if not is_better(cost, best.get(need.end)?.cost, allowance) { return }
+          var longer = Draft { ..draft, cost }
+          if longer.add(made, source, branch.value) { best[need.end] = longer }
+        })
+      }
+    }
+  }
+
+  best[search.end]
+}
+
+fn is_better(cost: Cost, so_far: Cost?, allowance: i128) -> Bool {
+  rival = so_far else return true
+  if cost.work.flaws() == rival.work.flaws()
+      and (cost.stock <= allowance) != (rival.stock <= allowance) {
+    return cost.stock <= allowance
+  }
+
+  cost.beats(rival)
+}
+
+// Returns the concentrations of the intermediates that lead to a target's standard in this plan.
+fn intermediates_before(plan: Plan, index: Size) -> List<i128> {
+  var at = plan.standard_for(index) else return [], found = List<i128>()
+  while plan.steps[at].source is :step(from) {
+    found.push(plan.strengths[from].nominal)
+    at = from
+  }
+
+  found
+}
+
+// Returns the concentrations of the intermediates that it takes to get from there to a target.
+fn intermediates_between(bench: Bench, from: Strength, target: Target) -> List<i128> {
+  start = Chain { source: :stock, supply: Supply { strength: from, spare: none } }
+  route = routes.find(bench, [start], target, :up_to_double) else return []
+  var strength = from, found = List<i128>()
+  for fill in route.chain.intermediates {
+    strength = fill.recipe.dilute(strength)
+    found.push(strength.nominal)
+  }
+
+  found
+}
+
+// An intermediate could have any concentration. Those that are tried are the ones that the points
+// use as target lines, and the ones that lead from each point to the next.
+fn levels_for(typed: Plan, start: Size, end: Size) -> List<Level> {
+  request = typed.request
+  bench = Bench(Kit { pipettes: request.pipettes }, request.tubes)
+  smallest = request.pipettes.map(pipette => pipette.lowest).min() else return []
+  var levels = List<Level>(), previous = request.stock.strength(), seen = Set<i128>()
+  for index in start..end {
+    target = request.targets[index]
+    useful = intermediates_before(typed, index) + intermediates_between(bench, previous, target)
+    for concentration in useful.sorted().reversed() {
+      if not seen.add(concentration) { continue }
+      wanted = Target { ..target, concentration, volume: smallest }
+      levels.push(Level { wanted, start: index, is_standard: false })
+    }
+
+    levels.push(Level { wanted: target, start: index, is_standard: true })
+    previous = Strength.labeled(target.concentration, request.stock.error)
+  }
+
+  levels
+}
+
+// Returns steps to add to `made` for a series' points, other than a blank. `typed` is the plan with
+// every point as a target line.
+pub fn steps_for(made: Plan, series: Series, typed: Plan, allowance: i128) -> List<Step> {
+  (start, targets) = (series.start, made.request.targets)
+  end = start + targets[start..series.end].count(target => target.concentration > 0)
+  required = Set.of(typed.steps.filter_map(step => step.target))
+  search = Search { start, end, levels: levels_for(typed, start, end), required, limit: :usual }
+
+  usual = best_draft(made, search, allowance)
+  if usual.cost.stock == 0 { return usual.steps }
+  half = usual.cost.stock / 2
+  long = best_draft(made, Search { ..search, limit: :long }, half)
+  if long.cost.stock <= half and long.cost.work.flaws() <= usual.cost.work.flaws() {
+    long.steps
+  } else {
+    usual.steps
+  }
+}

@@ -1,0 +1,52 @@
+import ./fixtures { example_with, ul }
+
+// Follows the steps that are chosen for the request's only series, which has to be wholly met.
+fn drafted(request: Request) -> Plan {
+  typed = planner.plan(request)
+  var made = Plan(request)
+  for step in steps_for(made, request.series[0], typed, typed.stock_drawn) { made.add(step) }
+  if made.steps.count(step => step.target is not none) < request.targets.size {
+    panic("a point wasn't met")
+  }
+
+  made
+}
+
+test "ordinary curves take little stock, and no intermediates" {
+  (parts, most) = each(
+    ("100 uM, factor 2, points 8, volume 200 uL, tolerance 5%", "8"),
+    ("50 uM, factor 3, points 6, volume 200 uL, tolerance 6%", "5"),
+    ("20 uM, factor 10, points 4, volume 900 uL, tolerance 8%", "3"),
+  )
+  made = drafted(example_with("series S: concentration {parts}"))
+  expect made.stock_drawn <= ul(most) and made.steps.size == made.request.targets.size
+}
+
+// Only a long run of the small pipette can make a standard of less than the large one's volume.
+test "a long run has to save at least half of a series' stock" {
+  (large, stock) = each(("24", "24"), ("23.999", "47.998"))
+  made = drafted(Request.parse("""
+    stock: concentration 10 mM
+    pipette small: range 1 uL, error 0%
+    pipette large: range {large} uL, error 0%
+    tube well: capacity 30 uL
+    series S: concentration 10 mM, factor 1.01, points 2, volume 12 uL, tolerance 1.1%
+    """))
+  expect made.stock_drawn == ul(stock)
+}
+
+fn cost(stock: i128, tubes: Int, strokes: Int) -> Cost {
+  Cost { stock, work: Work { tubes, strokes } }
+}
+
+test "a few percent of the stock isn't worth a tube or many strokes, but a third is" {
+  (better, worse) = each(
+    (cost(100, 8, 20), cost(93, 9, 20)),
+    (cost(100, 8, 20), cost(93, 8, 30)),
+    (cost(100, 8, 200), cost(100, 9, 20)),
+    (cost(99, 8, 200), cost(100, 9, 20)),
+    (cost(66, 9, 30), cost(100, 8, 20)),
+    (cost(0, 9, 30), cost(100, 8, 20)),
+  )
+  expect better.beats(worse) and not worse.beats(better)
+}
