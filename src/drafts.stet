@@ -13,6 +13,19 @@ import ./routes { Bench, Chain }
 
 pub data Cost { stock: i128 = 0, work: Work = Work {} }
 
+// Leaves out the cost of some of the steps. The same targets are still unmet.
+pub fn Cost.beyond(self, part: Cost) -> Cost {
+  work = Work {
+    ..@work,
+    long_runs: @work.long_runs - part.work.long_runs,
+    tubes: @work.tubes - part.work.tubes,
+    effort: @work.effort - part.work.effort,
+    strokes: @work.strokes - part.work.strokes,
+  }
+
+  Cost { stock: @stock - part.stock, work }
+}
+
 // One more tube has to save about 13% of the stock. A stroke has to save about 1%, or less among
 // very many.
 fn Cost.weighted_stock(self) -> F64 {

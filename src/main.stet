@@ -1,7 +1,7 @@
 import cli
 import io
 import system
-import ./planner
+import ./curves
 import ./requests { Request }
 import ./sheet
 
@@ -33,7 +33,7 @@ fn main() -> u8 {
     return io.report(2, "dilute: {system.unquoted_line(e.message)}")
   }
 
-  plan = planner.plan(request)
+  plan = curves.plan(request)
   io.write_stdout(sheet.write(plan)) catch e {
     return io.report(3, "dilute: the sheet is incomplete: {e}")
   }

@@ -68,16 +68,21 @@ pub fn plan(request: Request) -> Plan {
       if is_found(request, benches, request.targets[earlier]) { is_met(made, earlier) }
     }
 
-    if choose_route(made, benches, request.targets[index]) is some(route) {
-      follow(edit made, route, index)
-    }
+    add_target(edit made, benches, index)
   }
 
   made
 }
 
+// Adds the steps for one target, as a target line, if a way to meet it is found.
+pub fn add_target(edit made: Plan, benches: [Bench], index: Size) {
+  if choose_route(made, benches, made.request.targets[index]) is some(route) {
+    follow(edit made, route, index)
+  }
+}
+
 // The usual bench comes first.
-fn benches_of(request: Request) -> List<Bench> {
+pub fn benches_of(request: Request) -> List<Bench> {
   claim kits(request.pipettes) returns _
   claim result.map(bench => bench.kit) == kits(request.pipettes)
   claim every bench in result { bench.tubes == request.tubes }

@@ -31,6 +31,8 @@ pub data Target {
 // A series' points are the request's `targets[start..end]`, from the strongest to the weakest.
 pub data Series { start: Size, end: Size }
 
+pub fn Series.has(self, target: Size) -> Bool { @start <= target < @end }
+
 pub data Request {
   stock: Stock,
   pipettes: List<Frozen<Pipette>>,
@@ -39,9 +41,11 @@ pub data Request {
   series: List<Series> = [],
 }
 
+pub fn Request.as_target_lines(self) -> Request { Request { ..self, series: [] } }
+
 // Returns the position of a target's series, or none for a target line.
 pub fn Request.series_of(self, target: Size) -> Size? {
-  @series.find_where(series => series.start <= target < series.end)
+  @series.find_where(series => series.has(target))
 }
 
 pub fn Request.is_earlier_in_series(self, earlier: Size, later: Size) -> Bool {

@@ -1,0 +1,115 @@
+// Plans a whole request. It starts from the plan that has every point as a target line, and changes
+// that only for the better, so using a series never costs a target or any stock.
+
+import ./branches { Work }
+import ./drafts { Cost }
+import ./pipettes { StrokeLimit }
+import ./planner
+import ./plans { Plan, Source, Step }
+import ./recipes { Fill }
+import ./requests { Request, Series }
+import ./routes { Bench }
+
+pub fn plan(request: Request) -> Plan {
+  typed = planner.plan(request.as_target_lines())
+  if request.series.is_empty() { return typed }
+
+  benches = planner.benches_of(request)
+  var best = with_steps(Plan(request), typed.steps)
+  for series in request.series {
+    others = without(best, series)
+    replanned = with_series(others, benches, series, typed, best.stock_drawn)
+    if improves(replanned, best, cost_of(others)) { best = replanned }
+  }
+
+  best
+}
+
+fn with_steps(take made: Plan, steps: [Step]) -> Plan {
+  // allow(slow-guard): checking each step is what lets the search go unproved.
+  for step in steps { made.add(step) }
+  made
+}
+
+// Leaves out a series' standards, and the intermediates that only they need.
+fn without(made: Plan, series: Series) -> Plan {
+  var is_kept = made.steps.map(step => step.target is some(index) and not series.has(index))
+  for at, step in reverse made.steps {
+    if is_kept[at] and dye_source(step) is :step(from) { is_kept[from] = true }
+  }
+
+  var rest = Plan(made.request), moved_to = Map<Source, Source>()
+  moved_to[:stock] = :stock
+  for at, step in made.steps {
+    if not is_kept[at] { continue }
+    moved_to[:step(at)] = :step(rest.steps.size)
+    rest = with_steps(rest, [Step { ..step, source: moved_to[dye_source(step)] }])
+  }
+
+  rest
+}
+
+// A blank's step may name an intermediate, but takes nothing from it.
+fn dye_source(step: Step) -> Source {
+  if step.recipe.dye is none { :stock } else { step.source }
+}
+
+// Tries to keep the whole plan's stock within `most_stock`.
+fn with_series(
+  others: Plan,
+  benches: [Bench],
+  series: Series,
+  typed: Plan,
+  most_stock: i128,
+) -> Plan {
+  var made =
+    with_steps(others, drafts.steps_for(others, series, typed, most_stock - others.stock_drawn))
+
+  // That leaves any blank, and now and then a point that only a target line's search finds.
+  for index in series.start..series.end {
+    if made.standard_for(index) is none and typed.standard_for(index) is not none {
+      planner.add_target(edit made, benches, index)
+    }
+  }
+
+  made
+}
+
+fn cost_of(made: Plan) -> Cost {
+  work = Work {
+    unmet: made.request.targets.size - made.steps.count(step => step.target is not none),
+    long_runs: made.steps.count(step => run_of(made, step) > StrokeLimit.usual.strokes),
+    tubes: made.steps.size,
+    effort: made.steps.sum(step => Fill { recipe: step.recipe, tube: step.tube }.effort(0.0)),
+    strokes: made.steps.sum(step => step.recipe.strokes()),
+  }
+
+  Cost { stock: made.stock_drawn, work }
+}
+
+fn run_of(made: Plan, step: Step) -> Int { routes.longest_run(step.recipe, made.request.pipettes) }
+
+// The two plans are compared by what they cost beyond `shared`.
+fn improves(made: Plan, rival: Plan, shared: Cost) -> Bool {
+  does_no_harm(made, rival)
+    and is_worthwhile(cost_of(made).beyond(shared), cost_of(rival).beyond(shared))
+}
+
+fn is_worthwhile(cost: Cost, rival: Cost) -> Bool {
+  if cost.work.unmet == rival.work.unmet and cost.work.long_runs > 0 {
+    if rival.work.long_runs == 0 { return rival.stock > 0 and 2 * cost.stock <= rival.stock }
+    return Cost { ..cost, work: Work { ..cost.work, long_runs: rival.work.long_runs } }.beats(rival)
+  }
+
+  cost.beats(rival)
+}
+
+fn meets_all_of(made: Plan, rival: Plan) -> Bool {
+  rival.steps.all(step => step.target is not some(index) or made.standard_for(index) is not none)
+}
+
+fn does_no_harm(made: Plan, rival: Plan) -> Bool {
+  made.steps.all(step => run_of(made, step) <= StrokeLimit.long.strokes)
+    and meets_all_of(made, rival)
+    and (made.stock_drawn <= rival.stock_drawn or not meets_all_of(rival, made))
+}
