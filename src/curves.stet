@@ -18,11 +18,32 @@ pub fn plan(request: Request) -> Plan {
   var best = with_steps(Plan(request), typed.steps)
   for series in request.series {
     others = without(best, series)
+    shared = cost_of(others)
     replanned = with_series(others, benches, series, typed, best.stock_drawn)
-    if improves(replanned, best, cost_of(others)) { best = replanned }
+    if improves(replanned, best, shared) { best = replanned }
+  }
+
+  // So far an intermediate has been kept as long as anything else uses it, however large it is.
+  if not request.series.has(Series { start: 0, end: request.targets.size }) {
+    fresh = from_scratch(request, benches, typed, best.stock_drawn)
+    if improves(fresh, best, Cost {}) { best = fresh }
   }
 
   best
+}
+
+// Plans from the weakest to the strongest, and each series when its first point comes up.
+fn from_scratch(request: Request, benches: [Bench], typed: Plan, most_stock: i128) -> Plan {
+  var made = Plan(request)
+  for index in planner.weakest_first(request) {
+    if request.series_of(index) is not some(at) {
+      planner.add_target(edit made, benches, index)
+    } else if request.series[at].start == index {
+      made = with_series(made, benches, request.series[at], typed, most_stock)
+    }
+  }
+
+  made
 }
 
 fn with_steps(take made: Plan, steps: [Step]) -> Plan {
@@ -56,14 +77,14 @@ fn dye_source(step: Step) -> Source {
 
 // Tries to keep the whole plan's stock within `most_stock`.
 fn with_series(
-  others: Plan,
+  take made: Plan,
   benches: [Bench],
   series: Series,
   typed: Plan,
   most_stock: i128,
 ) -> Plan {
-  var made =
-    with_steps(others, drafts.steps_for(others, series, typed, most_stock - others.stock_drawn))
+  steps = drafts.steps_for(made, series, typed, most_stock - made.stock_drawn)
+  made = with_steps(made, steps)
 
   // That leaves any blank, and now and then a point that only a target line's search finds.
   for index in series.start..series.end {

@@ -57,11 +57,7 @@ pub fn plan(request: Request) -> Plan {
 
   benches = benches_of(request)
   var made = Plan(request)
-
-  // The weakest targets need the longest chains, whose tubes can then serve the stronger ones.
-  order = List
-    .filled_by(request.targets.size, index => index)
-    .sorted_by(index => (request.targets[index].concentration, request.targets[index].tolerance))
+  order = weakest_first(request)
   for done, index in order {
     invariant if done == 0 { made.steps.is_empty() }
     invariant every earlier in order[..done] {
@@ -72,6 +68,13 @@ pub fn plan(request: Request) -> Plan {
   }
 
   made
+}
+
+// The weakest targets need the longest chains, whose tubes can then serve the stronger ones.
+pub fn weakest_first(request: Request) -> List<Int> {
+  List
+    .filled_by(request.targets.size, index => index)
+    .sorted_by(index => (request.targets[index].concentration, request.targets[index].tolerance))
 }
 
 // Adds the steps for one target, as a target line, if a way to meet it is found.
