@@ -2,7 +2,7 @@
 // it are to be made from it. Only this way round is it known how much of a standard to make, and
 // how accurately. Each branch of the tree makes a run of consecutive points.
 
-import ./links { Link, rounding_error }
+import ./links { Catalog, Link, rounding_error }
 import ./pipettes { StrokeLimit }
 import ./recipes { Fill }
 import ./requests { Request, Target }
@@ -174,6 +174,7 @@ fn Search.branches_from(
   source: Level,
   start: Size,
   known: [List<Demand>],
+  edit catalog: Catalog,
 ) -> List<Demand> {
   var found = Shortlist(request, source)
   if not @required.has(start) {
@@ -182,7 +183,7 @@ fn Search.branches_from(
 
   for at, level in @levels {
     if level.start != start or known[at].is_empty() { continue }
-    for link in links.between(request, source.wanted.concentration, level.wanted) {
+    for link in catalog.between(request, source.wanted.concentration, level.wanted).value {
       for demand in known[at] {
         need = demand.need.through(link, level, @limit) else continue
         found.offer(need, () => [demand.branch(link, level)])
@@ -194,13 +195,13 @@ fn Search.branches_from(
 }
 
 // Returns the demands that are worth making on each level's tube.
-pub fn Search.demands(self, request: Request) -> List<List<Demand>> {
+pub fn Search.demands(self, request: Request, edit catalog: Catalog) -> List<List<Demand>> {
   var known = List.filled(@levels.size, List<Demand>())
   for at, level in reverse @levels {
     var found = Shortlist(request, level)
     found.offer(level.own_need(), () => [])
     for next in level.own_need().end..@end {
-      further = @branches_from(request, level, next, known)
+      further = @branches_from(request, level, next, known, edit catalog)
       for so_far in found.ending_at(next) {
         for more in further {
           found.offer(so_far.need.and_then(more.need), () => so_far.branches + more.branches)

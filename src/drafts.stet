@@ -2,7 +2,7 @@
 // already made.
 
 import ./branches { Branch, Demand, Level, Search, Work }
-import ./links { rounding_error }
+import ./links { Catalog, Link, rounding_error }
 import ./mixing { Strength }
 import ./pipettes { Kit }
 import ./planner
@@ -71,17 +71,16 @@ fn Draft.add(edit self, made: Plan, source: Source, branch: Branch) -> Bool {
 // Visits the easiest branch that each link from a supply to this level can carry, for each point
 // that it might end at.
 fn each_branch(
-  request: Request,
   supply: Supply,
+  ways: [Link],
   level: Level,
   demands: [Demand],
   limit: pipettes.StrokeLimit,
   visit: fn(branches.Need, Frozen<Branch>),
 ) {
-  if demands.is_empty() or not supply.has_dye_for(level.wanted) { return }
   low = F64(supply.strength.low) * (1.0 + rounding_error)
   high = F64(supply.strength.high) * (1.0 - rounding_error)
-  for link in links.between(request, supply.strength.nominal, level.wanted) {
+  for link in ways {
     if not supply.can_give(link.fill.recipe) { continue }
     var reached = level.start
     for demand in demands {
@@ -96,8 +95,8 @@ fn each_branch(
 }
 
 // Keeps to `allowance` of stock, unless taking more meets more points.
-fn best_draft(made: Plan, search: Search, allowance: i128) -> Draft {
-  demands = search.demands(made.request)
+fn best_draft(made: Plan, search: Search, allowance: i128, edit catalog: Catalog) -> Draft {
+  demands = search.demands(made.request, edit catalog)
   supplies = Map.of(planner.sources(made), chain => (chain.source, chain.supply))
 
   // The best draft for the points before each one.
@@ -111,9 +110,11 @@ fn best_draft(made: Plan, search: Search, allowance: i128) -> Draft {
     }
 
     for at, level in search.levels {
-      if level.start != start { continue }
+      if level.start != start or demands[at].is_empty() { continue }
       for source, supply in draft.supplies {
-        each_branch(made.request, supply, level, demands[at], search.limit, (need, branch) => {
+        if not supply.has_dye_for(made.request.targets[start]) { continue }
+        ways = catalog.between(made.request, supply.strength.nominal, level.wanted)
+        each_branch(supply, ways.value, level, demands[at], search.limit, (need, branch) => {
           stock = draft.cost.stock + if source is :stock { need.drawn } else { 0 }
           cost = Cost { stock, work: draft.cost.work.plus(need.work) }
           if not is_better(cost, best.get(need.end)?.cost, allowance) { return }
@@ -192,10 +193,11 @@ pub fn steps_for(made: Plan, series: Series, typed: Plan, allowance: i128) -> Li
   required = Set.of(typed.steps.filter_map(step => step.target))
   search = Search { start, end, levels: levels_for(typed, start, end), required, limit: :usual }
 
-  usual = best_draft(made, search, allowance)
+  var catalog = Catalog()
+  usual = best_draft(made, search, allowance, edit catalog)
   if usual.cost.stock == 0 { return usual.steps }
   half = usual.cost.stock / 2
-  long = best_draft(made, Search { ..search, limit: :long }, half)
+  long = best_draft(made, Search { ..search, limit: :long }, half, edit catalog)
   if long.cost.stock <= half and long.cost.work.flaws() <= usual.cost.work.flaws() {
     long.steps
   } else {

@@ -52,7 +52,7 @@ fn Link.cost(self, merit: Merit) -> F64 {
 
 // Returns links from a source at that concentration, which each make at least the wanted volume and
 // would be within tolerance if the source were exact.
-pub fn between(request: Request, source: i128, wanted: Target) -> List<Link> {
+fn between(request: Request, source: i128, wanted: Target) -> List<Link> {
   kit = Kit { pipettes: request.pipettes, limit: :long }
   ratio = F64(wanted.concentration) / F64(source)
   var best = Map<(Int, Int, Bool, Merit), Link>()
@@ -83,6 +83,26 @@ pub fn between(request: Request, source: i128, wanted: Target) -> List<Link> {
   var links = best.values().sorted_by(link => link.usable)
   links.dedup()
   links
+}
+
+// Remembers links by the ratio that they're for, since most pairs of tubes in a series have the
+// same ratio as another pair.
+pub type Catalog { known: Map<(Int, Int, units.Share), Frozen<List<Link>>> }
+
+pub fn Catalog.new() -> Catalog { Catalog { known: Map() } }
+
+pub fn Catalog.between(
+  edit self,
+  request: Request,
+  source: i128,
+  wanted: Target,
+) -> Frozen<List<Link>> {
+  // Points are rounded, so ratios that are within about 0.01% count as the same.
+  ratio = routes.magnitude(F64(source) / F64(wanted.concentration), 40_000.0)
+  @known.get_or_insert_by(
+    (ratio, wanted.volume, wanted.tolerance),
+    () => Frozen.of(between(request, source, wanted)),
+  )
 }
 
 // A series is searched for in floats, and checked exactly afterward. This allowance keeps the
