@@ -162,16 +162,30 @@ fn intermediates_between(bench: Bench, from: Strength, target: Target) -> List<i
   found
 }
 
+// Returns the concentration that splits a dilution into two equal ones, if each is at least
+// twofold.
+fn halfway(from: i128, to: i128) -> i128? {
+  if from < 4 * to { return none }
+  each_step = (F64(from) / F64(to)).sqrt()
+  thousandths = (1000.0 * each_step).round().to_int() else panic("a blank isn't searched for")
+  to * thousandths / 1000
+}
+
 // An intermediate could have any concentration. Those that are tried are the ones that the points
-// use as target lines, and the ones that lead from each point to the next.
-fn levels_for(typed: Plan, start: Size, end: Size) -> List<Level> {
+// use as target lines, and the ones that lead from each point to the next, by round volumes or in
+// two equal steps.
+fn levels_for(typed: Plan, start: Size, end: Size, edit catalog: Catalog) -> List<Level> {
   request = typed.request
   bench = Bench(Kit { pipettes: request.pipettes }, request.tubes)
   smallest = request.pipettes.map(pipette => pipette.lowest).min() else return []
   var levels = List<Level>(), previous = request.stock.strength(), seen = Set<i128>()
   for index in start..end {
     target = request.targets[index]
-    useful = intermediates_before(typed, index) + intermediates_between(bench, previous, target)
+    var useful = intermediates_before(typed, index) + intermediates_between(bench, previous, target)
+    if catalog.between(request, previous.nominal, target).value.is_empty() {
+      if halfway(previous.nominal, target.concentration) is some(middle) { useful.push(middle) }
+    }
+
     for concentration in useful.sorted().reversed() {
       if not seen.add(concentration) { continue }
       wanted = Target { ..target, concentration, volume: smallest }
@@ -191,9 +205,10 @@ pub fn steps_for(made: Plan, series: Series, typed: Plan, allowance: i128) -> Li
   (start, targets) = (series.start, made.request.targets)
   end = start + targets[start..series.end].count(target => target.concentration > 0)
   required = Set.of(typed.steps.filter_map(step => step.target))
-  search = Search { start, end, levels: levels_for(typed, start, end), required, limit: :usual }
-
   var catalog = Catalog()
+  levels = levels_for(typed, start, end, edit catalog)
+  search = Search { start, end, levels, required, limit: :usual }
+
   usual = best_draft(made, search, allowance, edit catalog)
   if usual.cost.stock == 0 { return usual.steps }
   half = usual.cost.stock / 2

@@ -35,6 +35,27 @@ test "a long run has to save at least half of a series' stock" {
   expect made.stock_drawn == ul(stock)
 }
 
+test "a point that's too far below the one before is made from it through an intermediate" {
+  (factor, capacity) = each((9, 310), (16, 410), (49, 720))
+  made = drafted(Request.parse("""
+    stock: concentration 64 mM
+    pipette F: range 100 uL, error 1%
+    tube T: capacity {capacity} uL, dead volume 5 uL
+    series S: concentration 32 mM, factor {factor}, points 2, volume 90 uL, tolerance 5%
+    """))
+  expect made.steps.map(step => step.source) == [:stock, :step(0), :step(1)]
+}
+
+test "two equal steps are tried where round volumes can't make the factor" {
+  made = drafted(Request.parse("""
+    stock: concentration 18 mM
+    pipette F: range 100 uL, error 0%
+    tube T: capacity 500 uL
+    series S: concentration 9 mM, factor 9, points 2, volume 100 uL, tolerance 0%
+    """))
+  expect made.steps.map(step => step.source) == [:stock, :step(0), :step(1)]
+}
+
 fn cost(stock: i128, tubes: Int, strokes: Int) -> Cost {
   Cost { stock, work: Work { tubes, strokes } }
 }
