@@ -116,13 +116,14 @@ fn improves(made: Plan, rival: Plan, shared: Cost) -> Bool {
     and is_worthwhile(cost_of(made).beyond(shared), cost_of(rival).beyond(shared))
 }
 
+// The rival's long runs have already paid their way. Any more have to meet a target, or halve the
+// stock.
 fn is_worthwhile(cost: Cost, rival: Cost) -> Bool {
-  if cost.work.unmet == rival.work.unmet and cost.work.long_runs > 0 {
-    if rival.work.long_runs == 0 { return rival.stock > 0 and 2 * cost.stock <= rival.stock }
-    return Cost { ..cost, work: Work { ..cost.work, long_runs: rival.work.long_runs } }.beats(rival)
+  if cost.work.unmet == rival.work.unmet and cost.work.long_runs > rival.work.long_runs {
+    return rival.stock > 0 and 2 * cost.stock <= rival.stock
   }
 
-  cost.beats(rival)
+  Cost { ..cost, work: Work { ..cost.work, long_runs: rival.work.long_runs } }.beats(rival)
 }
 
 fn meets_all_of(made: Plan, rival: Plan) -> Bool {
