@@ -55,7 +55,15 @@ def make_lab(rng):
     return stock, pipettes, tubes, targets
 
 
-def request_text(rng, measure, stock, pipettes, tubes, targets):
+# `points` are the names of the targets that the line stands for.
+Series = make_dataclass("Series", ["name", "points", "factor", "spacing"])
+
+
+def series_of(target, series):
+    return next((curve for curve in series if target in curve.points), None)
+
+
+def request_text(rng, measure, stock, pipettes, tubes, targets, series):
     lines = []
     for form, entries in [
         ("stock {}: concentration {C}, error {P}, dead volume {V}" + (", sold by {V}" if stock[3] else ""), {"dye": stock}),
@@ -66,7 +74,12 @@ def request_text(rng, measure, stock, pipettes, tubes, targets):
         kinds = [{"C": measure, "V": VOLUMES, "P": PERCENT}[kind] for kind in re.findall(r"{(\w)}", form)]
         for name, values in entries.items():
             spelled = [spell(rng, value, units) for value, units in zip(values, kinds)]
-            lines.append(re.sub(r"{\w}", "{}", form).format(name, *spelled))
+            line = re.sub(r"{\w}", "{}", form).format(name, *spelled)
+            if not (curve := series_of(name, series)):
+                lines.append(line)
+            elif name == curve.points[0]:
+                step = f"factor {curve.factor}" if curve.factor else f"spacing {spell(rng, curve.spacing, measure)}"
+                lines.append(f"series {curve.name}:{line.split(':')[1]}, {step}, points {len(curve.points)}")
     return "\n".join(lines)
 
 
@@ -103,11 +116,31 @@ def follow_steps(sheet, stock, pipettes, tubes):
         source = bench[source_name or "stock"]
         source.left -= dye[2]
         assert source is bench["stock"] or source.left >= 0, f"{source_name} runs dry"
-        assert not str(source_name).startswith("standard"), f"{name} is drawn from a standard"
         corners = [c * v / (v + d) for c, v, d in product([source.low, source.high], dye[::2], diluent[::2])]
         nominal = source.nominal * dye[1] / (dye[1] + diluent[1])
         bench[name] = Contents(source_name, min(corners), nominal, max(corners), dye[0] + diluent[0] - dead)
     return bench
+
+
+def check_sources(bench, targets, series):
+    """Checks where each standard's dye has been, and the order and the numbers of the steps."""
+    def history(name):
+        return [*history(bench[name].source), name] if name else []
+
+    def standards(names):
+        return [name.removeprefix("standard ") for name in names if name.startswith("standard")]
+
+    order = [name for name in bench if not standards(history(name))]
+    for target in targets:
+        if f"standard {target}" in bench:
+            tubes = history(f"standard {target}")
+            curve = series_of(target, series)
+            earlier = curve.points[:curve.points.index(target)] if curve else []
+            assert set(standards(tubes[:-1])) <= set(earlier), f"{target} is drawn from the wrong standard"
+            order += [name for name in tubes if name not in order]
+    assert order == list(bench), "the steps are out of order"
+    intermediates = [name for name in bench if name.startswith("intermediate")]
+    assert intermediates == [f"intermediate {n + 1}" for n in range(len(intermediates))]
 
 
 def check_range(text, name, bench, measure):
@@ -129,7 +162,7 @@ def check_tree(sheet, bench, measure):
             intermediates.append(name)
 
     sources = {name: contents.source for name, contents in bench.items() if contents.source}
-    assert drawn_sources == (sources if intermediates else {}), "the tree doesn't match the steps"
+    assert drawn_sources == (sources if set(sources.values()) - {"stock"} else {}), "the tree doesn't match the steps"
     assert set(intermediates) <= set(sources.values()), "an intermediate is made for nothing"
     return len(intermediates)
 
@@ -152,7 +185,8 @@ def check_targets(sheet, bench, measure, stock, tubes, targets):
         else:
             reason = re.search(rf"^{name}: (.*)", sheet, re.M)[1]
             assert status == "NOT MET" and ("stronger than" in reason) == (wanted > F(stock[0]))
-            assert ("no tube holds" in reason) == all(volume + F(dead) > F(size) for size, dead in tubes.values())
+            is_too_large = all(volume + F(dead) > F(size) for size, dead in tubes.values())
+            assert ("no tube holds" in reason) == (is_too_large and wanted <= F(stock[0]))
     return met
 
 
@@ -183,15 +217,16 @@ def check_order(sheet, bench, measure, stock):
         assert "None is needed" in sheet
 
 
-def run(stock, pipettes, tubes, targets):
-    """Returns the names of the targets that were met, and how many intermediates that took."""
+def run(stock, pipettes, tubes, targets, series=()):
+    """Returns the names of the targets that were met, and the intermediates and stock that they took."""
     rng = random.Random(str((stock, pipettes, tubes)))
     measure = rng.choice([MOLAR, MOLAR, MASS, MASS, FOLD])
-    request = request_text(rng, measure, stock, pipettes, tubes, targets)
+    request = request_text(rng, measure, stock, pipettes, tubes, targets, series)
     done = subprocess.run([os.environ["PROGRAM"]], input=request, capture_output=True, encoding="utf-8")
     sheet = done.stdout
     try:
         bench = follow_steps(sheet, stock, pipettes, tubes)
+        check_sources(bench, targets, series)
         intermediates = check_tree(sheet, bench, measure)
         met = check_targets(sheet, bench, measure, stock, tubes, targets)
         check_order(sheet, bench, measure, stock)
@@ -205,7 +240,7 @@ def run(stock, pipettes, tubes, targets):
     if suggested := dict(re.findall(r"^(\S+): .* but (.+)% can be met", sheet, re.M)):
         loosened = {name: (*values[:2], suggested.get(name, values[2])) for name, values in targets.items()}
         assert run(stock, pipettes, tubes, loosened)[0] >= set(suggested), request
-    return met, intermediates
+    return met, intermediates, -bench["stock"].left
 
 
 def largest_lab(rng):
@@ -229,7 +264,7 @@ def ordinary_lab(rng):
 if __name__ == "__main__":
     rng = random.Random(1)
     results = [run(*make_lab(rng)) for _ in range(400)]
-    met, intermediates = sum(len(names) for names, _ in results), sum(count for _, count in results)
+    met, intermediates = sum(len(names) for names, _, _ in results), sum(count for _, count, _ in results)
     print(f"400 labs: {met} targets met, with {intermediates} intermediates")
     # A planner that gave up on everything would keep every rule.
     assert met >= 1300 and intermediates >= 300
