@@ -1,22 +1,44 @@
 // Plans a whole request. It starts from the plan that has every point as a target line, and changes
 // that only for the better, so using a series never costs a target or any stock.
 
+part proofs/curves
+
 import ./branches { Work }
 import ./drafts { Cost }
 import ./pipettes { StrokeLimit }
-import ./planner
+import ./planner { is_met }
 import ./plans { Plan, Source, Step }
 import ./recipes { Fill }
 import ./requests { Request, Series }
-import ./routes { Bench }
+import ./routes { Bench, is_allowed }
+
+// It meets every target that the rival does, and takes more stock only if it meets another too.
+spec fn is_no_worse(made: Plan, rival: Plan) -> Bool {
+  (every index, _ in rival.request.targets {
+    if is_met(rival, index) { is_met(made, index) }
+  })
+    and (made.stock_drawn <= rival.stock_drawn
+      or any index, _ in made.request.targets { is_met(made, index) and not is_met(rival, index) })
+}
+
+spec fn keeps_stroke_limit(made: Plan) -> Bool {
+  every step in made.steps { is_allowed(step.recipe, made.request.pipettes) }
+}
 
 pub fn plan(request: Request) -> Plan {
+  claim result.request == request and keeps_stroke_limit(result)
+  claim planner.plan(request.as_target_lines()) returns _
+  claim is_no_worse(result, planner.plan(request.as_target_lines()))
+  claim if request.series.is_empty() { result == planner.plan(request.as_target_lines()) }
+
   typed = planner.plan(request.as_target_lines())
   if request.series.is_empty() { return typed }
 
   benches = planner.benches_of(request)
   var best = with_steps(Plan(request), typed.steps)
   for series in request.series {
+    invariant best.request == request and keeps_stroke_limit(best) and is_no_worse(best, typed)
+
     others = without(best, series)
     shared = cost_of(others)
     replanned = with_series(others, benches, series, typed, best.stock_drawn)
@@ -34,6 +56,8 @@ pub fn plan(request: Request) -> Plan {
 
 // Plans from the weakest to the strongest, and each series when its first point comes up.
 fn from_scratch(request: Request, benches: [Bench], typed: Plan, most_stock: i128) -> Plan {
+  claim result.request == request
+
   var made = Plan(request)
   for index in planner.weakest_first(request) {
     if request.series_of(index) is not some(at) {
@@ -47,6 +71,8 @@ fn from_scratch(request: Request, benches: [Bench], typed: Plan, most_stock: i12
 }
 
 fn with_steps(take made: Plan, steps: [Step]) -> Plan {
+  claim result.request == (old made).request and result.steps == (old made).steps + steps
+
   // allow(slow-guard): checking each step is what lets the search go unproved.
   for step in steps { made.add(step) }
   made
@@ -54,6 +80,8 @@ fn with_steps(take made: Plan, steps: [Step]) -> Plan {
 
 // Leaves out a series' standards, and the intermediates that only they need.
 fn without(made: Plan, series: Series) -> Plan {
+  claim result.request == made.request
+
   var is_kept = made.steps.map(step => step.target is some(index) and not series.has(index))
   for at, step in reverse made.steps {
     if is_kept[at] and dye_source(step) is :step(from) { is_kept[from] = true }
@@ -83,6 +111,8 @@ fn with_series(
   typed: Plan,
   most_stock: i128,
 ) -> Plan {
+  claim result.request == (old made).request
+
   steps = drafts.steps_for(made, series, typed, most_stock - made.stock_drawn)
   made = with_steps(made, steps)
 
@@ -112,6 +142,8 @@ fn run_of(made: Plan, step: Step) -> Int { routes.longest_run(step.recipe, made.
 
 // The two plans are compared by what they cost beyond `shared`.
 fn improves(made: Plan, rival: Plan, shared: Cost) -> Bool {
+  proved require made.request == rival.request
+
   does_no_harm(made, rival)
     and is_worthwhile(cost_of(made).beyond(shared), cost_of(rival).beyond(shared))
 }
@@ -127,10 +159,15 @@ fn is_worthwhile(cost: Cost, rival: Cost) -> Bool {
 }
 
 fn meets_all_of(made: Plan, rival: Plan) -> Bool {
-  rival.steps.all(step => step.target is not some(index) or made.standard_for(index) is not none)
+  rival.request.targets.size.all_below(
+    index => rival.standard_for(index) is none or made.standard_for(index) is not none
+  )
 }
 
 fn does_no_harm(made: Plan, rival: Plan) -> Bool {
+  proved require made.request == rival.request
+  claim if result { keeps_stroke_limit(made) and is_no_worse(made, rival) }
+
   made.steps.all(step => run_of(made, step) <= StrokeLimit.long.strokes)
     and meets_all_of(made, rival)
     and (made.stock_drawn <= rival.stock_drawn or not meets_all_of(rival, made))
