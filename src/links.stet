@@ -61,7 +61,7 @@ fn between(request: Request, source: i128, wanted: Target) -> List<Link> {
       (dye, diluent) = (recipe.dye_span(), recipe.diluent_span())
       low = F64(dye.least) / F64(dye.least + diluent.most)
       high = F64(dye.most) / F64(dye.most + diluent.least)
-      miss = max(ratio - low, high - ratio) / ratio
+      miss = max(1.0 - low / ratio, high / ratio - 1.0)
       if miss > units.fraction(wanted.tolerance) + rounding_error { return }
 
       has_long_run = routes.longest_run(recipe, request.pipettes) > StrokeLimit.usual.strokes

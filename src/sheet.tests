@@ -1,4 +1,5 @@
 import ./fixtures { bench_with, once, p1000 }
+import ./curves
 
 fn shown(low: i128, high: i128, wanted: units.Concentration) -> Text {
   target = Target {
@@ -81,4 +82,22 @@ test "an intermediate that's made from a standard waits for the first standard t
   expect bench_order(plan).map(at => labels[at].trim_prefix("standard ")).join(", ")
     == "intermediate 1, S1, S2, intermediate 2, S3, intermediate 3, S4, check"
   expect targets_section(plan).lines()[2].contains("at least 778 µL")
+}
+
+test "any equipment at all gets a sheet for a series" (
+  stock: requests.Stock,
+  pipette: pipettes.Pipette,
+  tube: requests.Tube,
+  first: Target,
+) {
+  set_time_limit(120s)
+  request = requests.Request {
+    stock,
+    pipettes: [Frozen.of(pipette)],
+    tubes: [Frozen.of(tube)],
+    targets: [1, 5].map(factor => Target { ..first, concentration: first.concentration / factor }),
+    series: [requests.Series { start: 0, end: 2 }],
+  }
+
+  expect write(curves.plan(request)).contains("TARGETS")
 }
