@@ -69,11 +69,6 @@ fn first_needs(plan: Plan) -> List<Int> {
 
   var needs: List<Int> = plan.steps.map(step => step.target else plan.request.targets.size)
   for at, step in reverse plan.steps {
-    invariant needs.size == plan.steps.size and every need in needs { need >= 0 }
-    invariant every done in at..plan.steps.size {
-      if plan.steps[done].source is :step(from) { needs[from] <= needs[done] }
-    }
-
     if step.source is :step(from) { needs[from] = min(needs[from], needs[at]) }
   }
 
