@@ -2,6 +2,17 @@ import ./fixtures { Rack, bench_with, example_with, ul }
 
 fn met(made: Plan) -> Set<Size> { Set.of(made.steps.filter_map(step => step.target)) }
 
+test "ordinary curves take little stock, and no intermediates" {
+  (parts, most) = each(
+    ("100 uM, factor 2, points 8, volume 200 uL, tolerance 5%", "8"),
+    ("50 uM, factor 3, points 6, volume 200 uL, tolerance 6%", "5"),
+    ("20 uM, factor 10, points 4, volume 900 uL, tolerance 8%", "3"),
+  )
+  made = plan(example_with("series S: concentration {parts}"))
+  expect met(made).size == made.request.targets.size
+  expect made.stock_drawn <= ul(most) and made.steps.size == made.request.targets.size
+}
+
 const curve = "series S: concentration 100 uM, factor 2, points 8, volume 200 uL, tolerance 5%"
 
 test "a check sample doesn't keep the large intermediate that the points would have needed" {

@@ -1,4 +1,4 @@
-import ./fixtures { example_with, ul }
+import ./fixtures { ul }
 
 // Follows the steps that are chosen for the request's only series, which has to be wholly met.
 fn drafted(request: Request) -> Plan {
@@ -10,16 +10,6 @@ fn drafted(request: Request) -> Plan {
   }
 
   made
-}
-
-test "ordinary curves take little stock, and no intermediates" {
-  (parts, most) = each(
-    ("100 uM, factor 2, points 8, volume 200 uL, tolerance 5%", "8"),
-    ("50 uM, factor 3, points 6, volume 200 uL, tolerance 6%", "5"),
-    ("20 uM, factor 10, points 4, volume 900 uL, tolerance 8%", "3"),
-  )
-  made = drafted(example_with("series S: concentration {parts}"))
-  expect made.stock_drawn <= ul(most) and made.steps.size == made.request.targets.size
 }
 
 // Only a long run of the small pipette can make a standard of less than the large one's volume.
