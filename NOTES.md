@@ -1,7 +1,8 @@
 # Notes
 
 ## Open questions
-None.
+- **Is one more met point worth any amount of stock?** For now it is. A series can sometimes meet a point that a target line can't, by making the standards before it much larger, and that can take several times the stock.
+- **For equal stock, should fewer tubes win even at many more strokes?** For now it does. So a series may make 10 mL of a 200 µL standard, where an intermediate would have taken no more stock.
 
 ## Rules that must always hold
 1. I'm never told to set a pipette to a volume that it can't be set to.
@@ -19,21 +20,24 @@ None.
 - A target that can't be kept within tolerance isn't made. It gets no steps, and adds nothing to the order.
 - A pipette's steps count from the bottom of its range, so 0.5 to 10 µL in steps of 0.2 µL gives 0.5, 0.7, 0.9 and so on.
 - A pipette's error is a hard limit, in either direction. Errors never cancel: every stroke may be off by its whole error, the same way.
-- Targets are planned from the weakest to the strongest. Each one's usual plan takes as few new intermediates as can be found, and then the chain of them that takes the least stock. The standard's own recipe is a balance of little liquid, few strokes, a narrow range and a small tube, even where it's made straight from the stock, so it needn't take strictly the least stock.
+- Target lines are planned from the weakest to the strongest. Each one's usual plan takes as few new intermediates as can be found, and then the chain of them that takes the least stock. The standard's own recipe is a balance of little liquid, few strokes, a narrow range and a small tube, even where it's made straight from the stock, so it needn't take strictly the least stock.
 - The search needn't be exhaustive.
 - An intermediate that has enough to spare is used before the stock is. Nothing is ever drawn from a target line's standard.
-- A standard is made at up to twice the volume that's needed. More is made only if that saves stock, or if no other way is found. A target never takes more stock than the recipe that's found for it straight from the stock.
+- A standard is made at up to twice the volume that's needed. More is made only if that saves stock, or if no other way is found, or in a series if it saves a tube or work elsewhere. A target line never takes more stock than the recipe that's found for it straight from the stock.
 - A target that's met by itself is also met among others, and so is one that's given the suggested tolerance. One that's met only through another target's intermediate can be lost when that target changes.
 - Each liquid goes in with one pipette at one setting, in as few strokes as that pipette allows.
 - Ten strokes for one liquid is the usual limit. Any pipette may make up to fifty, where that meets a target that would otherwise be unmet, or at least halves the stock of its own target or series. The largest pipette has no limit.
-- A target's usual plan is the one that's found with all the pipettes and the usual limit. Others are looked for with fifty strokes, and without the larger pipettes. They're tried from the shortest run of strokes up, and each replaces the plan so far only if it at least halves the stock, even with more intermediates. A suggested tolerance may need one of them.
+- A target line's usual plan is the one that's found with all the pipettes and the usual limit. Others are looked for with fifty strokes, and without the larger pipettes. They're tried from the shortest run of strokes up, and each replaces the plan so far only if it at least halves the stock, even with more intermediates. A suggested tolerance may need one of them.
 - A standard goes in the smallest tube that suits its recipe, and "the volume that's needed" includes the least dead volume of any tube that holds it, and all that's drawn from it. A larger tube is used if it saves enough liquid. The order of the tube lines doesn't matter.
 - A series' standard may be made from any earlier standard of that series, directly or through intermediates.
-- A series is planned as a whole, to save stock. It needn't take strictly the least, and doesn't add tubes or many strokes to save a few percent. For equal stock, it takes fewer tubes.
+- A series is planned as a whole, to save stock. It needn't take strictly the least, and doesn't add tubes or many strokes to save a few percent. For equal stock, it takes fewer tubes. One more tube has to save about 13% of the stock, and one more stroke about 1%.
+- A series' points are made as target lines unless a better plan is found. An intermediate whose dye hasn't been in a standard may be shared by any series and target lines.
+- An unmet point's suggested tolerance is the one that it would get as a target line, so its series may manage a tighter one.
 - The steps make the intermediates first, and then the standards in the request's order. But an intermediate whose dye has been in a standard comes just before the first standard that needs it. Intermediates are numbered in the order of the steps.
 - TREE appears whenever a tube is made from another. "Usable volume" is what's left after all draws.
 - There's no limit on tubes of any size, or on diluent.
 - A target that's stronger than the stock's label is met by undiluted stock if that's within its tolerance.
 - Ranges are printed to four significant digits, rounded outward, with more if four would seem to pass the tolerance. Settings are printed exactly.
 - A number is refused, and never rounded, if it's finer than 0.001 nL, 0.0001%, 10⁻¹⁸ M or g/L, or 10⁻¹⁵x, or above 1,000 L, 100%, 10,000 M or g/L, or 10,000,000x.
+- Zeros at the end of a number's decimal places don't count, so `points 8.0` is 8.
 - A request is refused if two lines of one kind share a name, if a pipette's error is as large as its lowest setting, or if a tube's dead volume is as large as its capacity.

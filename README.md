@@ -9,7 +9,7 @@ That prints [this sheet](examples/fluorescein.sheet.txt). With no file, it reads
 
 ## The request
 
-Write one stock line, and a line for each pipette, tube size and target, in any order. A line that begins with `#` is a comment.
+Write one stock line, and a line for each pipette, tube size and target or series, in any order. A line that begins with `#` is a comment.
 
     stock fluorescein: concentration 10 mM, error 0.5%, dead volume 5 uL, sold by 25 uL
     pipette P20: range 2 uL to 20 uL, step 0.02 uL, error 0.5% + 0.1 uL
@@ -30,12 +30,25 @@ Write one stock line, and a line for each pipette, tube size and target, in any 
 | target | concentration | 0 makes a blank. |
 | | volume | How much you need to be able to pipette out. |
 | | tolerance | How far from the concentration it may be, either way. |
+| series | concentration | The first point's, which can't be 0. |
+| | factor, spacing | One or the other. Each point is the one before divided by the factor, which is from 1.01 to 1000, or is weaker by the spacing. |
+| | points | How many, from 2 to 24. |
+| | volume, tolerance | As for a target. They apply to each point. |
 
 Volumes are in L, mL, uL or nL. Concentrations are molar (M, mM, uM, nM, pM, fM), by mass (mg/mL to pg/mL, g/L to ng/L, ug/uL, ng/uL) or relative (`100x`), and a target's has to be of the same kind as the stock's. You can write µ for u.
 
-A pipette usually makes at most ten strokes for one liquid. It may make up to fifty where that meets a target that would otherwise be unmet, or at least halves the stock that the target takes. Your largest pipette has no limit.
+A pipette usually makes at most ten strokes for one liquid. It may make up to fifty where that meets a target that would otherwise be unmet, or at least halves the stock of its own target or series. Your largest pipette has no limit.
 
 A target that isn't met gets no steps and uses no stock. The sheet says why, and suggests a tolerance that can be met if it finds one.
+
+## A series
+
+    series S: concentration 100 uM, factor 2, points 8, volume 200 uL, tolerance 5%
+    series L: concentration 80 uM, spacing 20 uM, points 5, volume 200 uL, tolerance 5%
+
+A series stands for the targets S1, S2 and so on. With a factor, each later point is worked out exactly from the first, and then rounded half up to six significant digits. With a spacing, a last point of 0 is a blank.
+
+Its standards may be made from its earlier ones, which often saves stock. On the example's bench, S draws 7.3 µL, where eight target lines draw 22.3 µL. You still get each standard's whole volume, and its "Usable volume" is what's left after all draws. Nothing is drawn from a target line's standard, and no target line is made from a series' standard, so use target lines for independent check samples.
 
 ## How sure it is
 
@@ -49,9 +62,11 @@ The guarantees assume that the stock and every stroke are within the errors that
 **Checked on every step** as it's added to the plan. A step that failed would stop the program before it printed anything. It's proved that the check is enough for these:
 - Only your own pipettes and tubes are used.
 - No tube overflows, or gives more than it holds above its dead volume.
-- A target is met only if its whole range is within tolerance, and its whole volume is there to use.
+- A target is met only if its whole range is within tolerance, and its whole volume is there to use after all that's drawn from it.
+- Nothing is drawn from a target line's standard. Dye that has been in a series' standard reaches no other standard but that series' later ones, even through intermediates.
 
-**Proved about the search,** as long as it finishes without stopping the program (src/proofs/planner.stet):
+**Proved about the search,** as long as it finishes without stopping the program (src/proofs/):
+- Compared with typing every point as a target line, using series never loses a target, and draws no more stock if the same targets are met. That's because the plan for target lines is always made first, and each change to it is checked against this rule and dropped if it fails.
 - A target that's met by itself is met among any others, with the same stock, pipettes and tubes. So is one that's given its suggested tolerance.
 - A target that's met by itself, with at most fifty strokes for each liquid, is still met when you list a pipette that's larger than all your others.
 - Only your largest pipette makes more than fifty strokes for one liquid.
@@ -60,12 +75,13 @@ That the search meets any target at all is only tested.
 
 **Proved of one function each.** That the rest of the program uses these answers properly is only tested.
 - A request is accepted only if every target is in the stock's kind of unit.
-- The transfers that the search chooses from have no more strokes than their pipette needs. In the search that's tried first, only your largest pipette has more than ten.
-- The search that keeps a standard small makes at most twice what's needed, which is your volume plus the tube's dead volume. A second search makes more, if that saves stock or is the only way.
+- The transfers that the search chooses from have no more strokes than their pipette needs. In the search that's tried first for a target line, only your largest pipette has more than ten.
+- The search that keeps a target line's standard small makes at most twice what's needed, which is your volume plus the tube's dead volume. A second search makes more, if that saves stock or is the only way.
 - The bench order has each tube once, and before anything that's drawn from it.
-- Rounding for the sheet never narrows a range, takes a met target's range out of tolerance, or overstates a standard's volume.
+- Rounding for the sheet never narrows a range, takes a met target's range out of tolerance, or overstates what's left of a standard.
 
 **Only tested:**
-- Reading numbers and units. The proofs start from the numbers as they were read. Each unit's size is compared with what its SI prefixes say.
-- Writing the sheet's text, and the exit codes. test/replay.py writes requests for 400 made-up labs in every unit, and follows the printed sheets in exact fractions. It checks the settings, strokes, volumes, ranges, tree and order again, and tries each suggested tolerance.
+- Reading numbers and units, and working out a series' points and which targets they are. The proofs start from the numbers as they were read. Each unit's size is compared with what its SI prefixes say.
+- Writing the sheet's text, and the exit codes. test/replay.py writes requests for 400 made-up labs in every unit, and follows the printed sheets in exact fractions. It checks the settings, strokes, volumes, ranges, tree and order again, and tries each suggested tolerance. test/series.py does that for 150 labs with series, checks where each standard's dye has been and when each intermediate is made, and compares them with target lines.
 - Finding a plan, and choosing among plans. The tests check that the order of the tubes doesn't matter, that another tube never loses a standard that can be made in one step, that a larger pipette doesn't double the stock that a target takes by itself, that the usual limit of ten strokes is passed only to meet a target or halve its stock, and that a plan takes no more stock than making each standard straight from it. The search isn't exhaustive. It can miss a target that's only just possible, take several times the stock for one, or use a long run of strokes where a shorter one would do. It also never uses two pipettes for one liquid.
+- How much a series saves, and that it adds no tube or long run that doesn't pay. Its search tries only a few concentrations for intermediates, and mostly makes consecutive points from one tube, so it can miss a better plan.
