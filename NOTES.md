@@ -1,8 +1,8 @@
 # Notes
 
 ## Open questions
-- **Is one more met point worth any amount of stock?** For now it is. A series can sometimes meet a point that a target line can't, by making the standards before it much larger, and that can take several times the stock.
-- **For equal stock, should fewer tubes win even at many more strokes?** For now it does. So a series may make 10 mL of a 200 µL standard, where an intermediate would have taken no more stock.
+- **Does the open vial keep a dead volume too?** For now it does, like any vial, or the stock could run out (rule 6). So with a dead volume of 5 µL, 50 µL on hand gives 45 µL.
+- **Is an open vial "used" if it has no more than its dead volume?** For now it is, since the sheet says "Use it first" for any amount above 0. So it counts toward the "When a vial…" line, though it takes nothing off the order.
 
 ## Rules that must always hold
 1. I'm never told to set a pipette to a volume that it can't be set to.
@@ -10,11 +10,13 @@
 3. No tube is asked for more than it holds, even if it was filled short and every stroke takes too much.
 4. The real concentration in each tube is inside the range that's printed for it.
 5. A target is marked met only if its whole range is within tolerance, and I get all the volume that I asked for.
-6. The stock that I order doesn't run out. What I can pipette out of its vials covers all that the steps can draw, and one vial fewer wouldn't.
+6. My stock doesn't run out. What I can pipette out of my open vial and those that I order covers all that the steps can draw, and ordering one vial fewer wouldn't.
 7. Listing a pipette that's larger than all my others never loses a target that was met by itself with at most fifty strokes for each liquid.
 8. I get a met standard's whole volume after all that's drawn from it, even if it was filled short and every stroke takes too much.
 9. Dye that has been in a standard reaches no standard outside its series, so that my check samples stay independent.
 10. Compared with typing every point as a target line, using series never loses a target, and draws no more stock if the same targets are met.
+11. What I have on hand changes only the STOCK section, and never the steps, the targets that are met or the exit code.
+12. Having more on hand never makes the order larger.
 
 ## Other rules
 - A target that can't be kept within tolerance isn't made. It gets no steps, and adds nothing to the order.
@@ -30,11 +32,13 @@
 - A target line's usual plan is the one that's found with all the pipettes and the usual limit. Others are looked for with fifty strokes, and without the larger pipettes. They're tried from the shortest run of strokes up, and each replaces the plan so far only if it at least halves the stock, even with more intermediates. A suggested tolerance may need one of them.
 - A standard goes in the smallest tube that suits its recipe, and "the volume that's needed" includes the least dead volume of any tube that holds it, and all that's drawn from it. A larger tube is used if it saves enough liquid. The order of the tube lines doesn't matter.
 - A series' standard may be made from any earlier standard of that series, directly or through intermediates.
-- A series is planned as a whole, to save stock. It needn't take strictly the least, and doesn't add tubes or many strokes to save a few percent. For equal stock, it takes fewer tubes. One more tube has to save about 13% of the stock, and one more stroke about 1%.
+- A series is planned as a whole, to save stock. It needn't take strictly the least, and doesn't add tubes or many strokes to save a few percent. For equal stock, it takes fewer tubes, even at many more strokes. One more tube has to save about 13% of the stock, and one more stroke about 1%.
+- One more met point is worth any amount of stock.
 - A series' points are made as target lines unless a better plan is found. An intermediate whose dye hasn't been in a standard may be shared by any series and target lines.
 - An unmet point's suggested tolerance is the one that it would get as a target line, so its series may manage a tighter one.
 - The steps make the intermediates first, and then the standards in the request's order. But an intermediate whose dye has been in a standard comes just before the first standard that needs it. Intermediates are numbered in the order of the steps.
 - TREE appears whenever a tube is made from another. "Usable volume" is what's left after all draws.
+- STOCK says that the dead volume is "in each vial" whenever more than one vial is used, counting the open one.
 - There's no limit on tubes of any size, or on diluent.
 - A target that's stronger than the stock's label is met by undiluted stock if that's within its tolerance.
 - Ranges are printed to four significant digits, rounded outward, with more if four would seem to pass the tolerance. Settings are printed exactly.
