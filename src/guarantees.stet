@@ -4,7 +4,7 @@
 import ./mixing { allows, covers }
 import ./pipettes
 import ./plans { Order, Plan, Step }
-import ./units { hundred_percent }
+import ./units { Volume, hundred_percent }
 
 // What really went into one tube, in picoliters.
 pub spec data Pour { dye: Int, diluent: Int }
@@ -150,20 +150,33 @@ pub proof fn no_tube_overflows_or_runs_dry(plan: Plan, pours: [Pour], at: Size) 
   claim filled - really_drawn(plan.steps, pours, :step(at), plan.steps.size) >= tube.dead_volume
 }
 
-// A dead volume stays behind in each vial.
-pub proof fn stock_never_runs_out(plan: Plan, pours: [Pour]) {
+// What can be pipetted out of a vial that holds this much. A dead volume stays behind in each.
+pub spec fn vial_gives(plan: Plan, held: Int) -> Int {
+  held - min(held, plan.request.stock.dead_volume)
+}
+
+pub proof fn stock_never_runs_out(plan: Plan, pours: [Pour], on_hand: Volume) {
   require could_happen(plan.steps, pours)
 
   spec drawn = really_drawn(plan.steps, pours, :stock, plan.steps.size)
-  claim if drawn > 0 {
-    plan.stock_order() is some(Order { vials, vial_size })
-      and vials * vial_size - drawn >= vials * plan.request.stock.dead_volume
+  claim if drawn > vial_gives(plan, on_hand) {
+    plan.stock_order(on_hand) is some(Order { vials, vial_size })
+      and vial_gives(plan, on_hand) + vials * vial_gives(plan, vial_size) >= drawn
   }
 }
 
-pub proof fn one_vial_fewer_could_run_out(plan: Plan) {
+pub proof fn one_vial_fewer_could_run_out(plan: Plan, on_hand: Volume) {
   spec drawn = plans.most_drawn(plan.steps, :stock)
-  claim if plan.stock_order() is some(Order { vials, vial_size }) {
-    (vials - 1) * vial_size - drawn < (vials - 1) * plan.request.stock.dead_volume
+  claim if plan.stock_order(on_hand) is some(Order { vials, vial_size }) {
+    vials >= 1 and vial_gives(plan, on_hand) + (vials - 1) * vial_gives(plan, vial_size) < drawn
+  }
+}
+
+pub proof fn more_on_hand_never_orders_more(plan: Plan, less: Volume, more: Volume) {
+  require less <= more
+  claim if plan.stock_order(more) is some(with_more) {
+    plan.stock_order(less) is some(with_less)
+      and with_more.vials <= with_less.vials
+      and with_more.vials * with_more.vial_size <= with_less.vials * with_less.vial_size
   }
 }

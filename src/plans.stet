@@ -3,7 +3,7 @@
 
 import ./mixing { Recipe, Strength }
 import ./requests { Request, Tube }
-import ./units { hundred_percent }
+import ./units { Volume, hundred_percent }
 
 pub type Source = stock | step(Size)
 
@@ -202,29 +202,31 @@ const microliter = 1_000_000
 // What to buy. A stock with no `sold_by` comes in one vial, of any whole number of microliters.
 pub data Order { vials: i128, vial_size: i128 }
 
-// Returns none if no stock is needed.
-pub fn Plan.stock_order(self) -> Order? {
+// Returns none if there's nothing to buy. `on_hand` is what's in the open vial, which keeps a dead
+// volume like any other.
+pub fn Plan.stock_order(self, on_hand: Volume) -> Order? {
   claim never panics
 
   spec stock = @request.stock
-  spec drawn = most_drawn(@steps, :stock)
-  claim (result is none) == (drawn == 0)
+  spec to_buy = most_drawn(@steps, :stock) - max(on_hand - stock.dead_volume, 0)
+  claim (result is none) == (to_buy <= 0)
   claim if result is some(order) {
     match stock.sold_by {
       some(size) => order.vial_size == size
       none => order.vials == 1
         and order.vial_size % microliter == 0
-        and 0 <= order.vial_size - (drawn + stock.dead_volume) < microliter
+        and 0 <= order.vial_size - (to_buy + stock.dead_volume) < microliter
     }
   }
 
-  if @stock_drawn == 0 { return none }
   dead_volume = @request.stock.dead_volume
+  lacking = @stock_drawn - max(on_hand - dead_volume, 0)
+  if lacking <= 0 { return none }
   if @request.stock.sold_by is some(vial_size) {
-    return Order { vials: portions_to_cover(@stock_drawn, vial_size - dead_volume), vial_size }
+    return Order { vials: portions_to_cover(lacking, vial_size - dead_volume), vial_size }
   }
 
-  microliters = portions_to_cover(@stock_drawn + dead_volume, microliter)
+  microliters = portions_to_cover(lacking + dead_volume, microliter)
   Order { vials: 1, vial_size: microliters * microliter }
 }
 

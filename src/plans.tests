@@ -56,11 +56,38 @@ test "a pipette that the lab doesn't have is refused" {
 
 test "the order covers the largest draws and the dead volume" {
   var plan = empty_plan()
-  expect plan.stock_order() == none
+  expect plan.stock_order(0) == none
   plan.add(hundredfold(:stock, none))
   plan.add(hundredfold(:step(0), none))
   expect plan.stock_drawn == ul("10.15")
-  expect plan.stock_order() == Order { vials: 3, vial_size: ul("10") }
+  expect plan.stock_order(0) == Order { vials: 3, vial_size: ul("10") }
+}
+
+// The steps draw at most 10.15 µL, and the stock's dead volume is 5 µL.
+fn order_with(on_hand: Str, sold_by: units.PositiveVolume?) -> Order? {
+  request = empty_plan().request
+  var plan = Plan(Request { ..request, stock: requests.Stock { ..request.stock, sold_by } })
+  plan.add(hundredfold(:stock, none))
+  plan.stock_order(ul(on_hand))
+}
+
+test "the open vial gives all but its dead volume" {
+  expect order_with("10.149999", ul("10")) == Order { vials: 2, vial_size: ul("10") }
+  expect order_with(each("10.15", "15.149999"), ul("10")) == Order { vials: 1, vial_size: ul("10") }
+  expect order_with("10.149999", none) == Order { vials: 1, vial_size: ul("11") }
+  expect order_with("10.15", none) == Order { vials: 1, vial_size: ul("10") }
+  expect order_with("15.149999", none) == Order { vials: 1, vial_size: ul("6") }
+}
+
+test "nothing is ordered if the open vial gives enough" {
+  on_hand = each("15.15", "1000000000")
+  expect (order_with(on_hand, ul("10")), order_with(on_hand, none)) == (none, none)
+}
+
+test "an open vial with no more than its dead volume leaves the order as it was" {
+  on_hand = each("0", "0.000001", "3", "5")
+  expect order_with(on_hand, ul("10")) == Order { vials: 3, vial_size: ul("10") }
+  expect order_with(on_hand, none) == Order { vials: 1, vial_size: ul("16") }
 }
 
 // S2 is made, with 10.15 µL to spare. T1 and the check have S3's concentration.

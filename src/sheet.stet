@@ -29,7 +29,7 @@ fn stock_section(plan: Plan) -> Text {
 }
 
 fn order_lines(plan: Plan) -> Text {
-  Order { vials, vial_size } = plan.stock_order() else return "None is needed."
+  Order { vials, vial_size } = plan.stock_order(0) else return "None is needed."
   var draw = "The steps draw at most {volume_text(plan.stock_drawn)}"
   dead_volume = plan.request.stock.dead_volume
   if dead_volume > 0 {
