@@ -34,7 +34,7 @@ fn main() -> u8 {
   }
 
   plan = curves.plan(request)
-  io.write_stdout(sheet.write(plan)) catch e {
+  io.write_stdout(sheet.write(plan, 0)) catch e {
     return io.report(3, "dilute: the sheet is incomplete: {e}")
   }
 

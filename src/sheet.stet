@@ -6,11 +6,11 @@ import ./pipettes { Transfer }
 import ./planner
 import ./plans { Order, Plan, Source }
 import ./requests { Target }
-import ./units { hundred_percent, rounded, share_text, volume_text }
+import ./units { Volume, hundred_percent, rounded, share_text, volume_text }
 
-pub fn write(plan: Plan) -> Text {
+pub fn write(plan: Plan, on_hand: Volume) -> Text {
   [
-    stock_section(plan),
+    stock_section(plan, on_hand),
     tree_section(plan),
     steps_section(plan),
     targets_section(plan),
@@ -20,29 +20,42 @@ pub fn write(plan: Plan) -> Text {
     .join("\n")
 }
 
-fn stock_section(plan: Plan) -> Text {
+fn stock_section(plan: Plan, on_hand: Volume) -> Text {
   stock = plan.request.stock
   name = if stock.name.is_empty() { "" } else { "{stock.name}, " }
   error = if stock.error == 0 { "taken as exact" } else { "±{share_text(stock.error)}" }
   heading = "STOCK\n{name}{stock.unit.show(stock.concentration)} ({error})\n"
-  "{heading}{order_lines(plan)}\n"
+  "{heading}{order_lines(plan, on_hand)}"
 }
 
-fn order_lines(plan: Plan) -> Text {
-  Order { vials, vial_size } = plan.stock_order(0) else return "None is needed."
+fn order_lines(plan: Plan, on_hand: Volume) -> Text {
+  if plan.stock_drawn == 0 { return "None is needed.\n" }
+  order = plan.stock_order(on_hand)
+  var lines = "", vials_used = order?.vials else 0
+  if on_hand > 0 {
+    lines.add("On hand: {volume_text(on_hand)}. Use it first.\n")
+    vials_used += 1
+  }
+
   var draw = "The steps draw at most {volume_text(plan.stock_drawn)}"
   dead_volume = plan.request.stock.dead_volume
   if dead_volume > 0 {
-    place = if vials == 1 { "" } else { " in each vial" }
+    place = if vials_used == 1 { "" } else { " in each vial" }
     draw.add(", and {volume_text(dead_volume)}{place} is dead volume")
   }
 
+  lines.add("Order {order_text(order)}. {draw}.\n")
+  if vials_used > 1 {
+    lines.add("When a vial has too little for a stroke, pipette what's left into the next.\n")
+  }
+
+  lines
+}
+
+fn order_text(order: Order?) -> Text {
+  Order { vials, vial_size } = order else return "nothing"
   total = volume_text(vials * vial_size)
-  if vials == 1 { return "Order {total}. {draw}." }
-  """
-    Order {total} ({vials} vials of {volume_text(vial_size)}). {draw}.
-    When a vial has too little for a stroke, pipette what's left into the next.
-    """
+  if vials == 1 { total } else { "{total} ({vials} vials of {volume_text(vial_size)})" }
 }
 
 // Returns each step's label, as in "intermediate 2" or "standard A".

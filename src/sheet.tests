@@ -1,4 +1,4 @@
-import ./fixtures { bench_with, once, p1000 }
+import ./fixtures { bench_with, once, p1000, ul }
 import ./curves
 
 fn shown(low: i128, high: i128, wanted: units.Concentration) -> Text {
@@ -46,6 +46,7 @@ test "any equipment at all gets a sheet" (
   pipette: pipettes.Pipette,
   tube: requests.Tube,
   target: Target,
+  on_hand: Volume,
 ) {
   set_time_limit(120s)
   request = requests.Request {
@@ -55,7 +56,7 @@ test "any equipment at all gets a sheet" (
     targets: [target],
   }
 
-  expect write(planner.plan(request)).contains("TARGETS")
+  expect write(planner.plan(request), on_hand).contains("TARGETS")
 }
 
 test "an intermediate that's made from a standard waits for the first standard that needs it" {
@@ -89,6 +90,7 @@ test "any equipment at all gets a sheet for a series" (
   pipette: pipettes.Pipette,
   tube: requests.Tube,
   first: Target,
+  on_hand: Volume,
 ) {
   set_time_limit(120s)
   request = requests.Request {
@@ -99,5 +101,37 @@ test "any equipment at all gets a sheet for a series" (
     series: [requests.Series { start: 0, end: 2 }],
   }
 
-  expect write(curves.plan(request)).contains("TARGETS")
+  expect write(curves.plan(request), on_hand).contains("TARGETS")
+}
+
+// The stock is sold by 10 µL, and its dead volume is 5 µL.
+fn order_lines_with(on_hand: Str) -> Text {
+  var plan = Plan(bench_with("target A: concentration 1 mM, volume 500 uL, tolerance 10%"))
+  recipe = mixing.Recipe { dye: once(p1000(), "100"), diluent: once(p1000(), "900") }
+  plan.add(plans.Step { source: :stock, recipe, tube: plan.request.tubes[0], target: 0 })
+  order_lines(plan, ul(on_hand))
+}
+
+test "an open vial that gives enough is the only vial" {
+  expect order_lines_with("106") == """
+    On hand: 106 µL. Use it first.
+    Order nothing. The steps draw at most 101 µL, and 5 µL is dead volume.
+
+    """
+}
+
+test "an open vial and a new one each keep a dead volume" {
+  on_hand = each("101", "105.999999")
+  expect order_lines_with(on_hand) == """
+    On hand: {on_hand} µL. Use it first.
+    Order 10 µL. The steps draw at most 101 µL, and 5 µL in each vial is dead volume.
+    When a vial has too little for a stroke, pipette what's left into the next.
+
+    """
+}
+
+test "an open vial that gives nothing is still listed" {
+  on_hand = each("0.000001", "5")
+  expect order_lines_with(on_hand)
+    == "On hand: {on_hand} µL. Use it first.\n{order_lines_with("0")}"
 }
