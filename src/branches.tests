@@ -1,9 +1,9 @@
-import ./fixtures { ul }
+import ./fixtures { request_of, ul }
 
 // Each fourfold step takes up to 101 µL, leaves at least 391 µL, and adds about 1.5% of error.
 // Returns the demands on S1 that reach S3, with the least work first.
 fn whole_curves(volume: Str, tolerance: Str, standards: [Size] = [0, 1, 2]) -> List<Demand> {
-  request = Request.parse("""
+  request = request_of("""
     stock: concentration 64 mM
     pipette F: range 100 uL, error 1%
     tube T: capacity 410 uL, dead volume 5 uL

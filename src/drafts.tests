@@ -1,4 +1,4 @@
-import ./fixtures { ul }
+import ./fixtures { request_of, ul }
 
 // Follows the steps that are chosen for the request's only series, which has to be wholly met.
 fn drafted(request: Request) -> Plan {
@@ -15,7 +15,7 @@ fn drafted(request: Request) -> Plan {
 // Only a long run of the small pipette can make a standard of less than the large one's volume.
 test "a long run has to save at least half of a series' stock" {
   (large, stock) = each(("24", "24"), ("23.999", "47.998"))
-  made = drafted(Request.parse("""
+  made = drafted(request_of("""
     stock: concentration 10 mM
     pipette small: range 1 uL, error 0%
     pipette large: range {large} uL, error 0%
@@ -27,7 +27,7 @@ test "a long run has to save at least half of a series' stock" {
 
 test "a point that's too far below the one before is made from it through an intermediate" {
   (factor, capacity) = each((9, 310), (16, 410), (49, 720))
-  made = drafted(Request.parse("""
+  made = drafted(request_of("""
     stock: concentration 64 mM
     pipette F: range 100 uL, error 1%
     tube T: capacity {capacity} uL, dead volume 5 uL
@@ -37,7 +37,7 @@ test "a point that's too far below the one before is made from it through an int
 }
 
 test "two equal steps are tried where round volumes can't make the factor" {
-  made = drafted(Request.parse("""
+  made = drafted(request_of("""
     stock: concentration 18 mM
     pipette F: range 100 uL, error 0%
     tube T: capacity 500 uL

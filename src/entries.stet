@@ -9,7 +9,7 @@ pub data Mistake { message: Text }
 pub fn mistake(message: Str) -> Mistake { Mistake { message } }
 
 pub table Kind | labels: Str {
-  stock        | "concentration, error, dead volume, sold by"
+  stock        | "concentration, error, dead volume, sold by, on hand"
   pipette      | "range, step, error"
   tube         | "capacity, dead volume"
   target       | "concentration, volume, tolerance"

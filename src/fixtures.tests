@@ -1,7 +1,7 @@
 // Equipment and shorthand that the tests share.
 
 import ./pipettes { Accuracy, Pipette, Transfer }
-import ./requests { Request }
+import ./requests { Input, Request }
 import ./units { Volume }
 
 pub fn ul(microliters: Str) -> Volume {
@@ -28,6 +28,11 @@ pub fn repeated(pipette: Frozen<Pipette>, microliters: Str, strokes: Int) -> Tra
   Transfer.of(pipette, setting, strokes) else panic("the test asks for too much")
 }
 
+pub fn request_of(text: Str) -> Request {
+  input = Input.parse(text) catch e { panic("{e.message}") }
+  input.request
+}
+
 // The same two pipettes, a 10 mM stock and 1.5 mL tubes, and then these lines.
 pub fn bench_with(lines: Str) -> Request {
   bench = """
@@ -36,12 +41,12 @@ pub fn bench_with(lines: Str) -> Request {
     pipette P1000: range 100 uL to 1000 uL, step 2 uL, error 1%
     tube microtube: capacity 1.5 mL, dead volume 10 uL
     """
-  Request.parse("{bench}\n{lines}") catch e { panic("{e.message}") }
+  request_of("{bench}\n{lines}")
 }
 
 // The equipment of examples/fluorescein.txt, and then these lines.
 pub fn example_with(lines: Str) -> Request {
-  Request.parse("""
+  request_of("""
     stock: concentration 10 mM, error 0.5%, dead volume 5 uL, sold by 25 uL
     pipette P20: range 2 uL to 20 uL, step 0.02 uL, error 0.5% + 0.1 uL
     pipette P200: range 20 uL to 200 uL, step 0.2 uL, error 0.5% + 0.3 uL
@@ -49,9 +54,7 @@ pub fn example_with(lines: Str) -> Request {
     tube 1.5 mL: capacity 1.5 mL, dead volume 10 uL
     tube 15 mL: capacity 15 mL, dead volume 100 uL
     {lines}
-    """) catch e {
-    panic("{e.message}")
-  }
+    """)
 }
 
 // Tubes to add to a bench. There are few sizes, so that they often tie, and a smaller tube often

@@ -2,7 +2,7 @@ import cli
 import io
 import system
 import ./curves
-import ./requests { Request }
+import ./requests { Input }
 import ./sheet
 
 // Plans dilutions from one stock, and prints bench steps, guaranteed ranges and the stock to order.
@@ -12,6 +12,9 @@ import ./sheet
 //   pipette P20: range 2 uL to 20 uL, step 0.02 uL, error 1% + 0.05 uL
 //   tube microtube: capacity 1.5 mL, dead volume 10 uL
 //   target A: concentration 2 mM, volume 50 uL, tolerance 5%
+//
+// If you have an open vial, say how much is in it, and the order is only for what you lack:
+//   stock: concentration 10 mM, sold by 25 uL, on hand 50 uL
 //
 // A series stands for the targets S1, S2 and so on, which may be made from one another:
 //   series S: concentration 1 mM, factor 2, points 8, volume 50 uL, tolerance 10%
@@ -29,12 +32,12 @@ fn main() -> u8 {
   }
 
   text = bytes.utf8() else return io.report(2, "dilute: the request has to be saved as UTF-8")
-  request = Request.parse(text) catch e {
+  Input { request, on_hand } = Input.parse(text) catch e {
     return io.report(2, "dilute: {system.unquoted_line(e.message)}")
   }
 
   plan = curves.plan(request)
-  io.write_stdout(sheet.write(plan, 0)) catch e {
+  io.write_stdout(sheet.write(plan, on_hand)) catch e {
     return io.report(3, "dilute: the sheet is incomplete: {e}")
   }
 

@@ -189,6 +189,87 @@ test "a stock whose vials give nothing is refused" with scenarios {
   })
 }
 
+// The steps draw at most 90.9 µL.
+fn with_stock(parts: Str) -> Text { half_strength(parts, "range 90 uL, error 1%", 190, 170) }
+
+test "the order counts only what's bought" with scenarios {
+  (sold_by, on_hand, order) =
+    each((25, "50", "50 µL (2 vials of 25 µL)"), (80, "10.9", "80 µL"), (100, "90.8", "100 µL"))
+  input = with_stock("sold by {sold_by} uL, on hand {on_hand} uL")
+  stdout = """
+    STOCK
+    10 mM (taken as exact)
+    On hand: {on_hand} µL. Use it first.
+    Order {order}. The steps draw at most 90.9 µL.
+    {carry_over}
+
+    STEPS
+    Add the diluent first. Mix each tube well before going on.
+    1. Make standard A in a new tube (T)
+       Add 90 µL of diluent: F set to 90 µL
+       Add 90 µL of stock: F set to 90 µL
+
+    TARGETS
+    Target  Wanted    Nominal  Guaranteed range    Usable volume      Status
+    A       5 mM ±2%  5 mM     4.95 mM to 5.05 mM  at least 178.2 µL  met
+
+    """
+
+  with_tool(() => {
+    expect run_command("", input: input) == CommandResult { stdout }
+  })
+}
+
+test "nothing is ordered if there's just enough on hand" with scenarios {
+  with_tool(() => {
+    expect order_lines(with_stock("sold by 25 uL, on hand 90.9 uL")) == """
+      On hand: 90.9 µL. Use it first.
+      Order nothing. The steps draw at most 90.9 µL.
+      """
+  })
+}
+
+test "what's on hand changes only STOCK, even with a target that isn't met" with scenarios {
+  unmet = "\ntarget B: concentration 20 mM, volume 170 uL, tolerance 2%"
+  new_lines = """
+    On hand: 40 µL. Use it first.
+    Order 51 µL. The steps draw at most 90.9 µL.
+    {carry_over}
+    """
+
+  with_tool(() => {
+    without = run_command("", input: with_stock("error 0%") + unmet)
+    (before, some(after)) = without.stdout.cut_text("Order 91 µL. The steps draw at most 90.9 µL.")
+      else panic("the order is missing")
+    expect run_command("", input: with_stock("on hand 0.04 mL") + unmet)
+      == CommandResult { exit_code: 1, stdout: "{before}{new_lines}{after}" }
+  })
+}
+
+test "0 on hand is the same as leaving the part out" with scenarios {
+  parts = each("sold by 25 uL", vials, "dead volume 5 uL")
+  with_tool(() => {
+    expect run_command("", input: with_stock("{parts}, on hand 0 uL"))
+      == run_command("", input: with_stock(parts))
+  })
+}
+
+test "what's on hand isn't mentioned if no stock is needed" with scenarios {
+  blank = with_stock("sold by 25 uL, on hand 20 uL").replace("5 mM", "0 mM")
+  with_tool(() => { expect order_lines(blank) == "None is needed." })
+}
+
+test "a bad amount on hand gets no sheet" with scenarios {
+  input = """
+    pipette F: range 90 uL, error 1%
+    tube T: capacity 190 uL
+    stock: concentration 10 mM, on hand 2 vials
+    target A: concentration 5 mM, volume 170 uL, tolerance 2%
+    """
+  message = "line 3: on hand \"2 vials\": expected a volume such as 20 uL, in L, mL, uL or nL"
+  with_tool(() => { expect run_command("", input: input) == refused(message) })
+}
+
 // Only that many strokes of F's diluent, and one of stock, are accurate enough for this target.
 fn needing_strokes(strokes: Int) -> Text {
   """

@@ -1,4 +1,4 @@
-import ./fixtures { Rack, bench_with, example_with, ul }
+import ./fixtures { Rack, bench_with, example_with, request_of, ul }
 
 fn intermediate_count(made: Plan) -> Int { made.steps.count(step => step.target is none) }
 
@@ -41,7 +41,7 @@ test "far too much is made if nothing else meets the tolerance" {
 }
 
 test "a large intermediate isn't made just to keep a standard small" {
-  made = plan(Request.parse("""
+  made = plan(request_of("""
     stock: concentration 10 mM, error 1%
     pipette P20: range 2 uL to 20 uL, step 0.02 uL, error 0.5% + 0.1 uL
     pipette P1000: range 100 uL to 1000 uL, step 2 uL, error 0.5% + 2 uL
@@ -192,7 +192,7 @@ test "the order of the tubes doesn't change what's made" (rack: Rack, wish: Wish
 // one needs. Both `Likeness.is_from_stock` and the last try in `choose_route` keep it from being
 // lost.
 test "one target's intermediate doesn't hide another's only route" {
-  request = Request.parse("""
+  request = request_of("""
     stock: concentration 10 mM, error 2%
     pipette large: range 1000 uL, error 3%
     pipette small: range 50 uL, error 0.3% + 0.1 uL
@@ -226,7 +226,7 @@ test "the suggested tolerance is the tightest tenth of a percent, however loose 
 }
 
 test "equipment that spans every volume is planned for in good time" {
-  request = Request.parse("""
+  request = request_of("""
     stock: concentration 3.3 mM
     pipette coarse: range 0.001 nL to 1000 L, step 1 L, error 0%
     pipette fine: range 1 nL to 1000 L, step 0.001 nL, error 5%
@@ -316,7 +316,7 @@ test "the usual plan is given up only to halve the stock" (larger: Larger, batch
 // A portion of undiluted stock, from one stroke of the large pipette or twelve of the small one.
 test "a long run has to save at least half of the stock" {
   (large, strokes) = each(("24", 12), ("23.999", 1))
-  made = plan(Request.parse("""
+  made = plan(request_of("""
     stock: concentration 10 mM
     pipette small: range 1 uL, error 0%
     pipette large: range {large} uL, error 0%
@@ -327,7 +327,7 @@ test "a long run has to save at least half of the stock" {
 }
 
 test "a long run can be used along with the largest pipette" {
-  made = plan(Request.parse("""
+  made = plan(request_of("""
     stock: concentration 10.3 mM
     pipette small: range 1 uL, error 0%
     pipette large: range 1 mL, error 0%
@@ -338,7 +338,7 @@ test "a long run can be used along with the largest pipette" {
 }
 
 test "a long run from an intermediate can save all of a target's stock" {
-  made = plan(Request.parse("""
+  made = plan(request_of("""
     stock: concentration 1 M
     pipette small: range 1 uL, error 0%
     pipette large: range 1 mL, error 0%

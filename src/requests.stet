@@ -137,14 +137,20 @@ fn reserve_name(edit names: Set<(entries.Kind, Text)>, kind: entries.Kind, name:
   if not names.add((kind, name)) { fail mistake("there's already a {kind.name} named {name}") }
 }
 
+// All that a file says. The stock that's on hand is kept out of the request, so that the search
+// can't see it, and it can't change the steps.
+pub data Input { request: Request, on_hand: Volume }
+
 // The lines may come in any order.
-pub fn Request.parse(text: Str) -> Request {
+pub fn Input.parse(text: Str) -> Input {
   // Concentrations are compared as bare numbers from here on, so they have to be of one kind.
   claim if succeeds {
-    every target in result.targets { target.unit.measure == result.stock.unit.measure }
+    every target in result.request.targets {
+      target.unit.measure == result.request.stock.unit.measure
+    }
   }
 
-  var stock: Stock? = none, names = Set<(entries.Kind, Text)>()
+  var stock: Stock? = none, on_hand: Volume = 0, names = Set<(entries.Kind, Text)>()
   var pipettes = List<Frozen<Pipette>>(), tubes = List<Frozen<Tube>>(), targets = List<Target>()
   var series = List<Series>(), line_of_point = Map<Text, Int>()
   for index, line in text.trim_prefix("\u{feff}").lines() {
@@ -153,7 +159,10 @@ pub fn Request.parse(text: Str) -> Request {
       entry = Entry.parse(line)
       match entry.kind {
         :stock if stock is not none => fail mistake("there can only be one stock")
-        :stock => stock = read_stock(entry)
+        :stock => {
+          stock = read_stock(entry)
+          on_hand = entry.optional("on hand", units.read_volume) else 0
+        }
         :pipette => pipettes.push(Frozen.of(read_pipette(entry)))
         :tube => tubes.push(Frozen.of(read_tube(entry)))
         :target => targets.push(read_target(entry))
@@ -192,5 +201,5 @@ pub fn Request.parse(text: Str) -> Request {
     )
   }
 
-  Request { stock: the_stock, pipettes, tubes, targets, series }
+  Input { request: Request { stock: the_stock, pipettes, tubes, targets, series }, on_hand }
 }

@@ -1,4 +1,4 @@
-import ./fixtures { p20, ul }
+import ./fixtures { p20, request_of, ul }
 
 const small = """
   # A comment.
@@ -10,14 +10,14 @@ const small = """
   """
 
 fn complaint(text: Str) -> Text {
-  _ = Request.parse(text) catch e { return e.message }
+  _ = Input.parse(text) catch e { return e.message }
   "accepted"
 }
 
 fn complaint_about(line: Str) -> Text { complaint("{small}\n{line}").trim_prefix("line 7: ") }
 
 test "a request is read, with defaults for what's left out" {
-  request = Request.parse(each(small, "\u{feff}{small.replace("\n", "\r\n")}"))
+  request = request_of(each(small, "\u{feff}{small.replace("\n", "\r\n")}"))
   expect request.pipettes == [p20()]
   expect request.tubes[0].value == Tube { name: "1.5 mL", capacity: ul("1500"), dead_volume: 0 }
   expect (request.stock.error, request.stock.dead_volume, request.stock.sold_by) == (0, 0, none)
@@ -37,6 +37,25 @@ test "a stock's optional parts are read" {
   stock = read_stock(Entry.parse(line))
   expect (stock.name, stock.error) == ("Nile red", 5_000)
   expect (stock.dead_volume, stock.sold_by) == (ul("5"), ul("50"))
+}
+
+fn with_on_hand(amount: Str) -> Text { small.replace("10 mM", "10 mM, on hand {amount}") }
+
+test "the stock on hand is read, and leaves the request as it was" {
+  request = request_of(small)
+  expect Input.parse(each(small, with_on_hand("0 uL"))) == Input { request, on_hand: 0 }
+  expect Input.parse(with_on_hand(each("40 uL", "0.04 mL", "40000nl")))
+    == Input { request, on_hand: ul("40") }
+}
+
+test "a bad amount on hand is refused by its line" {
+  amount = each("2 vials", "-5 uL", "50", "5 mM", "")
+  expect complaint(with_on_hand(amount))
+    == "line 2: on hand \"{amount}\": expected a volume such as 20 uL, in L, mL, uL or nL"
+  expect complaint(with_on_hand("1001 L")) == "line 2: on hand \"1001 L\": the number is too large"
+  expect complaint(with_on_hand("0.0001 nL"))
+    == "line 2: on hand \"0.0001 nL\": the number has too many decimal places"
+  expect complaint(with_on_hand("1 uL, on hand 2 uL")) == "line 2: the on hand is given twice"
 }
 
 test "a pipette may be fixed, and its error may have one part" {
@@ -111,8 +130,8 @@ test "nothing that a guarantee rests on is guessed" {
 
 test "a line is a comment only if it begins with #" {
   line = "target #2: concentration 1 uM, volume 1 mL, tolerance 5%"
-  expect Request.parse("{small}\n{line}").targets.size == 2
-  expect Request.parse("{small}\n  # {line}").targets.size == 1
+  expect request_of("{small}\n{line}").targets.size == 2
+  expect request_of("{small}\n  # {line}").targets.size == 1
 }
 
 test "damage anywhere is refused or read, and never crashes" (at: u8, length: u8, inserted: Text) {
@@ -125,9 +144,9 @@ fn series_line(name: Str, points: Int = 2) -> Text {
 
 test "a series stands for its points, at its place among the targets" {
   last = "target last: concentration 1 uM, volume 1 mL, tolerance 5%"
-  request = Request.parse("{small}\n{series_line("S")}\n{last}")
+  request = request_of("{small}\n{series_line("S")}\n{last}")
   expect request.series == [Series { start: 1, end: 3 }]
-  expect Request { ..request, series: [] } == Request.parse("""
+  expect Request { ..request, series: [] } == request_of("""
     {small}
     target S1: concentration 4 mM, volume 90 uL, tolerance 4%
     target S2: concentration 2 mM, volume 90 uL, tolerance 4%
