@@ -190,39 +190,58 @@ def check_targets(sheet, bench, measure, stock, tubes, targets):
     return met
 
 
-def check_order(sheet, bench, measure, stock):
+def check_order(sheet, bench, measure, stock, on_hand=0):
+    """Returns the volume that's ordered."""
     label, error, dead, sold_by = (F(value or 0) for value in stock)
     printed_label, printed_error = re.match(r"STOCK\ndye, (.+) \((?:taken as exact|±(.+)%)\)\n", sheet).groups("0")
     assert (quantity(printed_label, measure), F(printed_error)) == (label, error)
 
     drawn = -bench["stock"].left
-    if drawn:
-        order, count, size, printed_draw, printed_dead, in_each, carry_over = re.search(
-            r"^Order (\S+ \w+)(?: \((\d+) vials of (.+)\))?\. The steps draw at most (\S+ \w+)"
-            r"(?:, and (\S+ \w+)( in each vial)? is dead volume)?\.\n(When a vial .*\n)?\n", sheet, re.M).groups()
-        order, printed_draw, printed_dead = map(quantity, [order, printed_draw, printed_dead or "0 L"])
-        assert 0 <= printed_draw - drawn < F("0.001") and printed_dead == dead
-        if sold_by:
-            vials = order / sold_by
-            assert vials % 1 == 0 and (vials - 1) * (sold_by - dead) < printed_draw <= vials * (sold_by - dead)
-        else:
-            vials = 1
-            assert order % 1 == 0 and 0 <= order - printed_draw - dead < 1
+    lines = sheet.split("\n\n")[0].split("\n", 2)[2]
+    if not drawn:
+        assert lines == "None is needed."
+        return 0
 
-        if vials > 1:
-            assert (int(count), quantity(size), bool(in_each)) == (vials, sold_by, dead > 0) and carry_over
-        else:
-            assert not (count or in_each or carry_over)
+    printed_on_hand, order, count, size, printed_draw, printed_dead, in_each, carry_over = re.fullmatch(
+        r"(?:On hand: (\S+ \w+)\. Use it first\.\n)?"
+        r"Order (?:nothing|(\S+ \w+)(?: \((\d+) vials of (.+)\))?)\. The steps draw at most (\S+ \w+)"
+        r"(?:, and (\S+ \w+)( in each vial)? is dead volume)?\.(\nWhen a vial .*)?", lines).groups()
+    assert (printed_on_hand and quantity(printed_on_hand)) == (on_hand or None)
+    ordered, printed_draw, printed_dead = map(quantity, [order or "0 L", printed_draw, printed_dead or "0 L"])
+    assert 0 <= printed_draw - drawn < F("0.001") and printed_dead == dead
+    lacking = printed_draw - max(on_hand - dead, 0)
+    if lacking <= 0:
+        vials = 0
+        assert not order
+    elif sold_by:
+        vials = ordered / sold_by
+        assert vials % 1 == 0 and (vials - 1) * (sold_by - dead) < lacking <= vials * (sold_by - dead)
     else:
-        assert "None is needed" in sheet
+        vials = 1
+        assert ordered % 1 == 0 and 0 <= ordered - lacking - dead < 1
+
+    if vials > 1:
+        assert (int(count), quantity(size)) == (vials, sold_by)
+    else:
+        assert not count
+    uses_several = vials + (on_hand > 0) > 1
+    assert (bool(in_each), bool(carry_over)) == (uses_several and dead > 0, uses_several)
+    return ordered
+
+
+def ask(stock, pipettes, tubes, targets, series, on_hand=None):
+    """Returns the request's units of concentration, its text, and how the program answered."""
+    rng = random.Random(str((stock, pipettes, tubes)))
+    measure = rng.choice([MOLAR, MOLAR, MASS, MASS, FOLD])
+    request = request_text(rng, measure, stock, pipettes, tubes, targets, series)
+    if on_hand is not None:  # The stock's line is the first.
+        request = request.replace("\n", f", on hand {spell(rng, on_hand, VOLUMES)}\n", 1)
+    return measure, request, subprocess.run([os.environ["PROGRAM"]], input=request, capture_output=True, encoding="utf-8")
 
 
 def run(stock, pipettes, tubes, targets, series=()):
     """Returns the names of the targets that were met, and the intermediates and stock that they took."""
-    rng = random.Random(str((stock, pipettes, tubes)))
-    measure = rng.choice([MOLAR, MOLAR, MASS, MASS, FOLD])
-    request = request_text(rng, measure, stock, pipettes, tubes, targets, series)
-    done = subprocess.run([os.environ["PROGRAM"]], input=request, capture_output=True, encoding="utf-8")
+    measure, request, done = ask(stock, pipettes, tubes, targets, series)
     sheet = done.stdout
     try:
         bench = follow_steps(sheet, stock, pipettes, tubes)

@@ -1,0 +1,55 @@
+#!/usr/bin/env python3
+"""Gives made-up labs more and more stock on hand, and compares each sheet with the one without."""
+import random
+import re
+import sys
+from fractions import Fraction as F
+
+sys.dont_write_bytecode = True
+from replay import ask, check_order, follow_steps, make_lab, quantity
+from series import lab_with_series
+
+PICOLITER = F(1, 10**6)
+LARGEST = F(10**9)  # 1,000 L
+
+
+def amounts(rng, sheet, stock):
+    """Most are at an edge: the open vial gives nothing, leaves one vial to buy, or is just enough."""
+    draw = re.search(r"draw at most (\S+ \w+)", sheet)
+    dead, sold_by = F(stock[2]), F(stock[3] or 0)
+    enough = dead + (quantity(draw[1]) if draw else 0)
+    edges = [dead + PICOLITER, enough - (sold_by - dead), enough]
+    others = [0, PICOLITER, round(enough * F(rng.random()), 6), LARGEST]
+    return sorted({amount for amount in others + edges + [edge - PICOLITER for edge in edges] if amount >= 0})
+
+
+def outside_stock(done):
+    return done.returncode, done.stderr, done.stdout.split("\n\n", 1)[1]
+
+
+def compare(rng, lab, series=()):
+    """Returns how many different orders there were."""
+    stock, pipettes, tubes, _ = lab
+    measure, _, without = ask(*lab, series)
+    bench = follow_steps(without.stdout, stock, pipettes, tubes)
+    orders = []
+    for on_hand in amounts(rng, without.stdout, stock):
+        _, request, done = ask(*lab, series, on_hand)
+        try:
+            assert outside_stock(done) == outside_stock(without), "more than STOCK has changed"
+            assert on_hand > 0 or done.stdout == without.stdout
+            orders.append(check_order(done.stdout, bench, measure, stock, on_hand))
+            assert orders[-1] == min(orders), "more on hand made the order larger"
+        except Exception:
+            print(request, done.stdout, done.stderr, sep="\n\n")
+            raise
+    return len(set(orders))
+
+
+if __name__ == "__main__":
+    rng = random.Random(2)
+    counts = [compare(rng, make_lab(rng)) for _ in range(50)] + [compare(rng, *lab_with_series(rng)) for _ in range(10)]
+    partial = sum(count > 2 for count in counts)
+    print(f"60 labs: {partial} had an order that was smaller but not nothing")
+    # Labs that drew no stock would keep every rule.
+    assert partial >= 30
