@@ -23,6 +23,7 @@ Write one stock line, and a line for each pipette, tube size and target or serie
 | | error | How far off the label may be. Without it, the label is taken as exact. |
 | | dead volume | What a pipette can't get out of each vial. Without it, 0. |
 | | sold by | The size of one vial, which has to be more than the dead volume. The order is the fewest vials that cover the most that the steps can draw. Without it, the order is one container, rounded up to 1 µL. |
+| | on hand | How much of the same stock is in your one open vial. It may be more than `sold by`. Without it, 0. |
 | pipette | range, step | Its settings. A fixed pipette has one volume, as in `range 50 uL`, and needs no step. |
 | | error | The most that one stroke can be off: a percentage of the setting, a volume, or both. |
 | tube | capacity | The most that may go in. Give less than the brim if you need room to mix. |
@@ -41,6 +42,18 @@ A pipette usually makes at most ten strokes for one liquid. It may make up to fi
 
 A target that isn't met gets no steps and uses no stock. The sheet says why, and suggests a tolerance that can be met if it finds one.
 
+## Stock that you already have
+
+    stock: concentration 10 mM, sold by 25 uL, on hand 50 uL
+
+The order then counts only what you have to buy, or says "Order nothing." if you have enough:
+
+    On hand: 50 µL. Use it first.
+    Order 50 µL (2 vials of 25 µL). The steps draw at most 90.9 µL.
+    When a vial has too little for a stroke, pipette what's left into the next.
+
+Give all that's in the open vial. It keeps the stock's dead volume like any other, so with `dead volume 5 uL`, 50 µL on hand gives 45 µL, and 5 µL or less gives nothing. What you have on hand changes only the STOCK section.
+
 ## A series
 
     series S: concentration 100 uM, factor 2, points 8, volume 200 uL, tolerance 5%
@@ -57,7 +70,8 @@ The guarantees assume that the stock and every stroke are within the errors that
 **Proved** (src/guarantees.stet), whatever the pipettes deliver within those errors, to the picoliter:
 - Every transfer is a volume that its pipette can be set to.
 - The real concentration in each tube is inside the range that's worked out for it.
-- The order covers all that's drawn from the stock, with a dead volume left in each vial. One vial fewer wouldn't cover the most that can be drawn.
+- What you have on hand and the order together cover all that's drawn from the stock, with a dead volume left in each vial, counting the open one. Ordering one vial fewer wouldn't cover the most that can be drawn, so nothing is ordered if you have enough.
+- For the same steps, having more on hand never makes the order larger.
 
 **Checked on every step** as it's added to the plan. A step that failed would stop the program before it printed anything. It's proved that the check is enough for these:
 - Only your own pipettes and tubes are used.
@@ -83,5 +97,6 @@ That the search meets any target at all is only tested.
 **Only tested:**
 - Reading numbers and units, and working out a series' points and which targets they are. The proofs start from the numbers as they were read. Each unit's size is compared with what its SI prefixes say.
 - Writing the sheet's text, and the exit codes. test/replay.py writes requests for 400 made-up labs in every unit, and follows the printed sheets in exact fractions. It checks the settings, strokes, volumes, ranges, tree and order again, and tries each suggested tolerance. test/series.py does that for 150 labs with series, checks where each standard's dye has been and when each intermediate is made, and compares them with target lines.
+- That what you have on hand changes only the STOCK section, though the search is never given that amount. test/on_hand.py gives 60 labs several amounts each, checks each order, and compares the rest of the sheet and the exit code.
 - Finding a plan, and choosing among plans. The tests check that the order of the tubes doesn't matter, that another tube never loses a standard that can be made in one step, that a larger pipette doesn't double the stock that a target takes by itself, that the usual limit of ten strokes is passed only to meet a target or halve its stock, and that a plan takes no more stock than making each standard straight from it. The search isn't exhaustive. It can miss a target that's only just possible, take several times the stock for one, or use a long run of strokes where a shorter one would do. It also never uses two pipettes for one liquid.
 - How much a series saves, and that it adds no tube or long run that doesn't pay. Its search tries only a few concentrations for intermediates, and mostly makes consecutive points from one tube, so it can miss a better plan.
