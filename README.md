@@ -70,28 +70,28 @@ The guarantees assume that the stock and every stroke are within the errors that
 **Proved** (src/guarantees.stet), whatever the pipettes deliver within those errors, to the picoliter:
 - Every transfer is a volume that its pipette can be set to.
 - The real concentration in each tube is inside the range that's worked out for it.
-- What you have on hand and the order together cover all that's drawn from the stock, with a dead volume left in each vial, counting the open one. Ordering one vial fewer wouldn't cover the most that can be drawn, so nothing is ordered if you have enough.
+- What you have on hand and the order together cover all that's drawn from the stock, with a dead volume left in each vial, counting the open one. One vial fewer wouldn't cover the most that can be drawn, and nothing is ordered if you have enough.
 - For the same steps, having more on hand never makes the order larger.
 
 **Checked on every step** as it's added to the plan. A step that failed would stop the program before it printed anything. It's proved that the check is enough for these:
 - Only your own pipettes and tubes are used.
 - No tube overflows, or gives more than it holds above its dead volume.
 - A target is met only if its whole range is within tolerance, and its whole volume is there to use after all that's drawn from it.
-- Nothing is drawn from a target line's standard. Dye that has been in a series' standard reaches no other standard but that series' later ones, even through intermediates.
+- Nothing is drawn from a target line's standard. Dye that has been in a series' standard reaches no other standard but that series' later ones, even through intermediates. A check sample may still be made from the same intermediate as a series.
 
 **Proved about the search,** as long as it finishes without stopping the program (src/proofs/):
-- Compared with typing every point as a target line, using series never loses a target, and draws no more stock if the same targets are met. That's because the plan for target lines is always made first, and each change to it is checked against this rule and dropped if it fails.
+- Compared with typing every point as a target line, using series never loses a target, and draws no more stock if the same targets are met. The program plans the target lines first, and drops any change that fails this check.
 - A target that's met by itself is met among any others, with the same stock, pipettes and tubes. So is one that's given its suggested tolerance.
 - A target that's met by itself, with at most fifty strokes for each liquid, is still met when you list a pipette that's larger than all your others.
 - Only your largest pipette makes more than fifty strokes for one liquid.
 
-That the search meets any target at all is only tested.
+"By itself" means as the only target line, with no series. A point that's met only as part of its series isn't covered, and listing a larger pipette can lose it. That the search meets any target at all is only tested.
 
 **Proved of one function each.** That the rest of the program uses these answers properly is only tested.
 - A request is accepted only if every target is in the stock's kind of unit.
-- The transfers that the search chooses from have no more strokes than their pipette needs. In the search that's tried first for a target line, only your largest pipette has more than ten.
-- The search that keeps a target line's standard small makes at most twice what's needed, which is your volume plus the tube's dead volume. A second search makes more, if that saves stock or is the only way.
-- The bench order has each tube once, and before anything that's drawn from it.
+- A transfer has no more strokes than its pipette needs. Where the usual limit applies, only your largest pipette makes more than ten.
+- The first try at a target line's standard makes at most twice what's needed, which is your volume plus the tube's dead volume. You may get a later try's instead, which can be far larger.
+- The steps list each tube once, and before any tube that's made from it.
 - Rounding for the sheet never narrows a range, takes a met target's range out of tolerance, or overstates what's left of a standard.
 
 **Only tested:**
@@ -99,4 +99,4 @@ That the search meets any target at all is only tested.
 - Writing the sheet's text, and the exit codes. test/replay.py writes requests for 400 made-up labs in every unit, and follows the printed sheets in exact fractions. It checks the settings, strokes, volumes, ranges, tree and order again, and tries each suggested tolerance. test/series.py does that for 150 labs with series, checks where each standard's dye has been and when each intermediate is made, and compares them with target lines.
 - That what you have on hand changes only the STOCK section, though the search is never given that amount. test/on_hand.py gives 60 labs several amounts each, checks each order, and compares the rest of the sheet and the exit code.
 - Finding a plan, and choosing among plans. The tests check that the order of the tubes doesn't matter, that another tube never loses a standard that can be made in one step, that a larger pipette doesn't double the stock that a target takes by itself, that the usual limit of ten strokes is passed only to meet a target or halve its stock, and that a plan takes no more stock than making each standard straight from it. The search isn't exhaustive. It can miss a target that's only just possible, take several times the stock for one, or use a long run of strokes where a shorter one would do. It also never uses two pipettes for one liquid.
-- How much a series saves, and that it adds no tube or long run that doesn't pay. Its search tries only a few concentrations for intermediates, and mostly makes consecutive points from one tube, so it can miss a better plan.
+- How much a series saves, and that it adds no tube or long run that doesn't pay. Its search tries only a few concentrations for intermediates, and mostly makes consecutive points from one tube, so it can miss a better plan. Listing a larger pipette can triple a series' stock.
