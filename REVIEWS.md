@@ -11,7 +11,7 @@ The inputs below are added to the stock, pipette and tube lines of examples/fluo
 - `on hand` at 0, at and just above the dead volume, at 1,000 L, without `sold by`, twice, and misspelled in a dozen ways.
 - The example cut short at every byte, doubled, with other line endings, with a BOM, in UTF-16, through a link and piped into the program again. Also a folder, a missing file and a full disk.
 - 8,000 random requests at the limits, from 1 pL to 1,000 L, with stock errors and tolerances from 0 to 100%. Each got a sheet or a refusal.
-- About 600 ordinary labs with series, followed in exact fractions by test/replay.py's checks, and again with the tube lines reversed. Ten had points of a few fM or less, whose "Nominal" or range was coarser than that script allows. No range was too narrow.
+- About 600 ordinary labs with series, followed in exact fractions by test/replay.py's checks, and again with the tube lines reversed. In ten, the checks stopped at a point near the finest concentration that can be held, whose "Nominal" or range was coarser than that script allows. The rest passed.
 - About 5,400 series with one thing changed: another pipette, tube, point or target line, a looser tolerance, half the volume, or the same series twice.
 - About 25,000 requests that mix series and target lines, for each line's stock and each tube's size. Two showed the bug.
 - Series of up to 24 points, with up to eight pipettes and seven tubes. The slowest took 12 s.
