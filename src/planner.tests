@@ -355,3 +355,18 @@ test "a larger pipette doesn't loosen the suggested tolerance" {
   request = example_with("{each("", serological)}\n{line}")
   expect obstacle(request, request.targets[0]) == :needs_tolerance(19_000)
 }
+
+const small_and_tight = "target B: concentration 200 uM, volume 50 uL, tolerance 2%"
+
+test "two targets of one concentration share an intermediate, whichever is listed first" {
+  large = "target C: concentration 200 uM, volume 1000 uL, tolerance 2%"
+  lines = each("{small_and_tight}\n{large}", "{large}\n{small_and_tight}")
+  made = plan(example_with("pipette F50: range 50 uL, error 0.5%\n{lines}"))
+  expect is_all_met(made) and made.stock_order(0)?.vials == 3
+}
+
+test "a weaker target is made from the intermediate that a stronger one needs" {
+  weaker = "target C: concentration 100 uM, volume 5 mL, tolerance 10%"
+  made = plan(example_with("{small_and_tight}\n{weaker}"))
+  expect is_all_met(made) and made.stock_order(0)?.vials == 6
+}
