@@ -1,4 +1,4 @@
-import ./fixtures { Rack, bench_with, example_with, ul }
+import ./fixtures { Rack, bench_with, example_with, request_of, ul }
 
 fn met(made: Plan) -> Set<Size> { Set.of(made.steps.filter_map(step => step.target)) }
 
@@ -100,4 +100,31 @@ test "series never cost a target or any stock, and make no tube for nothing" (
   expect met(made).has_all(met(typed))
   expect met(made) != met(typed) or made.stock_drawn <= typed.stock_drawn
   expect has_no_idle_tube(made)
+}
+
+// There are few values, so that target lines often tie with each other or with a point.
+data Coarse { halvings: Halvings, strokes: Strokes }
+type Halvings = Int where 1 <= it <= 4
+type Strokes = Int where 1 <= it <= 4
+type Between = List<(Coarse, Points)> where it.size <= 2
+
+fn Coarse.text(self, name: Int, points: Points = 1) -> Text {
+  digits = 96 / 2.pow(@halvings)
+  Line { digits, decade: 5, factor: 2, points, microliters: 400 * @strokes, percent: 1 }.text(name)
+}
+
+test "swapping two target lines never changes the stock that's drawn" (
+  one: Coarse,
+  other: Coarse,
+  between: Between,
+) {
+  var rest = """
+    stock: concentration 9.6 mM
+    pipette F: range 400 uL, error 0%
+    tube T: capacity 1600 uL
+
+    """
+  for at, (line, points) in between { rest.add(line.text(at + 2, points)) }
+  expect plan(request_of("{one.text(0)}{rest}{other.text(1)}")).stock_drawn
+    == plan(request_of("{other.text(1)}{rest}{one.text(0)}")).stock_drawn
 }

@@ -84,7 +84,8 @@ def request_text(rng, measure, stock, pipettes, tubes, targets, series):
 
 
 # `left` is the least that can still be pipetted out. The stock's starts at 0, and goes below it.
-Contents = make_dataclass("Contents", ["source", "low", "nominal", "high", "left"])
+# `taken` is the most that the tube took from its source.
+Contents = make_dataclass("Contents", ["source", "low", "nominal", "high", "left", "taken"])
 
 
 def follow_transfer(line, pipettes):
@@ -104,7 +105,7 @@ def follow_transfer(line, pipettes):
 def follow_steps(sheet, stock, pipettes, tubes):
     """Returns what the stock and each new tube hold at the end."""
     label, error = map(F, stock[:2])
-    bench = {"stock": Contents(None, label * (1 - error / 100), label, label * (1 + error / 100), 0)}
+    bench = {"stock": Contents(None, label * (1 - error / 100), label, label * (1 + error / 100), 0, 0)}
     for number, name, tube, adds in re.findall(r"^(\d+)\. Make (.+) in a new tube \((.+)\)\n((?:   .*\n)+)", sheet, re.M):
         assert int(number) == len(bench) and name not in bench, f"{name} is misnumbered or made twice"
         transfers = [follow_transfer(line, pipettes) for line in adds.splitlines()]
@@ -118,7 +119,7 @@ def follow_steps(sheet, stock, pipettes, tubes):
         assert source is bench["stock"] or source.left >= 0, f"{source_name} runs dry"
         corners = [c * v / (v + d) for c, v, d in product([source.low, source.high], dye[::2], diluent[::2])]
         nominal = source.nominal * dye[1] / (dye[1] + diluent[1])
-        bench[name] = Contents(source_name, min(corners), nominal, max(corners), dye[0] + diluent[0] - dead)
+        bench[name] = Contents(source_name, min(corners), nominal, max(corners), dye[0] + diluent[0] - dead, dye[2])
     return bench
 
 

@@ -1,0 +1,146 @@
+#!/usr/bin/env python3
+"""Looks for stock that made-up labs' sheets needn't have drawn, by trying every other step."""
+import random
+import sys
+from bisect import bisect_left
+from fractions import Fraction as F
+from math import ceil
+
+sys.dont_write_bytecode = True
+from replay import ask, follow_steps, make_lab, ordinary_lab, series_of
+from series import add_series
+
+# This search is in floats, so a step counts only if it works with this much to spare.
+MARGIN = 1 + 1e-6
+
+
+def crowded_lab(rng):
+    """Its targets are close together and often tie, so that one's intermediate may suit another."""
+    stock, pipettes, tubes, _ = rng.choice([make_lab, ordinary_lab])(rng)
+    strongest = F(stock[0]) / rng.choice([2, 10, 50, 50, 500])
+    divisors, tolerances = rng.sample([1, 2, 4, 5, 10, 40], 3), rng.sample(["2", "3", "5", "10"], 2)
+    targets, series = {}, []
+    for name in rng.sample("ABCDEFG", rng.randint(2, 7)):
+        concentration = strongest / rng.choice(divisors)
+        volume, tolerance = rng.choice(["20", "50", "130", "1000", "5000"]), rng.choice(tolerances)
+        if rng.random() < 0.2:
+            series.append(add_series(targets, name, concentration, rng.randint(2, 6), volume, tolerance, rng.choice(["2", "10"])))
+        else:
+            targets[name] = rng.choice([(concentration, volume, tolerance)] * 20 + list(targets.values()))
+    return (stock, pipettes, tubes, targets), series
+
+
+def bench_for(lab, series=()):
+    done = ask(*lab, series)[2]
+    assert done.returncode in (0, 1), (lab, series, done.stderr)
+    return follow_steps(done.stdout, *lab[:3])
+
+
+def ordinary_transfers(pipettes, tubes):
+    """Returns the least and the most of every transfer within the usual limit of strokes, in order."""
+    largest = max(F(pipette[1]) for pipette in pipettes.values())
+    room = max(F(capacity) for capacity, _ in tubes.values())
+    spans = [(0, 0)]
+    for pipette in pipettes.values():
+        lowest, highest, step, percent, fixed = map(F, pipette)
+        top = highest - (highest - lowest) % step
+        for strokes in range(1, 1 + (ceil(room / top) if highest == largest else 10)):
+            # Any lower setting would take fewer strokes.
+            first = max(((strokes - 1) * top / strokes - lowest) // step + 1, 0)
+            for clicks in range(first, (top - lowest) // step + 1):
+                setting = float(lowest) + clicks * float(step)
+                off = setting * float(percent) / 100 + float(fixed)
+                spans.append((strokes * (setting - off), strokes * (setting + off)))
+    return sorted(spans)
+
+
+def can_make(source, need, transfers, tubes):
+    """Whether one step from what's left of the source gives that much, within that range."""
+    low, high, volume = map(float, need)
+    weakest, strongest, left = float(source.low) / MARGIN, float(source.high) * MARGIN, float(source.left) / MARGIN
+    if weakest < low:
+        return False
+    for capacity, dead in tubes.values():
+        needed, room = (volume + float(dead)) * MARGIN, float(capacity) / MARGIN
+        for least, most in transfers[1:bisect_left(transfers, (min(left, room),))]:
+            least_diluent = max(needed - least, most * (strongest / high - 1))
+            most_diluent = min(room - most, least * (weakest / low - 1))
+            if most <= left and least_diluent <= most_diluent:
+                near = transfers[bisect_left(transfers, (least_diluent,)):bisect_left(transfers, (most_diluent,))]
+                if any(diluent[1] <= most_diluent for diluent in near):
+                    return True
+    return False
+
+
+def made_from(bench, name):
+    return [other for other, contents in bench.items() if contents.source == name]
+
+
+def need_of(bench, name, targets):
+    """Returns the range and the volume that a tube needs, for its own target and all that's made from it."""
+    low, high, volume = 0, float("inf"), 0
+    if name.startswith("standard"):
+        wanted, volume, tolerance = map(F, targets[name.removeprefix("standard ")])
+        low, high = wanted * (1 - tolerance / 100), wanted * (1 + tolerance / 100)
+    for child in made_from(bench, name):
+        child_low, child_high, _ = need_of(bench, child, targets)
+        low = max(low, child_low * bench[name].low / bench[child].low)
+        high = min(high, child_high * bench[name].high / bench[child].high)
+        volume += bench[child].taken
+    return low, high, volume
+
+
+def own_stock(bench, target):
+    """Returns the stock that's drawn for just this target's standard, and the tubes that it goes through."""
+    own = [f"standard {target}"]
+    if own[0] not in bench:
+        return 0, []
+    while (source := bench[own[-1]].source or "").startswith("intermediate") and len(made_from(bench, source)) == 1:
+        own.append(source)
+    return bench[own[-1]].taken if source == "stock" else 0, own
+
+
+def may_give(bench, name, target, series):
+    while name.startswith("intermediate"):
+        name = bench[name].source
+    curve = series_of(target, series)
+    return name == "stock" or curve and name.removeprefix("standard ") in curve.points[:curve.points.index(target)]
+
+
+def check_spares(bench, lab, series):
+    """Returns how many pairs of a standard and an intermediate it tried."""
+    _, pipettes, tubes, targets = lab
+    pairs = [(target, name) for target in targets for drawn, own in [own_stock(bench, target)] if drawn
+             for name in bench if name.startswith("intermediate") and name not in own and may_give(bench, name, target, series)]
+    transfers = pairs and ordinary_transfers(pipettes, tubes)
+    for target, name in pairs:
+        need = need_of(bench, f"standard {target}", targets)
+        assert not can_make(bench[name], need, transfers, tubes), f"{target} could be made from {name}"
+    return len(pairs)
+
+
+def check_order_of_lines(rng, bench, lab, series):
+    *equipment, targets = lab
+    lines = [name for name in targets if not series_of(name, series)]
+    moved = dict(zip(lines, rng.sample(lines, len(lines))))
+    order = [moved.get(name, name) for name in targets]
+    shuffled = bench_for((*equipment, {name: targets[name] for name in order}), series)
+    assert shuffled["stock"].left == bench["stock"].left, f"the stock changes in the order {order}"
+
+
+if __name__ == "__main__":
+    rng = random.Random(1)
+    pairs = 0
+    for _ in range(160):
+        lab, series = crowded_lab(rng)
+        bench = bench_for(lab, series)
+        try:
+            pairs += check_spares(bench, lab, series)
+            check_order_of_lines(rng, bench, lab, series)
+        except Exception:
+            _, request, done = ask(*lab, series)
+            print(request, done.stdout, sep="\n\n")
+            raise
+    print(f"160 labs: {pairs} times, a standard took stock beside an intermediate")
+    # Labs with no intermediates would keep every rule.
+    assert pairs >= 100
