@@ -70,11 +70,14 @@ pub fn plan(request: Request) -> Plan {
   made
 }
 
-// The weakest targets need the longest chains, whose tubes can then serve the stronger ones.
+// The weakest targets need the longest chains, whose tubes can then serve the stronger ones. No tie
+// is left to the order of the lines, since even a target line and a point that ask for the same
+// aren't planned alike. Shorter names come first, so that A2 is before A10.
 pub fn weakest_first(request: Request) -> List<Int> {
-  List
-    .filled_by(request.targets.size, index => index)
-    .sorted_by(index => (request.targets[index].concentration, request.targets[index].tolerance))
+  List.filled_by(request.targets.size, index => index).sorted_by(index => {
+    target = request.targets[index]
+    (target.concentration, target.tolerance, -target.volume, target.name.size, target.name[..])
+  })
 }
 
 // Adds the steps for one target, as a target line, if a way to meet it is found.

@@ -73,6 +73,16 @@ test "the weakest target is planned first, and of two equal ones the tighter" {
   expect made.steps.filter_map(step => step.target) == [2, 1, 0]
 }
 
+test "of two targets that are as weak and as tight, the larger is first, and then it goes by name" {
+  request = bench_with("""
+    target A10: concentration 1 mM, volume 100 uL, tolerance 5%
+    target A3: concentration 1 mM, volume 100 uL, tolerance 5%
+    target A2: concentration 1 mM, volume 100 uL, tolerance 5%
+    target large: concentration 1 mM, volume 500 uL, tolerance 5%
+    """)
+  expect weakest_first(request) == [3, 2, 1, 0]
+}
+
 test "undiluted stock meets a stronger target only if it's within tolerance" {
   made = plan_for(["10.5 mM"], "4.8%")
   expect made.steps.size == 1 and made.steps[0].recipe.diluent is none
