@@ -1,5 +1,6 @@
 // Equipment and shorthand that the tests share.
 
+import ./mixing { Recipe }
 import ./pipettes { Accuracy, Pipette, Transfer }
 import ./requests { Input, Request }
 import ./units { Volume }
@@ -70,4 +71,28 @@ pub fn Rack.lines(self) -> Text {
   }
 
   lines
+}
+
+// Returns every transfer of up to ten strokes, unless fewer could be set to as much.
+pub fn every_transfer(pipettes: [Frozen<Pipette>]) -> List<Transfer> {
+  var transfers = List<Transfer>()
+  for each in pipettes {
+    top = each.highest - (each.highest - each.lowest) % each.step
+    for strokes in 1..=10 {
+      for setting in each.lowest..=top by each.step {
+        if strokes * setting <= (strokes - 1) * top or not each.value.can_set(setting) { continue }
+        if Transfer.of(each, setting, strokes) is some(transfer) { transfers.push(transfer) }
+      }
+    }
+  }
+
+  transfers
+}
+
+// Returns every recipe of those transfers, other than a blank's.
+pub fn every_recipe(pipettes: [Frozen<Pipette>]) -> List<Recipe> {
+  transfers = every_transfer(pipettes)
+  transfers.flat_map(
+    dye => [Recipe { dye, diluent: none }] + transfers.map(diluent => Recipe { dye, diluent })
+  )
 }

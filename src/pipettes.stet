@@ -13,6 +13,13 @@ pub fn Accuracy.error_at(self, setting: Volume) -> Int {
   Int((i128(setting) * @relative + hundred_percent - 1) / hundred_percent) + @fixed
 }
 
+// Returns the least that a stroke can be set to, if it has to deliver `volume` even when it's
+// short.
+fn Accuracy.setting_to_deliver(self, volume: Volume) -> Int {
+  sure_share = hundred_percent - @relative
+  Int((i128(volume + @fixed) * hundred_percent + sure_share - 1) / sure_share)
+}
+
 // Its settings are `lowest`, and each `step` above that, as far as `highest`.
 pub data Pipette {
   name: Text,
@@ -115,16 +122,18 @@ spec fn has_fewest_strokes(transfer: Transfer) -> Bool {
   (transfer.strokes - 1) * top_setting(transfer.pipette.value) < transfer.strokes * transfer.setting
 }
 
+spec fn is_within_limit(transfer: Transfer, kit: Kit) -> Bool {
+  transfer.strokes <= (if kit.limit is :long { 50 } else { 10 })
+    or (kit.limit is not :strict
+      and every other in kit.pipettes { other.highest <= transfer.pipette.highest })
+}
+
 // Returns the transfers that come closest to `volume` from below and from above, for each pipette
 // in as few strokes as it can. One whose range starts above `volume` gives its lowest setting.
 pub fn transfers_near(kit: Kit, volume: Volume) -> List<Transfer> {
   claim every transfer in result { kit.pipettes.has(transfer.pipette) }
   claim every transfer in result { has_fewest_strokes(transfer) }
-  claim every transfer in result {
-    transfer.strokes <= (if kit.limit is :long { 50 } else { 10 })
-      or (kit.limit is not :strict
-        and every other in kit.pipettes { other.highest <= transfer.pipette.highest })
-  }
+  claim every transfer in result { is_within_limit(transfer, kit) }
 
   largest = kit.pipettes.map(pipette => pipette.highest).max() else return []
   var transfers = List<Transfer>()
@@ -153,4 +162,31 @@ pub fn transfers_near(kit: Kit, volume: Volume) -> List<Transfer> {
   }
 
   transfers
+}
+
+// Returns this pipette's smallest transfer that's sure to deliver `volume`, unless that takes more
+// strokes than the kit allows.
+pub fn transfer_of_at_least(
+  kit: Kit,
+  pipette: Frozen<Pipette>,
+  volume: PositiveVolume,
+) -> Transfer? {
+  claim if result is some(transfer) {
+    transfer.pipette == pipette and has_fewest_strokes(transfer) and is_within_limit(transfer, kit)
+  }
+
+  top = pipette.setting_below(pipette.highest)
+  prove top == top_setting(pipette.value)
+  strokes = volume.ceil_div(top - pipette.accuracy.error_at(top))
+  is_exempt =
+    kit.limit.exempts_largest and kit.pipettes.all(other => other.highest <= pipette.highest)
+  if strokes > kit.limit.strokes and not is_exempt { return none }
+
+  enough = pipette.accuracy.setting_to_deliver(volume.ceil_div(strokes))
+  beyond_fewer_strokes = top - top.ceil_div(strokes) + 1
+  setting = pipette.setting_below(max(enough, beyond_fewer_strokes) + pipette.step - 1)
+  prove setting >= beyond_fewer_strokes
+  prove strokes * beyond_fewer_strokes > (strokes - 1) * top
+  proof mul_monotonic(beyond_fewer_strokes, setting, strokes)
+  Transfer.of(pipette, setting, strokes)
 }

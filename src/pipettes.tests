@@ -56,3 +56,14 @@ test "some transfer reaches the volume" (only: Pipette, volume: Volume) {
   kit = Kit { pipettes: [Frozen.of(only)] }
   expect transfers_near(kit, volume).any(transfer => transfer.volume() >= volume)
 }
+
+test "a transfer that's sure to deliver a volume allows for its error, and no more" {
+  kit = Kit { pipettes: [p20(), p1000()] }
+  expect transfer_of_at_least(kit, p20(), 1) == once(p20(), "2")
+  expect transfer_of_at_least(kit, p20(), ul("9.85")) == once(p20(), "10")
+  expect transfer_of_at_least(kit, p20(), ul("9.850001")) == once(p20(), "10.02")
+  expect transfer_of_at_least(kit, p20(), ul("19.8")) == repeated(p20(), "10.06", 2)
+  expect transfer_of_at_least(kit, p20(), ul("197.5")) == repeated(p20(), "20", 10)
+  expect transfer_of_at_least(kit, p20(), ul("197.6")) is none
+  expect transfer_of_at_least(kit, p1000(), ul("19800")) == repeated(p1000(), "1000", 20)
+}

@@ -82,7 +82,7 @@ fn totals_to_try(tubes: [Frozen<Tube>], target: Target, limit: Volume) -> List<I
 }
 
 // Returns the transfers nearest to `volume * part / whole`, unless that's more than any tube holds.
-fn transfers_for(kit: Kit, volume: Int, part: i128, whole: i128) -> List<Transfer> {
+pub fn transfers_for(kit: Kit, volume: Int, part: i128, whole: i128) -> List<Transfer> {
   share = volume * part / whole
   if share > units.max_volume { [] } else { transfers_near(kit, Int(share)) }
 }
