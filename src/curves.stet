@@ -7,23 +7,11 @@ import ./branches { Work }
 import ./drafts { Cost }
 import ./pipettes { StrokeLimit }
 import ./planner { is_met }
-import ./plans { Plan, Source, Step }
+import ./plans { Plan, Step }
 import ./recipes { Fill }
 import ./requests { Request, Series }
-import ./routes { Bench, is_allowed }
-
-// It meets every target that the rival does, and takes more stock only if it meets another too.
-spec fn is_no_worse(made: Plan, rival: Plan) -> Bool {
-  (every index, _ in rival.request.targets {
-    if is_met(rival, index) { is_met(made, index) }
-  })
-    and (made.stock_drawn <= rival.stock_drawn
-      or any index, _ in made.request.targets { is_met(made, index) and not is_met(rival, index) })
-}
-
-spec fn keeps_stroke_limit(made: Plan) -> Bool {
-  every step in made.steps { is_allowed(step.recipe, made.request.pipettes) }
-}
+import ./revisions { does_no_harm, is_no_worse, keeps_stroke_limit, run_of, with_steps }
+import ./routes { Bench }
 
 pub fn plan(request: Request) -> Plan {
   claim result.request == request and keeps_stroke_limit(result)
@@ -70,37 +58,19 @@ fn from_scratch(request: Request, benches: [Bench], typed: Plan, most_stock: i12
   made
 }
 
-fn with_steps(take made: Plan, steps: [Step]) -> Plan {
-  claim result.request == (old made).request and result.steps == (old made).steps + steps
-
-  // allow(slow-guard): checking each step is what lets the search go unproved.
-  for step in steps { made.add(step) }
-  made
-}
-
 // Leaves out a series' standards, and the intermediates that only they need.
 fn without(made: Plan, series: Series) -> Plan {
   claim result.request == made.request
 
-  var is_kept = made.steps.map(step => step.target is some(index) and not series.has(index))
-  for at, step in reverse made.steps {
-    if is_kept[at] and dye_source(step) is :step(from) { is_kept[from] = true }
-  }
+  steps = made.steps.map(step => {
+    if step.target is some(index) and series.has(index) {
+      Step { ..step, target: none }
+    } else {
+      step
+    }
+  })
 
-  var rest = Plan(made.request), moved_to = Map<Source, Source>()
-  moved_to[:stock] = :stock
-  for at, step in made.steps {
-    if not is_kept[at] { continue }
-    moved_to[:step(at)] = :step(rest.steps.size)
-    rest = with_steps(rest, [Step { ..step, source: moved_to[dye_source(step)] }])
-  }
-
-  rest
-}
-
-// A blank's step may name an intermediate, but takes nothing from it.
-fn dye_source(step: Step) -> Source {
-  if step.recipe.dye is none { :stock } else { step.source }
+  revisions.pruned(made.request, steps)
 }
 
 // Tries to keep the whole plan's stock within `most_stock`.
@@ -138,8 +108,6 @@ fn cost_of(made: Plan) -> Cost {
   Cost { stock: made.stock_drawn, work }
 }
 
-fn run_of(made: Plan, step: Step) -> Int { routes.longest_run(step.recipe, made.request.pipettes) }
-
 // The two plans are compared by what they cost beyond `shared`.
 fn improves(made: Plan, rival: Plan, shared: Cost) -> Bool {
   proved require made.request == rival.request
@@ -156,19 +124,4 @@ fn is_worthwhile(cost: Cost, rival: Cost) -> Bool {
   }
 
   Cost { ..cost, work: Work { ..cost.work, long_runs: rival.work.long_runs } }.beats(rival)
-}
-
-fn meets_all_of(made: Plan, rival: Plan) -> Bool {
-  rival.request.targets.size.all_below(
-    index => rival.standard_for(index) is none or made.standard_for(index) is not none
-  )
-}
-
-fn does_no_harm(made: Plan, rival: Plan) -> Bool {
-  proved require made.request == rival.request
-  claim if result { keeps_stroke_limit(made) and is_no_worse(made, rival) }
-
-  made.steps.all(step => run_of(made, step) <= StrokeLimit.long.strokes)
-    and meets_all_of(made, rival)
-    and (made.stock_drawn <= rival.stock_drawn or not meets_all_of(rival, made))
 }
