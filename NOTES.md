@@ -17,6 +17,7 @@
 10. Compared with typing every point as a target line, using series never loses a target, and draws no more stock if the same targets are met.
 11. What I have on hand changes only the STOCK section, and never the steps, the targets that are met or the exit code.
 12. Having more on hand never makes the order larger.
+13. No standard takes stock when one ordinary step from a spare intermediate would make it.
 
 ## Other rules
 - A target that can't be kept within tolerance isn't made. It gets no steps, and adds nothing to the order.
@@ -25,7 +26,8 @@
 - Target lines are planned from the weakest to the strongest. Each one's usual plan takes as few new intermediates as can be found, and then the chain of them that takes the least stock. The standard's own recipe is a balance of little liquid, few strokes, a narrow range and a small tube, even where it's made straight from the stock, so it needn't take strictly the least stock.
 - Of two targets with the same concentration, the tighter is planned first, then the larger, and then it goes by name. So swapping two target lines never changes the stock that's drawn.
 - The search needn't be exhaustive.
-- An intermediate that has enough to spare is used before the stock is. Nothing is ever drawn from a target line's standard.
+- In rule 13, a standard also takes stock through intermediates that only it uses. An ordinary step keeps to the usual limit of strokes, and leaves every other step as it is, so all that's made from a point has to be met still. If an intermediate can't serve them all, the standards that take the most stock come first.
+- Nothing is ever drawn from a target line's standard.
 - A standard is made at up to twice the volume that's needed. More is made only if that saves stock, or if no other way is found, or in a series if it saves a tube or work elsewhere. A target line never takes more stock than the recipe that's found for it straight from the stock.
 - A target that's met by itself is also met among others, and so is one that's given the suggested tolerance. One that's met only through another target's intermediate can be lost when that target changes.
 - Each liquid goes in with one pipette at one setting, in as few strokes as that pipette allows.

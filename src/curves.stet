@@ -12,6 +12,7 @@ import ./recipes { Fill }
 import ./requests { Request, Series }
 import ./revisions { does_no_harm, is_no_worse, keeps_stroke_limit, run_of, with_steps }
 import ./routes { Bench }
+import ./leftovers
 
 pub fn plan(request: Request) -> Plan {
   claim result.request == request and keeps_stroke_limit(result)
@@ -19,14 +20,22 @@ pub fn plan(request: Request) -> Plan {
   claim is_no_worse(result, planner.plan(request.as_target_lines()))
   claim if request.series.is_empty() { result == planner.plan(request.as_target_lines()) }
 
-  typed = planner.plan(request.as_target_lines())
-  if request.series.is_empty() { return typed }
+  typed = planner.one_by_one(request.as_target_lines())
+  as_lines = leftovers.use_up(typed)
+  if request.series.is_empty() { return as_lines }
 
-  benches = planner.benches_of(request)
+  // Using up the leftovers may save the target lines more than it saves the series.
+  best = leftovers.use_up(replan(request, planner.benches_of(request), typed))
+  rival = with_steps(Plan(request), as_lines.steps)
+  if does_no_harm(best, rival) and not improves(rival, best, Cost {}) { best } else { rival }
+}
+
+// Plans each series again as a whole, and keeps the changes that are for the better.
+fn replan(request: Request, benches: [Bench], typed: Plan) -> Plan {
+  claim result.request == request
+
   var best = with_steps(Plan(request), typed.steps)
   for series in request.series {
-    invariant best.request == request and keeps_stroke_limit(best) and is_no_worse(best, typed)
-
     others = without(best, series)
     shared = cost_of(others)
     replanned = with_series(others, benches, series, typed, best.stock_drawn)

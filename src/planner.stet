@@ -9,6 +9,7 @@ import ./plans { Plan, Source, Step }
 import ./recipes { Fill, Supply, Surplus }
 import ./requests { Request, Target }
 import ./routes { Bench, Chain, Route, is_allowed }
+import ./leftovers
 import ./units { Share, hundred_percent }
 
 pub spec fn is_met(made: Plan, index: Int) -> Bool {
@@ -55,6 +56,11 @@ pub fn plan(request: Request) -> Plan {
     }
   }
 
+  leftovers.use_up(one_by_one(request))
+}
+
+// Each target can use only the intermediates of those that were planned before it.
+pub fn one_by_one(request: Request) -> Plan {
   benches = benches_of(request)
   var made = Plan(request)
   order = weakest_first(request)

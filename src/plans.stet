@@ -19,7 +19,7 @@ pub type Plan {
   // For each step, the target of the last standard that its dye has been in, counting its own.
   pub readonly last_standards: List<Size?>,
   pub readonly stock_drawn: i128,
-  drawn: List<Int>,  // one for each step
+  pub readonly drawn: List<Int>,  // one for each step
 }
   claim @strengths.size == @steps.size and @drawn.size == @steps.size
   claim @last_standards.size == @steps.size
@@ -77,7 +77,7 @@ pub type Plan {
 
 // Whether dye that has been in one target's standard may go into another's, or into an
 // intermediate.
-fn may_pass_on(request: Request, from: Size, to: Size?) -> Bool {
+pub fn may_pass_on(request: Request, from: Size, to: Size?) -> Bool {
   if to is some(later) {
     request.is_earlier_in_series(from, later)
   } else {

@@ -4,7 +4,7 @@ import ./pipettes { StrokeLimit }
 import ./planner { is_met }
 import ./plans { Plan, Source, Step }
 import ./requests { Request }
-import ./routes { is_allowed }
+import ./routes { Route, is_allowed }
 
 // It meets every target that the rival does, and takes more stock only if it meets another too.
 pub spec fn is_no_worse(made: Plan, rival: Plan) -> Bool {
@@ -28,7 +28,7 @@ pub fn with_steps(take made: Plan, steps: [Step]) -> Plan {
 }
 
 // Leaves out the intermediates that no standard needs.
-pub fn pruned(request: Request, steps: [Step]) -> Plan {
+pub fn pruned(take request: Request, steps: [Step]) -> Plan {
   claim result.request == request
 
   var is_kept = steps.map(step => step.target is not none)
@@ -50,6 +50,61 @@ pub fn pruned(request: Request, steps: [Step]) -> Plan {
 // A blank's step may name an intermediate, but takes nothing from it.
 fn dye_source(step: Step) -> Source {
   if step.recipe.dye is none { :stock } else { step.source }
+}
+
+// Returns a tube, and then each intermediate before it that leads to nothing else.
+pub fn own_tubes(made: Plan, at: Size) -> List<Size> {
+  var own: List<Size> = [at], last = at
+  while dye_source(made.steps[last]) is :step(from)
+      and made.steps[from].target is none
+      and made.drawn[from] == made.steps[last].recipe.dye_span().most {
+    own.push(from)
+    last = from
+  }
+
+  own
+}
+
+// Returns the stock that a tube takes, with the intermediates that only it uses.
+pub fn own_stock(made: Plan, at: Size) -> Int {
+  own_tubes(made, at).sum(tube => {
+    step = made.steps[tube]
+    if step.source is :stock { step.recipe.dye_span().most } else { 0 }
+  })
+}
+
+// Makes the standard `at` by another route. It and all that's made from it go at the end of the
+// plan, since its new source may have come after them.
+pub fn rerouted(made: Plan, at: Size, route: Route) -> Plan {
+  claim result.request == made.request
+
+  var steps = copy made.steps, source = route.chain.source
+  for fill in route.chain.intermediates + [route.standard] {
+    steps.push(Step { source, recipe: fill.recipe, tube: fill.tube, target: none })
+    source = :step(steps.size - 1)
+  }
+
+  var moved_to = Map.of_pairs([(at, steps.size - 1)])
+  for position, step in made.steps {
+    if step.source is :step(from) and moved_to.get(from) is some(to) {
+      moved_to[position] = steps.size
+      steps.push(Step { ..step, source: :step(to) })
+    }
+  }
+
+  for from, to in moved_to { steps[to].target = steps[from].target.take() }
+  pruned(copy made.request, steps)
+}
+
+// Returns a plan that came from `original` by changes that each saved stock, or by none.
+pub fn checked(take revised: Plan, original: Plan) -> Plan {
+  proved require revised.request == original.request
+  claim result.request == original.request and is_no_worse(result, original)
+  claim if keeps_stroke_limit(original) { keeps_stroke_limit(result) }
+
+  if revised.stock_drawn == original.stock_drawn { return original }
+  if not does_no_harm(revised, original) { panic("saving stock does no harm") }
+  revised
 }
 
 pub fn run_of(made: Plan, step: Step) -> Int {

@@ -16,6 +16,16 @@ pub fn Goal.of(target: Target) -> Goal {
   Goal { low: wanted - margin, high: wanted + margin, volume: target.volume }
 }
 
+// Adds that `recipe` has to make another tube from this one, and meet that tube's goal.
+pub fn Goal.and_to_make(self, recipe: Recipe, other: Goal) -> Goal {
+  (dye, diluent) = (recipe.dye_span(), recipe.diluent_span())
+  Goal {
+    low: max(@low, (other.low * (dye.least + diluent.most) + dye.least - 1) / dye.least),
+    high: min(@high, other.high * (dye.most + diluent.least) / dye.most),
+    volume: @volume + dye.most,
+  }
+}
+
 // No step makes a range stronger or narrower. The last factor allows for the floats' rounding.
 fn Goal.is_out_of_reach(self, source: Strength) -> Bool {
   source.low < @low or F64(source.high) * F64(@low) > F64(source.low) * F64(@high) * 1.000001
@@ -25,15 +35,17 @@ fn Goal.is_out_of_reach(self, source: Strength) -> Bool {
 // are that close, but a request may list one that has 10^15 of them.
 const finest_part = 100_000
 
-// Visits each pipette's transfers that are sure to deliver from `least` to `most`, smallest first.
-pub fn each_transfer(kit: Kit, least: i128, most: i128, visit: fn(Transfer)) {
+// Tries each pipette's transfers that are sure to deliver from `least` to `most`, smallest first.
+// Once one works, those that are over three times as large are of no interest.
+fn try_dyes(kit: Kit, least: i128, most: i128, works: fn(Transfer) -> Bool) {
+  var limit = most
   for pipette in kit.pipettes {
     var next = max(least, 1)
     while PositiveVolume.of(next) is some(volume) {
-      transfer = transfer_of_at_least(kit, pipette, volume) else break
-      span = transfer.delivered()
-      if span.most > most { break }
-      visit(transfer)
+      dye = transfer_of_at_least(kit, pipette, volume) else break
+      span = dye.delivered()
+      if span.most > limit { break }
+      if works(dye) { limit = min(limit, 3 * span.most) }
       next = span.least + 1 + span.least / finest_part
     }
   }
@@ -62,7 +74,7 @@ fn each_strongest(
   }
 }
 
-// Visits some fills that meet the goal, for every volume of dye that has any.
+// Visits some fills that meet the goal, if there are any.
 fn each_fill(
   kit: Kit,
   tube: Frozen<Tube>,
@@ -76,7 +88,7 @@ fn each_fill(
   least_dye = needed * goal.low / source.high
   most_dye =
     min(tube.capacity * min(goal.high, source.high) / source.high, supply.spare else tube.capacity)
-  each_transfer(kit, least_dye, most_dye, dye => {
+  try_dyes(kit, least_dye, most_dye, dye => {
     var is_workable = false
     each_strongest(kit, dye, source, goal.high, needed, recipe => {
       if not goal.is_met_by(recipe, tube.value, source) { return }
@@ -85,11 +97,13 @@ fn each_fill(
     })
 
     // Those may be at the very edge of the range, so this aims for its middle.
-    if not is_workable or wanted >= source.nominal { return }
+    if not is_workable or wanted >= source.nominal { return is_workable }
     for diluent in recipes.transfers_for(kit, dye.volume(), source.nominal - wanted, wanted) {
       recipe = Recipe { dye, diluent }
       if goal.is_met_by(recipe, tube.value, source) { visit(Fill { recipe, tube }) }
     }
+
+    true
   })
 }
 

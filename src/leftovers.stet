@@ -1,0 +1,83 @@
+// Goes over a finished plan, and makes standards from what its intermediates have left instead of
+// from the stock. The searches can't see to that themselves, since a target may be planned before
+// the intermediate that suits it.
+
+import ./pipettes { Kit }
+import ./plans { Plan, may_pass_on }
+import ./recipes { Supply }
+import ./revisions { is_no_worse, keeps_stroke_limit, own_stock, own_tubes }
+import ./routes { Chain, Route }
+import ./sweeps { Goal }
+import ./units
+
+// Afterward, no standard takes stock if one ordinary step from an intermediate would make it.
+pub fn use_up(made: Plan) -> Plan {
+  claim result.request == made.request and is_no_worse(result, made)
+  claim if keeps_stroke_limit(made) { keeps_stroke_limit(result) }
+  claim if made.request.targets.size == 1 { result == made }
+
+  if made.request.targets.size == 1 { return made }  // It has nothing to share.
+
+  // A point's move changes the intermediates that are made from it, which may then suit another.
+  var revised = copy made
+  while move_standards(edit revised) {}
+  revisions.checked(revised, made)
+}
+
+// Those that take the most stock get the first turn. Returns whether any was moved.
+fn move_standards(edit made: Plan) -> Bool {
+  claim made.request == old made.request
+
+  before = made.stock_drawn
+  takers = List
+    .filled_by(made.steps.size, at => at)
+    .filter(at => own_stock(made, at) > 0)
+    .sorted_by(at => -own_stock(made, at))
+    .filter_map(at => made.steps[at].target)
+  for index in takers {
+    at = made.standard_for(index) else panic("a move keeps every standard")
+    if own_stock(made, at) == 0 { continue }  // An earlier one has come to share its intermediate.
+    if route_from_spare(made, at, index) is some(route) {
+      made = revisions.rerouted(made, at, route)
+    }
+  }
+
+  made.stock_drawn < before
+}
+
+// Returns the easiest single step from an intermediate to the standard `at`, for target `index`.
+fn route_from_spare(made: Plan, at: Size, index: Size) -> Route? {
+  request = made.request
+  (kit, own, goal) = (Kit { pipettes: request.pipettes }, own_tubes(made, at), goal_of(made, at))
+  var best: Route? = none, least_effort = F64.infinity()
+  for from, step in made.steps {
+    if step.target is not none or own.has(from) { continue }
+    if made.last_standards[from] is some(last) and not may_pass_on(request, last, index) {
+      continue
+    }
+
+    supply = Supply { strength: made.strengths[from], spare: made.spare(from) }
+    standard =
+      sweeps.best_standard(kit, request.tubes, supply, request.targets[index], goal) else continue
+    if standard.effort < least_effort {
+      least_effort = standard.effort
+      best = Route { chain: Chain { source: :step(from), supply }, standard: standard.fill }
+    }
+  }
+
+  best
+}
+
+// Returns what a tube has to be like, for its own target and for all that's made from it.
+fn goal_of(made: Plan, at: Size) -> Goal {
+  var goal = match made.steps[at].target {
+    some(index) => Goal.of(made.request.targets[index])
+    none => Goal { low: 0, high: 2 * units.max_concentration, volume: 0 }
+  }
+
+  for child, step in made.steps {
+    if step.source == :step(at) { goal = goal.and_to_make(step.recipe, goal_of(made, child)) }
+  }
+
+  goal
+}
