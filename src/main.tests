@@ -590,3 +590,55 @@ test "a series that can't be read gets no sheet" with scenarios {
       == refused("line 5: point L4 would be below zero")
   })
 }
+
+const with_blank = """
+  stock: concentration 10 mM
+  pipette F: range 90 uL, error 1%
+  tube T: capacity 190 uL
+  target blank: concentration 0 mM, volume 170 uL, tolerance 2%
+  """
+
+const target_a = "target A: concentration 5 mM, volume 170 uL, tolerance 2%"
+
+test "a comment that ends in a lone carriage return doesn't hide the next line" with scenarios {
+  stdout = """
+    STOCK
+    10 mM (taken as exact)
+    Order 91 µL. The steps draw at most 90.9 µL.
+
+    STEPS
+    Add the diluent first. Mix each tube well before going on.
+    1. Make standard blank in a new tube (T)
+       Add 180 µL of diluent: F set to 90 µL, 2 times
+    2. Make standard A in a new tube (T)
+       Add 90 µL of diluent: F set to 90 µL
+       Add 90 µL of stock: F set to 90 µL
+
+    TARGETS
+    Target  Wanted    Nominal  Guaranteed range    Usable volume      Status
+    blank   0 mM ±2%  0 mM     0 mM to 0 mM        at least 178.2 µL  met
+    A       5 mM ±2%  5 mM     4.95 mM to 5.05 mM  at least 178.2 µL  met
+
+    """
+
+  with_tool(() => {
+    expect run_command("", input: "{with_blank}\n# standards\r{target_a}")
+      == CommandResult { stdout }
+  })
+}
+
+test "each kind of line ending counts as one in a line's number" with scenarios {
+  start = "stock: concentration 10 mM\r\npipette F: range 90 uL, error 1%\ntube T: capacity 190 uL"
+  input = "{start}\n{target_a}\n# more\rtarget B: concentration 5 mM\n"
+  with_tool(() => {
+    expect run_command("", input: input) == refused("line 6: the volume is missing")
+  })
+}
+
+test "a comment that holds another kind of line break is refused" with scenarios {
+  code = each(0x0b, 0x0c, 0x85, 0x2028, 0x2029)
+  line_break = Char.of(u32(code)) else panic("these are all characters")
+  input = "{with_blank}\n# standards{line_break}{each(target_a, "")}\n"
+  message = "line 5: a comment can't hold the line break U+{code.hex(4).upper_ascii()}"
+  with_tool(() => { expect run_command("", input: input) == refused(message) })
+}
