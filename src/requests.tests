@@ -177,3 +177,30 @@ test "a series needs a target's parts too" {
   )
   expect complaint_about(series_line("S").replace(part, "")) == "the {label} is missing"
 }
+
+// Unicode has an editor start a new line at each of these.
+const line_endings: List<Text> = ["\n", "\r", "\r\n"]
+const line_breaks: List<Text> = line_endings + ["\u{b}", "\u{c}", "\u{85}", "\u{2028}", "\u{2029}"]
+
+// Returns each kind of line, with the names of the targets that it lists.
+fn lines_named(name: Str) -> List<(Text, List<Text>)> {
+  [
+    ("target {name}: concentration 1 uM, volume 1 mL, tolerance 5%", [name]),
+    (series_line(name), ["{name}1", "{name}2"]),
+    ("tube {name}: capacity 1 mL", []),
+    ("  # {name}: low, high", []),
+    ("#", []),
+    ("", []),
+  ]
+}
+
+test "every target that's listed is read, or the request is refused" {
+  ((first, first_names), (second, second_names)) = (each(lines_named("a")), each(lines_named("b")))
+  breaks: List<Text> = [each(line_breaks), each(line_breaks)]
+  input = Input.parse("{small}{breaks[0]}{first}{breaks[1]}{second}") catch _ {
+    expect breaks.any(other => not line_endings.has(other))
+    return
+  }
+
+  expect input.request.targets.map(target => target.name) == ["low 1"] + first_names + second_names
+}
