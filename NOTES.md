@@ -18,6 +18,7 @@
 11. What I have on hand changes only the STOCK section, and never the steps, the targets that are met or the exit code.
 12. Having more on hand never makes the order larger.
 13. No standard takes stock when one ordinary step from a spare intermediate would make it.
+14. Every target that I list is on the sheet, or the request is refused.
 
 ## Other rules
 - A target that can't be kept within tolerance isn't made. It gets no steps, and adds nothing to the order.

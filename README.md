@@ -9,7 +9,7 @@ That prints [this sheet](examples/fluorescein.sheet.txt). With no file, it reads
 
 ## The request
 
-Write one stock line, and a line for each pipette, tube size and target or series, in any order. A line that begins with `#` is a comment.
+Write one stock line, and a line for each pipette, tube size and target or series, in any order. A line that begins with `#` is a comment. A line ends at a line feed, a carriage return or the usual pair. A comment that holds any other line break (U+000B, U+000C, U+0085, U+2028 or U+2029) is refused.
 
     stock fluorescein: concentration 10 mM, error 0.5%, dead volume 5 uL, sold by 25 uL
     pipette P20: range 2 uL to 20 uL, step 0.02 uL, error 0.5% + 0.1 uL

@@ -8,6 +8,28 @@ pub data Mistake { message: Text }
 
 pub fn mistake(message: Str) -> Mistake { Mistake { message } }
 
+// A line ends at a line feed, a carriage return, or the usual pair of them.
+pub fn lines_of(text: Str) -> List<Text> {
+  text.trim_prefix("\u{feff}")
+    .replace("\r\n", "\n")
+    .replace("\r", "\n")
+    .lines()
+    .map(line => copy line)
+}
+
+// Whether a line is blank or a comment. A comment is refused if an editor might show the rest of it
+// as a line of its own, which would seem to count.
+pub fn says_nothing(line: Str) -> Bool {
+  if not line.trim().starts_with("#") { return line.is_blank() }
+  for char in line.chars {
+    if Int(char) is 0x0b | 0x0c | 0x85 | 0x2028 | 0x2029 {
+      fail mistake("a comment can't hold the line break U+{Int(char).hex(4).upper_ascii()}")
+    }
+  }
+
+  true
+}
+
 pub table Kind | labels: Str {
   stock        | "concentration, error, dead volume, sold by, on hand"
   pipette      | "range, step, error"

@@ -153,9 +153,9 @@ pub fn Input.parse(text: Str) -> Input {
   var stock: Stock? = none, on_hand: Volume = 0, names = Set<(entries.Kind, Text)>()
   var pipettes = List<Frozen<Pipette>>(), tubes = List<Frozen<Tube>>(), targets = List<Target>()
   var series = List<Series>(), line_of_point = Map<Text, Int>()
-  for index, line in text.trim_prefix("\u{feff}").lines() {
-    if line.is_blank() or line.trim().starts_with("#") { continue }
+  for index, line in entries.lines_of(text) {
     {
+      if entries.says_nothing(line) { continue }
       entry = Entry.parse(line)
       match entry.kind {
         :stock if stock is not none => fail mistake("there can only be one stock")
