@@ -642,3 +642,99 @@ test "a comment that holds another kind of line break is refused" with scenarios
   message = "line 5: a comment can't hold the line break U+{code.hex(4).upper_ascii()}"
   with_tool(() => { expect run_command("", input: input) == refused(message) })
 }
+
+test "a fixed pipette meets a target in two threefold steps" with scenarios {
+  input = """
+    stock: concentration 9 mM
+    pipette F: range 1 mL, error 0.3%
+    tube T: capacity 5 mL, dead volume 50 uL
+    target A: concentration 1 mM, volume 1 mL, tolerance 5%
+    """
+
+  stdout = """
+    STOCK
+    9 mM (taken as exact)
+    Order 1.003 mL. The steps draw at most 1.003 mL.
+
+    TREE
+    stock
+    └─ intermediate 1: 2.988 mM to 3.013 mM
+       └─ standard A
+
+    STEPS
+    Add the diluent first. Mix each tube well before going on.
+    1. Make intermediate 1 in a new tube (T)
+       Add 2 mL of diluent: F set to 1000 µL, 2 times
+       Add 1000 µL of stock: F set to 1000 µL
+    2. Make standard A in a new tube (T)
+       Add 2 mL of diluent: F set to 1000 µL, 2 times
+       Add 1000 µL of intermediate 1: F set to 1000 µL
+
+    TARGETS
+    Target  Wanted    Nominal  Guaranteed range      Usable volume      Status
+    A       1 mM ±5%  1 mM     0.992 mM to 1.009 mM  at least 2.941 mL  met
+
+    """
+
+  with_tool(() => {
+    expect run_command("", input: input) == CommandResult { stdout }
+  })
+}
+
+test "an intermediate's last drop is used before the stock, in either order" with scenarios {
+  b = (
+    "B",
+    "concentration 3 mM, volume 2 mL",
+    "1000 µL of intermediate 1: F set to 1000 µL",
+    "3 mM ±1%    3 mM     3 mM to 3 mM      at least 2 mL",
+  )
+  c = (
+    "C",
+    "concentration 4.5 mM, volume 4 mL",
+    "3 mL of intermediate 1: F set to 1000 µL, 3 times",
+    "4.5 mM ±1%  4.5 mM   4.5 mM to 4.5 mM  at least 4 mL",
+  )
+  ((first, first_parts, first_dye, first_row), (second, second_parts, second_dye, second_row)) =
+    each((b, c), (c, b))
+  input = """
+    stock: concentration 12 mM
+    pipette F: range 1 mL, error 0%
+    tube T: capacity 4 mL
+    target {first}: {first_parts}, tolerance 1%
+    target {second}: {second_parts}, tolerance 1%
+    """
+
+  stdout = """
+    STOCK
+    12 mM (taken as exact)
+    Order 2 mL. The steps draw at most 2 mL.
+
+    TREE
+    stock
+    └─ intermediate 1: 6 mM to 6 mM
+       ├─ standard {first}
+       └─ standard {second}
+
+    STEPS
+    Add the diluent first. Mix each tube well before going on.
+    1. Make intermediate 1 in a new tube (T)
+       Add 2 mL of diluent: F set to 1000 µL, 2 times
+       Add 2 mL of stock: F set to 1000 µL, 2 times
+    2. Make standard {first} in a new tube (T)
+       Add 1000 µL of diluent: F set to 1000 µL
+       Add {first_dye}
+    3. Make standard {second} in a new tube (T)
+       Add 1000 µL of diluent: F set to 1000 µL
+       Add {second_dye}
+
+    TARGETS
+    Target  Wanted      Nominal  Guaranteed range  Usable volume  Status
+    {first}       {first_row}  met
+    {second}       {second_row}  met
+
+    """
+
+  with_tool(() => {
+    expect run_command("", input: input) == CommandResult { stdout }
+  })
+}
