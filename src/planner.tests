@@ -380,3 +380,69 @@ test "a weaker target is made from the intermediate that a stronger one needs" {
   made = plan(example_with("{small_and_tight}\n{weaker}"))
   expect is_all_met(made) and made.stock_order(0)?.vials == 6
 }
+
+// Two steps with fixed pipettes, and how far from their result the target is, in percent.
+data TwoSteps {
+  pipettes: [Fixed; 3],
+  count: Count,
+  pours: [Pour; 4],
+  stock_error: Slight,
+  offset: Offset,
+}
+
+data Fixed { size: FixedSize, percent: Slight, microliters: Slight }
+data Pour { pipette: Slight, strokes: Strokes }
+type FixedSize = Int where 1 <= it <= 20  // in units of 5 µL
+type Count = Int where 1 <= it <= 3
+type Slight = Int where 0 <= it <= 2
+type Strokes = Int where 1 <= it <= 10
+type Offset = Int where -2 <= it <= 2
+
+// The target is built from the steps, with just the tolerance and the tubes that they need.
+test "fixed pipettes meet any target that one intermediate can" (steps: TwoSteps, rack: Rack) {
+  set_time_limit(120s)
+  var text = """
+    stock: concentration 10 mM, error {steps.stock_error}%
+    tube tiny: capacity 1 uL
+    target a: concentration 1 mM, volume 1 uL, tolerance 1%
+    {rack.lines()}
+    """
+  for name, Fixed { size, percent, microliters } in steps.pipettes[..steps.count] {
+    text.add("pipette {name}: range {5 * size} uL, error {percent}% + 0.{microliters} uL\n")
+  }
+
+  var request = request_of(text)
+  transfers = steps.pours.map(pour => {
+    pipette = request.pipettes[pour.pipette % steps.count]
+    fixtures.repeated(pipette, "{pipette.lowest / ul("1")}", pour.strokes)
+  })
+
+  first = Recipe { dye: transfers[0], diluent: transfers[1] }
+  second = Recipe { dye: transfers[2], diluent: transfers[3] }
+  dead_volume = first.least() - second.dye_span().most
+  if dead_volume < 0 { return }
+
+  strength = second.dilute(first.dilute(request.stock.strength()))
+  concentration = strength.nominal * (100 + steps.offset) / 100
+  tolerance = Int(strength.worst_miss(concentration) * hundred_percent / concentration) + 1
+  request.targets[0] = Target {
+    ..request.targets[0],
+    concentration,
+    volume: second.least(),
+    tolerance,
+  }
+
+  request.tubes.push(Frozen.of(requests.Tube {
+    name: "first",
+    capacity: first.most(),
+    dead_volume,
+  }))
+
+  request.tubes.push(Frozen.of(requests.Tube {
+    name: "second",
+    capacity: second.most(),
+    dead_volume: 0,
+  }))
+
+  expect is_all_met(plan(request))
+}
