@@ -26,7 +26,7 @@
 - A pipette's error is a hard limit, in either direction. Errors never cancel: every stroke may be off by its whole error, the same way.
 - Target lines are planned from the weakest to the strongest. Each one's usual plan takes as few new intermediates as can be found, and then the chain of them that takes the least stock. The standard's own recipe is a balance of little liquid, few strokes, a narrow range and a small tube, even where it's made straight from the stock, so it needn't take strictly the least stock.
 - Of two targets with the same concentration, the tighter is planned first, then the larger, and then it goes by name. So swapping two target lines never changes the stock that's drawn.
-- The search needn't be exhaustive.
+- The search needn't be exhaustive. But when all my pipettes are fixed, any target that can be met through one intermediate, with at most ten strokes for each liquid, is met.
 - In rule 13, a standard also takes stock through intermediates that only it uses. An ordinary step keeps to the usual limit of strokes, and leaves every other step as it is, so all that's made from a point has to be met still. If an intermediate can't serve them all, the standards that take the most stock come first.
 - Nothing is ever drawn from a target line's standard.
 - A standard is made at up to twice the volume that's needed. More is made only if that saves stock, or if no other way is found, or in a series if it saves a tube or work elsewhere. A target line never takes more stock than the recipe that's found for it straight from the stock.

@@ -58,17 +58,15 @@ fn between(request: Request, source: i128, wanted: Target) -> List<Link> {
   var best = Map<(Int, Int, Bool, Merit), Link>()
   for total in totals_to_try(request, wanted.volume) {
     recipes.each_recipe_near(kit, total, source, wanted.concentration, recipe => {
-      (dye, diluent) = (recipe.dye_span(), recipe.diluent_span())
-      low = F64(dye.least) / F64(dye.least + diluent.most)
-      high = F64(dye.most) / F64(dye.most + diluent.least)
+      (low, high) = recipe.factors()
       miss = max(1.0 - low / ratio, high / ratio - 1.0)
       if miss > units.fraction(wanted.tolerance) + rounding_error { return }
 
       has_long_run = routes.longest_run(recipe, request.pipettes) > StrokeLimit.usual.strokes
       for fill in recipes.fills_of(recipe, request.tubes, wanted.volume) {
-        usable = dye.least + diluent.least - fill.tube.dead_volume
+        (drawn, usable) = (recipe.dye_span().most, fill.usable())
         effort = fill.effort(miss)
-        link = Link { fill, low, high, drawn: dye.most, usable, miss, effort, has_long_run }
+        link = Link { fill, low, high, drawn, usable, miss, effort, has_long_run }
         size = routes.magnitude(F64(usable), 30.0)
         for merit in Merit.all {
           kind = (size, fill.tube.dead_volume, has_long_run, merit)

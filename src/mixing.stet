@@ -67,6 +67,12 @@ pub fn Recipe.dye_volume(self) -> Int { @dye?.volume() else 0 }
 pub fn Recipe.volume(self) -> Int { @dye_volume() + (@diluent?.volume() else 0) }
 pub fn Recipe.strokes(self) -> Int { (@dye?.strokes else 0) + (@diluent?.strokes else 0) }
 
+// Returns about how weak and how strong the mixture can be, as fractions of its source.
+pub fn Recipe.factors(self) -> (F64, F64) {
+  (dye, diluent) = (@dye_span(), @diluent_span())
+  (F64(dye.least) / F64(dye.least + diluent.most), F64(dye.most) / F64(dye.most + diluent.least))
+}
+
 // Returns the concentration of `dye` picoliters at `source`, mixed with `diluent` picoliters.
 fn mixed(source: i128, dye: Int, diluent: Int, is_rounded_up: Bool) -> i128 {
   require 0 <= source <= 2 * max_concentration

@@ -33,6 +33,8 @@ pub fn Pipette.can_set(self, volume: Int) -> Bool {
   @lowest <= volume <= @highest and (volume - @lowest) % @step == 0
 }
 
+pub fn Pipette.is_fixed(self) -> Bool { @lowest + @step > @highest }
+
 // Returns the nearest setting that isn't above `volume`, or the lowest if they all are.
 fn Pipette.setting_below(self, volume: Int) -> PositiveVolume {
   claim @can_set(result)

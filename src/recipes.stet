@@ -21,6 +21,9 @@ pub fn Supply.has_dye_for(self, target: Target) -> Bool {
 
 pub data Fill { recipe: Recipe, tube: Frozen<Tube> }
 
+// Returns the least that can be pipetted out again.
+pub fn Fill.usable(self) -> Int { @recipe.least() - @tube.dead_volume }
+
 // Puts the recipe in each tube that holds it and lets `usable` be pipetted out again, from the
 // smallest up. A larger tube is left out unless it has less dead volume.
 pub fn fills_of(recipe: Recipe, tubes: [Frozen<Tube>], usable: Int) -> List<Fill> {

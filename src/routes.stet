@@ -1,18 +1,19 @@
 // Searches for a chain of new intermediate tubes that leads from a source to one target.
 
+import ./fixed { Dilution }
 import ./intermediates
 import ./mixing { Recipe, Strength }
 import ./pipettes { Kit, Pipette, Transfer }
 import ./plans { Source }
-import ./recipes { Fill, Supply, Surplus }
+import ./recipes { Fill, Standard, Supply, Surplus }
 import ./requests { Target, Tube }
 import ./units { hundred_percent }
 
 // All that one search has to work with.
-pub data Bench { kit: Kit, tubes: List<Frozen<Tube>>, menu: List<Fill> }
+pub data Bench { kit: Kit, tubes: List<Frozen<Tube>>, menu: List<Fill>, dilutions: List<Dilution> }
 
 pub fn Bench.new(kit: Kit, tubes: [Frozen<Tube>]) -> Bench {
-  Bench { kit, tubes, menu: intermediates.menu(kit, tubes) }
+  Bench { kit, tubes, menu: intermediates.menu(kit, tubes), dilutions: fixed.dilutions(kit, tubes) }
 }
 
 // A source, and the new intermediates that are made from it, each from the one before.
@@ -22,6 +23,22 @@ pub data Chain {
   supply: Supply,        // what the last of those tubes offers
   dye_taken: F64 = 0.0,  // the amount of dye that the first intermediate takes from the source
   effort: F64 = 0.0,
+}
+
+fn Chain.dye_taken_with(self, next: Fill) -> F64 {
+  if not @intermediates.is_empty() { return @dye_taken }
+  F64(next.recipe.dye_volume()) * F64(@supply.strength.nominal)
+}
+
+// Adds an intermediate, which comes out at that strength.
+pub fn Chain.and_then(self, fill: Fill, strength: Strength) -> Chain {
+  Chain {
+    source: @source,
+    intermediates: @intermediates + [fill],
+    supply: Supply { strength, spare: fill.usable() },
+    dye_taken: @dye_taken_with(fill),
+    effort: @effort + fill.effort(0.0),
+  }
 }
 
 pub data Route { chain: Chain, standard: Fill }
@@ -119,23 +136,11 @@ fn lengthen(
       strength = recipe.dilute(chain.supply.strength)
       if not could_lead_to(strength, target) { continue }
 
-      supply = Supply { strength, spare: recipe.least() - fill.tube.dead_volume }
-      dye_taken = if chain.intermediates.is_empty() {
-        F64(recipe.dye_volume()) * F64(chain.supply.strength.nominal)
-      } else {
-        chain.dye_taken
-      }
-
-      kind = likeness(chain.source, dye_taken, supply, fill.tube.value)
+      supply = Supply { strength, spare: fill.usable() }
+      kind = likeness(chain.source, chain.dye_taken_with(fill), supply, fill.tube.value)
       if narrowest.get(kind) is some(rival) and rival <= strength.spread() { continue }
       narrowest[kind] = strength.spread()
-      longer[kind] = Chain {
-        source: chain.source,
-        intermediates: chain.intermediates + [fill],
-        supply,
-        dye_taken,
-        effort: chain.effort + fill.effort(0.0),
-      }
+      longer[kind] = chain.and_then(fill, strength)
     }
   }
 
@@ -150,12 +155,11 @@ fn Chain.expense(self) -> (Bool, F64) {
 
 // Of the chains that can make the standard in one more step, takes the cheapest and then the
 // easiest.
-fn finish(bench: Bench, chains: [Chain], target: Target, surplus: Surplus) -> Route? {
+pub fn cheapest(chains: [Chain], standard_from: fn(Supply) -> Standard?) -> Route? {
   var best: Route? = none, least_effort = F64.infinity()
   for chain in chains.sorted_by(each => each.expense()) {
     if best is some(route) and route.chain.expense() != chain.expense() { break }
-    standard =
-      recipes.best_standard(bench.kit, bench.tubes, chain.supply, target, surplus) else continue
+    standard = standard_from(chain.supply) else continue
     if chain.effort + standard.effort < least_effort {
       least_effort = chain.effort + standard.effort
       best = Route { chain, standard: standard.fill }
@@ -163,6 +167,10 @@ fn finish(bench: Bench, chains: [Chain], target: Target, surplus: Surplus) -> Ro
   }
 
   best
+}
+
+fn finish(bench: Bench, chains: [Chain], target: Target, surplus: Surplus) -> Route? {
+  cheapest(chains, supply => recipes.best_standard(bench.kit, bench.tubes, supply, target, surplus))
 }
 
 // Returns a route with as few new intermediates as it can find. Each of `starts` has none yet.
@@ -176,5 +184,5 @@ pub fn find(bench: Bench, starts: [Chain], target: Target, surplus: Surplus) -> 
     chains = lengthen(chains, bench.menu, target, edit narrowest)
   }
 
-  none
+  if surplus is :any_that_fits { fixed.find(bench, starts, target) } else { none }
 }

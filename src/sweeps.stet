@@ -27,7 +27,7 @@ pub fn Goal.and_to_make(self, recipe: Recipe, other: Goal) -> Goal {
 }
 
 // No step makes a range stronger or narrower. The last factor allows for the floats' rounding.
-fn Goal.is_out_of_reach(self, source: Strength) -> Bool {
+pub fn Goal.is_out_of_reach(self, source: Strength) -> Bool {
   source.low < @low or F64(source.high) * F64(@low) > F64(source.low) * F64(@high) * 1.000001
 }
 
