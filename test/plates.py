@@ -27,3 +27,9 @@ def plate(rows, points, volume, tolerance, **step):
 
 if __name__ == "__main__":
     assert plate(16, 24, "50", "10", factor="2") <= 45
+
+    # The same wells in other layouts. Each may take about 4% more than a search in full detail does.
+    assert plate(24, 16, "50", "8", factor="2") <= 45
+    assert plate(16, 24, "50", "10", factor="1.5") <= 39
+    assert plate(16, 24, "50", "10", spacing=3) <= 149
+    assert plate(48, 8, "200", "8", factor="3") <= 153
