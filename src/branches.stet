@@ -19,7 +19,6 @@ pub data Search {
   end: Size,
   levels: List<Level>,  // each may be made from those before it
   required: Set<Size>,  // the points that are met as target lines
-  limit: StrokeLimit,   // it's passed only to meet a point
 }
 
 // What some steps cost, other than stock. The worst comes first.
@@ -174,6 +173,7 @@ fn Search.branches_from(
   source: Level,
   start: Size,
   known: [List<Demand>],
+  limit: StrokeLimit,
   edit catalog: Catalog,
 ) -> List<Demand> {
   var found = Shortlist(request, source)
@@ -185,7 +185,7 @@ fn Search.branches_from(
     if level.start != start or known[at].is_empty() { continue }
     for link in catalog.between(request, source.wanted.concentration, level.wanted).value {
       for demand in known[at] {
-        need = demand.need.through(link, level, @limit) else continue
+        need = demand.need.through(link, level, limit) else continue
         found.offer(need, () => [demand.branch(link, level)])
       }
     }
@@ -194,14 +194,20 @@ fn Search.branches_from(
   found.all(self)
 }
 
-// Returns the demands that are worth making on each level's tube.
-pub fn Search.demands(self, request: Request, edit catalog: Catalog) -> List<List<Demand>> {
+// Returns the demands that are worth making on each level's tube. The limit is passed only to meet
+// a point.
+pub fn Search.demands(
+  self,
+  request: Request,
+  limit: StrokeLimit,
+  edit catalog: Catalog,
+) -> List<List<Demand>> {
   var known = List.filled(@levels.size, List<Demand>())
   for at, level in reverse @levels {
     var found = Shortlist(request, level)
     found.offer(level.own_need(), () => [])
     for next in level.own_need().end..@end {
-      further = @branches_from(request, level, next, known, edit catalog)
+      further = @branches_from(request, level, next, known, limit, edit catalog)
       for so_far in found.ending_at(next) {
         for more in further {
           found.offer(so_far.need.and_then(more.need), () => so_far.branches + more.branches)

@@ -15,9 +15,9 @@ fn whole_curves(volume: Str, tolerance: Str, standards: [Size] = [0, 1, 2]) -> L
 
   levels =
     standards.map(start => Level { wanted: request.targets[start], start, is_standard: true })
-  search = Search { start: 0, end: 3, levels, required: Set.of(standards), limit: :usual }
+  search = Search { start: 0, end: 3, levels, required: Set.of(standards) }
   var catalog = Catalog()
-  search.demands(request, edit catalog)[0].filter(demand => demand.need.end == 3)
+  search.demands(request, :usual, edit catalog)[0].filter(demand => demand.need.end == 3)
 }
 
 fn draws(demands: [Demand]) -> List<Int> { demands.map(demand => demand.need.drawn) }

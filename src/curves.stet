@@ -4,7 +4,7 @@
 part proofs/curves
 
 import ./branches { Work }
-import ./drafts { Cost }
+import ./drafts { Cost, Drafter }
 import ./pipettes { StrokeLimit }
 import ./planner { is_met }
 import ./plans { Plan, Step }
@@ -35,16 +35,17 @@ fn replan(request: Request, benches: [Bench], typed: Plan) -> Plan {
   claim result.request == request
 
   var best = with_steps(Plan(request), typed.steps)
-  for series in request.series {
+  var drafters = request.series.map(series => Drafter(series, typed))
+  for at, series in request.series {
     others = without(best, series)
     shared = cost_of(others)
-    replanned = with_series(others, benches, series, typed, best.stock_drawn)
+    replanned = with_series(others, benches, series, edit drafters[at], typed, best.stock_drawn)
     if improves(replanned, best, shared) { best = replanned }
   }
 
   // So far an intermediate has been kept as long as anything else uses it, however large it is.
   if not request.series.has(Series { start: 0, end: request.targets.size }) {
-    fresh = from_scratch(request, benches, typed, best.stock_drawn)
+    fresh = from_scratch(request, benches, edit drafters, typed, best.stock_drawn)
     if improves(fresh, best, Cost {}) { best = fresh }
   }
 
@@ -52,7 +53,13 @@ fn replan(request: Request, benches: [Bench], typed: Plan) -> Plan {
 }
 
 // Plans from the weakest to the strongest, and each series when its first point comes up.
-fn from_scratch(request: Request, benches: [Bench], typed: Plan, most_stock: i128) -> Plan {
+fn from_scratch(
+  request: Request,
+  benches: [Bench],
+  edit drafters: [Drafter],
+  typed: Plan,
+  most_stock: i128,
+) -> Plan {
   claim result.request == request
 
   var made = Plan(request)
@@ -60,7 +67,7 @@ fn from_scratch(request: Request, benches: [Bench], typed: Plan, most_stock: i12
     if request.series_of(index) is not some(at) {
       planner.add_target(edit made, benches, index)
     } else if request.series[at].start == index {
-      made = with_series(made, benches, request.series[at], typed, most_stock)
+      made = with_series(made, benches, request.series[at], edit drafters[at], typed, most_stock)
     }
   }
 
@@ -87,12 +94,13 @@ fn with_series(
   take made: Plan,
   benches: [Bench],
   series: Series,
+  edit drafter: Drafter,
   typed: Plan,
   most_stock: i128,
 ) -> Plan {
   claim result.request == (old made).request
 
-  steps = drafts.steps_for(made, series, typed, most_stock - made.stock_drawn)
+  steps = drafter.steps_for(made, most_stock - made.stock_drawn)
   made = with_steps(made, steps)
 
   // That leaves any blank, and now and then a point that only a target line's search finds.

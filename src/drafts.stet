@@ -4,7 +4,7 @@
 import ./branches { Branch, Demand, Level, Search, Work }
 import ./links { Catalog, Link, rounding_error }
 import ./mixing { Strength }
-import ./pipettes { Kit }
+import ./pipettes { Kit, StrokeLimit }
 import ./planner
 import ./plans { Plan, Source, Step }
 import ./recipes { Supply }
@@ -75,7 +75,7 @@ fn each_branch(
   ways: [Link],
   level: Level,
   demands: [Demand],
-  limit: pipettes.StrokeLimit,
+  limit: StrokeLimit,
   visit: fn(branches.Need, Frozen<Branch>),
 ) {
   low = F64(supply.strength.low) * (1.0 + rounding_error)
@@ -94,9 +94,14 @@ fn each_branch(
   }
 }
 
+// The slow part of one series' search. It doesn't depend on the rest of the plan, so it's done
+// once, however often the series is planned.
+pub type Drafter { search: Search, catalog: Catalog, demands: Map<StrokeLimit, List<List<Demand>>> }
+
 // Keeps to `allowance` of stock, unless taking more meets more points.
-fn best_draft(made: Plan, search: Search, allowance: i128, edit catalog: Catalog) -> Draft {
-  demands = search.demands(made.request, edit catalog)
+fn Drafter.best_draft(edit self, made: Plan, limit: StrokeLimit, allowance: i128) -> Draft {
+  search = @search
+  demands = @demands[limit]
   supplies = Map.of(planner.sources(made), chain => (chain.source, chain.supply))
 
   // The best draft for the points before each one.
@@ -113,8 +118,8 @@ fn best_draft(made: Plan, search: Search, allowance: i128, edit catalog: Catalog
       if level.start != start or demands[at].is_empty() { continue }
       for source, supply in draft.supplies {
         if not supply.has_dye_for(made.request.targets[start]) { continue }
-        ways = catalog.between(made.request, supply.strength.nominal, level.wanted)
-        each_branch(supply, ways.value, level, demands[at], search.limit, (need, branch) => {
+        ways = @catalog.between(made.request, supply.strength.nominal, level.wanted)
+        each_branch(supply, ways.value, level, demands[at], limit, (need, branch) => {
           stock = draft.cost.stock + if source is :stock { need.drawn } else { 0 }
           cost = Cost { stock, work: draft.cost.work.plus(need.work) }
           if not is_better(cost, best.get(need.end)?.cost, allowance) { return }
@@ -199,20 +204,25 @@ fn levels_for(typed: Plan, start: Size, end: Size, edit catalog: Catalog) -> Lis
   levels
 }
 
-// Returns steps to add to `made` for a series' points, other than a blank. `typed` is the plan with
-// every point as a target line.
-pub fn steps_for(made: Plan, series: Series, typed: Plan, allowance: i128) -> List<Step> {
-  (start, targets) = (series.start, made.request.targets)
+// `typed` is the plan with every point as a target line.
+pub fn Drafter.new(series: Series, typed: Plan) -> Drafter {
+  (start, targets) = (series.start, typed.request.targets)
   end = start + targets[start..series.end].count(target => target.concentration > 0)
-  required = Set.of(typed.steps.filter_map(step => step.target))
+  required = Set.of(typed.steps.filter_map(step => step.target).filter(index => series.has(index)))
   var catalog = Catalog()
   levels = levels_for(typed, start, end, edit catalog)
-  search = Search { start, end, levels, required, limit: :usual }
+  search = Search { start, end, levels, required }
+  limits: List<StrokeLimit> = [:usual, :long]
+  demands = Map.of(limits, limit => (limit, search.demands(typed.request, limit, edit catalog)))
+  Drafter { search, catalog, demands }
+}
 
-  usual = best_draft(made, search, allowance, edit catalog)
+// Returns steps to add to `made` for the series' points, other than a blank.
+pub fn Drafter.steps_for(edit self, made: Plan, allowance: i128) -> List<Step> {
+  usual = @best_draft(made, :usual, allowance)
   if usual.cost.stock == 0 { return usual.steps }
   half = usual.cost.stock / 2
-  long = best_draft(made, Search { ..search, limit: :long }, half, edit catalog)
+  long = @best_draft(made, :long, half)
   if long.cost.stock <= half and long.cost.work.flaws() <= usual.cost.work.flaws() {
     long.steps
   } else {

@@ -4,7 +4,8 @@ import ./fixtures { request_of, ul }
 fn drafted(request: Request) -> Plan {
   typed = planner.plan(request)
   var made = Plan(request)
-  for step in steps_for(made, request.series[0], typed, typed.stock_drawn) { made.add(step) }
+  var drafter = Drafter(request.series[0], typed)
+  for step in drafter.steps_for(made, typed.stock_drawn) { made.add(step) }
   if made.steps.count(step => step.target is not none) < request.targets.size {
     panic("a point wasn't met")
   }
