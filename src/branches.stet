@@ -95,65 +95,101 @@ pub fn Demand.branch(self, link: Link, level: Level) -> Frozen<Branch> {
   Frozen.of(Branch { fill: link.fill, target, children: @branches })
 }
 
-// Needs with the same Likeness ask much the same of a tube, so only the least work is kept.
-data Likeness { end: Size, leeway: Int, volume: Int }
+// Needs with the same Likeness ask much the same of a tube.
+data Likeness { leeway: Leeway, volume: Int }
+
+const leeway_classes = 40
+type Leeway = Int where 0 <= it <= 2 * leeway_classes
+
+fn Likeness.asks_no_more_than(self, other: Likeness) -> Bool {
+  @leeway >= other.leeway and @volume <= other.volume
+}
+
+// Demands that end at the same point, with the least work first. One is left out if an easier one
+// asks no more of the tube.
+type Rivals {
+  demands: List<Demand> = [],
+  likenesses: List<Likeness> = [],
+
+  // For each leeway, the need that last won against an offer. It nearly always beats the next too.
+  last_winners: [Winner?; 2 * leeway_classes + 1] = [none; 2 * leeway_classes + 1],
+}
+
+// It beats any need with the same leeway that draws as much and is as much work.
+data Winner { drawn: Int, work: Work }
+
+fn Rivals.offer(edit self, need: Need, likeness: Likeness, branches: fn() -> List<Frozen<Branch>>) {
+  rank = need.work.rank()
+  if @likenesses.find_where(rival => rival.asks_no_more_than(likeness)) is some(easiest) {
+    rival = @demands[easiest].need
+    if rival.work.rank() <= rank {
+      @last_winners[likeness.leeway] = Winner {
+        drawn: min(rival.drawn, need.drawn),
+        work: rival.work,
+      }
+
+      return
+    }
+  }
+
+  place = @demands.partition_point(rival => rival.need.work.rank() <= rank)
+  for at in reverse place..@demands.size {
+    if likeness.asks_no_more_than(@likenesses[at]) {
+      _ = @demands.remove(at)
+      _ = @likenesses.remove(at)
+    }
+  }
+
+  @demands.insert(place, Demand { need, branches: branches() })
+  @likenesses.insert(place, likeness)
+}
 
 // The demands that one level's tube might meet.
 type Shortlist {
-  wanted: Target,
+  level: Level,
+  nominal: F64,
+  tolerance: F64,
   least_spread: F64,
   most_spare: Int,
-  demands: Map<Likeness, Demand>,
+  by_end: List<Rivals>,  // counting from the level's start
 }
 
-fn Shortlist.new(request: Request, level: Level) -> Shortlist {
+fn Shortlist.new(request: Request, level: Level, end: Size) -> Shortlist {
+  nominal = F64(level.wanted.concentration)
   most_usable = request.tubes.map(tube => tube.capacity - tube.dead_volume).max() else 0
   Shortlist {
-    wanted: level.wanted,
+    level,
+    nominal,
+    tolerance: nominal * (units.fraction(level.wanted.tolerance) + rounding_error),
     least_spread: request.stock.strength().spread() - rounding_error,
     most_spare: most_usable - level.kept_volume(),
-    demands: Map(),
+    by_end: List.filled(end - level.start + 1, Rivals {}),
   }
 }
-
-const leeway_classes = 40
 
 fn Shortlist.offer(edit self, need: Need, branches: fn() -> List<Frozen<Branch>>) {
   if need.drawn > @most_spare { return }
   if need.high * (1.0 - @least_spread) < need.low * (1.0 + @least_spread) { return }
 
-  nominal = F64(@wanted.concentration)
-  tolerance = nominal * (units.fraction(@wanted.tolerance) + rounding_error)
-  leeway = min(nominal - need.low, need.high - nominal) / tolerance
-  likeness = Likeness {
-    end: need.end,
-    leeway: (leeway * F64(leeway_classes)).to_int_clamped(-leeway_classes, leeway_classes),
-    volume: routes.magnitude(F64(@wanted.volume + need.drawn), 30.0),
+  share = min(@nominal - need.low, need.high - @nominal) / @tolerance
+  leeway =
+    leeway_classes + (share * F64(leeway_classes)).to_int_clamped(-leeway_classes, leeway_classes)
+  edit rivals = @by_end[need.end - @level.start]
+  if rivals.last_winners[leeway] is some(winner)
+      and winner.drawn <= need.drawn
+      and winner.work.rank() <= need.work.rank() {
+    return
   }
 
-  if @demands.get(likeness) is some(rival) and rival.need.work.rank() <= need.work.rank() { return }
-  @demands[likeness] = Demand { need, branches: branches() }
+  volume = routes.magnitude(F64(@level.wanted.volume + need.drawn), 30.0)
+  rivals.offer(need, Likeness { leeway, volume }, branches)
 }
 
-// Returns those that end there, with the least work first. One is left out if an easier one asks no
-// more of the tube.
-fn Shortlist.ending_at(self, end: Size) -> List<Demand> {
-  var kept = List<Likeness>()
-  candidates = @demands.keys().filter(likeness => likeness.end == end)
-  for likeness in candidates.sorted_by(each => @demands[each].need.work.rank()) {
-    if not kept.any(
-      easier => easier.leeway >= likeness.leeway and easier.volume <= likeness.volume
-    ) {
-      kept.push(likeness)
-    }
-  }
+fn Shortlist.ending_at(self, end: Size) -> List<Demand> { @by_end[end - @level.start].demands }
 
-  kept.map(likeness => @demands[likeness])
-}
-
-fn Shortlist.all(self, search: Search) -> List<Demand> {
+fn Shortlist.all(take self) -> List<Demand> {
   var demands = List<Demand>()
-  for end in search.start..=search.end { demands.append(@ending_at(end)) }
+  for rivals in take @by_end { demands.append(rivals.demands) }
   demands
 }
 
@@ -176,7 +212,7 @@ fn Search.branches_from(
   limit: StrokeLimit,
   edit catalog: Catalog,
 ) -> List<Demand> {
-  var found = Shortlist(request, source)
+  var found = Shortlist(request, source, @end)
   if not @required.has(start) {
     found.offer(Need { end: start + 1, work: Work { unmet: 1 } }, () => [])
   }
@@ -191,7 +227,7 @@ fn Search.branches_from(
     }
   }
 
-  found.all(self)
+  found.all()
 }
 
 // Returns the demands that are worth making on each level's tube. The limit is passed only to meet
@@ -204,7 +240,7 @@ pub fn Search.demands(
 ) -> List<List<Demand>> {
   var known = List.filled(@levels.size, List<Demand>())
   for at, level in reverse @levels {
-    var found = Shortlist(request, level)
+    var found = Shortlist(request, level, @end)
     found.offer(level.own_need(), () => [])
     for next in level.own_need().end..@end {
       further = @branches_from(request, level, next, known, limit, edit catalog)
@@ -215,7 +251,7 @@ pub fn Search.demands(
       }
     }
 
-    known[at] = found.all(self).filter(demand => level.is_standard or demand.need.drawn > 0)
+    known[at] = found.all().filter(demand => level.is_standard or demand.need.drawn > 0)
   }
 
   known

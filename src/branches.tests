@@ -38,3 +38,31 @@ test "nothing is asked of a standard that no tube could spare, or no range could
 test "a point that isn't required can be passed over" {
   expect whole_curves("290", "5%", [0, 2]).map(demand => demand.need.work.unmet) == [1]
 }
+
+// A need's leeway in percent, the power of two that it draws in microliters, and its tubes.
+type Few = Int where 1 <= it <= 4
+
+test "a shortlist keeps just the needs that no other beats, with the easiest first" (
+  offers: List<(Few, Few, Few)>,
+) {
+  request = fixtures.bench_with("target a: concentration 1 mM, volume 1 uL, tolerance 5%")
+  level = Level { wanted: request.targets[0], start: 0, is_standard: true }
+  nominal = F64(level.wanted.concentration)
+  var shortlist = Shortlist(request, level, 1), needs = List<Need>()
+  for at, (percent, power, tubes) in offers {
+    (margin, drawn) = (nominal * F64(percent) / 100.0, 2.pow(power) * ul("1"))
+    work = Work { tubes, effort: F64(at) }
+    need = Need { end: 1, low: nominal - margin, high: nominal + margin, drawn, work }
+    shortlist.offer(need, () => [])
+    needs.push(need)
+  }
+
+  unbeaten = needs.filter(
+    need => not needs.any(
+      other => other.work.rank() < need.work.rank()
+        and other.low <= need.low
+        and other.drawn <= need.drawn
+    )
+  )
+  expect shortlist.all().map(demand => demand.need) == unbeaten.sorted_by(need => need.work.rank())
+}
