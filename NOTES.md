@@ -37,6 +37,7 @@
 - A standard goes in the smallest tube that suits its recipe, and "the volume that's needed" includes the least dead volume of any tube that holds it, and all that's drawn from it. A larger tube is used if it saves enough liquid. The order of the tube lines doesn't matter.
 - A series' standard may be made from any earlier standard of that series, directly or through intermediates.
 - A series is planned as a whole, to save stock. It needn't take strictly the least, and doesn't add tubes or many strokes to save a few percent. For equal stock, it takes fewer tubes, even at many more strokes. One more tube has to save about 13% of the stock, and one more stroke about 1%.
+- In a request with more than six series of 24 points, or 24 of twelve, a series is searched more coarsely if all its points are met as target lines. That can take a few percent more stock, and brings a 384-well plate within about ten seconds.
 - One more met point is worth any amount of stock.
 - A series' points are made as target lines unless a better plan is found. An intermediate whose dye hasn't been in a standard may be shared by any series and target lines.
 - An unmet point's suggested tolerance is the one that it would get as a target line, so its series may manage a tighter one.

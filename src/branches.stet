@@ -2,7 +2,7 @@
 // it are to be made from it. Only this way round is it known how much of a standard to make, and
 // how accurately. Each branch of the tree makes a run of consecutive points.
 
-import ./links { Catalog, Link, rounding_error }
+import ./links { Catalog, Grain, Link, rounding_error }
 import ./pipettes { StrokeLimit }
 import ./recipes { Fill }
 import ./requests { Request, Target }
@@ -96,10 +96,7 @@ pub fn Demand.branch(self, link: Link, level: Level) -> Frozen<Branch> {
 }
 
 // Needs with the same Likeness ask much the same of a tube.
-data Likeness { leeway: Leeway, volume: Int }
-
-const leeway_classes = 40
-type Leeway = Int where 0 <= it <= 2 * leeway_classes
+data Likeness { leeway: Int, volume: Int }
 
 fn Likeness.asks_no_more_than(self, other: Likeness) -> Bool {
   @leeway >= other.leeway and @volume <= other.volume
@@ -112,7 +109,7 @@ type Rivals {
   likenesses: List<Likeness> = [],
 
   // For each leeway, the need that last won against an offer. It nearly always beats the next too.
-  last_winners: [Winner?; 2 * leeway_classes + 1] = [none; 2 * leeway_classes + 1],
+  last_winners: List<Winner?>,
 }
 
 // It beats any need with the same leeway that draws as much and is as much work.
@@ -147,6 +144,7 @@ fn Rivals.offer(edit self, need: Need, likeness: Likeness, branches: fn() -> Lis
 // The demands that one level's tube might meet.
 type Shortlist {
   level: Level,
+  grain: Grain,
   nominal: F64,
   tolerance: F64,
   least_spread: F64,
@@ -154,16 +152,18 @@ type Shortlist {
   by_end: List<Rivals>,  // counting from the level's start
 }
 
-fn Shortlist.new(request: Request, level: Level, end: Size) -> Shortlist {
+fn Shortlist.new(request: Request, level: Level, end: Size, grain: Grain) -> Shortlist {
   nominal = F64(level.wanted.concentration)
   most_usable = request.tubes.map(tube => tube.capacity - tube.dead_volume).max() else 0
+  no_rivals = Rivals { last_winners: List.filled(2 * grain.leeways + 1, none) }
   Shortlist {
     level,
+    grain,
     nominal,
     tolerance: nominal * (units.fraction(level.wanted.tolerance) + rounding_error),
     least_spread: request.stock.strength().spread() - rounding_error,
     most_spare: most_usable - level.kept_volume(),
-    by_end: List.filled(end - level.start + 1, Rivals {}),
+    by_end: List.filled(end - level.start + 1, no_rivals),
   }
 }
 
@@ -172,8 +172,8 @@ fn Shortlist.offer(edit self, need: Need, branches: fn() -> List<Frozen<Branch>>
   if need.high * (1.0 - @least_spread) < need.low * (1.0 + @least_spread) { return }
 
   share = min(@nominal - need.low, need.high - @nominal) / @tolerance
-  leeway =
-    leeway_classes + (share * F64(leeway_classes)).to_int_clamped(-leeway_classes, leeway_classes)
+  classes = @grain.leeways
+  leeway = classes + (share * F64(classes)).to_int_clamped(-classes, classes)
   edit rivals = @by_end[need.end - @level.start]
   if rivals.last_winners[leeway] is some(winner)
       and winner.drawn <= need.drawn
@@ -181,7 +181,7 @@ fn Shortlist.offer(edit self, need: Need, branches: fn() -> List<Frozen<Branch>>
     return
   }
 
-  volume = routes.magnitude(F64(@level.wanted.volume + need.drawn), 30.0)
+  volume = routes.magnitude(F64(@level.wanted.volume + need.drawn), @grain.draws_per_decade)
   rivals.offer(need, Likeness { leeway, volume }, branches)
 }
 
@@ -212,7 +212,7 @@ fn Search.branches_from(
   limit: StrokeLimit,
   edit catalog: Catalog,
 ) -> List<Demand> {
-  var found = Shortlist(request, source, @end)
+  var found = Shortlist(request, source, @end, catalog.grain)
   if not @required.has(start) {
     found.offer(Need { end: start + 1, work: Work { unmet: 1 } }, () => [])
   }
@@ -240,7 +240,7 @@ pub fn Search.demands(
 ) -> List<List<Demand>> {
   var known = List.filled(@levels.size, List<Demand>())
   for at, level in reverse @levels {
-    var found = Shortlist(request, level, @end)
+    var found = Shortlist(request, level, @end, catalog.grain)
     found.offer(level.own_need(), () => [])
     for next in level.own_need().end..@end {
       further = @branches_from(request, level, next, known, limit, edit catalog)

@@ -16,7 +16,7 @@ fn whole_curves(volume: Str, tolerance: Str, standards: [Size] = [0, 1, 2]) -> L
   levels =
     standards.map(start => Level { wanted: request.targets[start], start, is_standard: true })
   search = Search { start: 0, end: 3, levels, required: Set.of(standards) }
-  var catalog = Catalog()
+  var catalog = Catalog(:fine)
   search.demands(request, :usual, edit catalog)[0].filter(demand => demand.need.end == 3)
 }
 
@@ -48,7 +48,7 @@ test "a shortlist keeps just the needs that no other beats, with the easiest fir
   request = fixtures.bench_with("target a: concentration 1 mM, volume 1 uL, tolerance 5%")
   level = Level { wanted: request.targets[0], start: 0, is_standard: true }
   nominal = F64(level.wanted.concentration)
-  var shortlist = Shortlist(request, level, 1), needs = List<Need>()
+  var shortlist = Shortlist(request, level, 1, each(Grain.all)), needs = List<Need>()
   for at, (percent, power, tubes) in offers {
     (margin, drawn) = (nominal * F64(percent) / 100.0, 2.pow(power) * ul("1"))
     work = Work { tubes, effort: F64(at) }

@@ -35,7 +35,7 @@ fn replan(request: Request, benches: [Bench], typed: Plan) -> Plan {
   claim result.request == request
 
   var best = with_steps(Plan(request), typed.steps)
-  var drafters = request.series.map(series => Drafter(series, typed))
+  var drafters = request.series.map(series => Drafter(request, series, typed))
   for at, series in request.series {
     others = without(best, series)
     shared = cost_of(others)

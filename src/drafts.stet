@@ -2,7 +2,7 @@
 // already made.
 
 import ./branches { Branch, Demand, Level, Search, Work }
-import ./links { Catalog, Link, rounding_error }
+import ./links { Catalog, Grain, Link, rounding_error }
 import ./mixing { Strength }
 import ./pipettes { Kit, StrokeLimit }
 import ./planner
@@ -204,16 +204,30 @@ fn levels_for(typed: Plan, start: Size, end: Size, edit catalog: Catalog) -> Lis
   levels
 }
 
+// A series' search takes time for each pair of its points. This many take several seconds in all.
+const most_fine_pairs = 6 * 24 * 24
+
+// A coarse search is a few times as quick, for a little more stock. It might also miss a point, so
+// it's only for a series whose points are all `required`, which can't be lost.
+fn grain_for(request: Request, series: Series, required: Set<Size>) -> Grain {
+  pairs = request.series.sum(each => (each.end - each.start).pow(2))
+  if pairs > most_fine_pairs and required.size == series.end - series.start {
+    :coarse
+  } else {
+    :fine
+  }
+}
+
 // `typed` is the plan with every point as a target line.
-pub fn Drafter.new(series: Series, typed: Plan) -> Drafter {
-  (start, targets) = (series.start, typed.request.targets)
+pub fn Drafter.new(request: Request, series: Series, typed: Plan) -> Drafter {
+  (start, targets) = (series.start, request.targets)
   end = start + targets[start..series.end].count(target => target.concentration > 0)
   required = Set.of(typed.steps.filter_map(step => step.target).filter(index => series.has(index)))
-  var catalog = Catalog()
+  var catalog = Catalog(grain_for(request, series, required))
   levels = levels_for(typed, start, end, edit catalog)
   search = Search { start, end, levels, required }
   limits: List<StrokeLimit> = [:usual, :long]
-  demands = Map.of(limits, limit => (limit, search.demands(typed.request, limit, edit catalog)))
+  demands = Map.of(limits, limit => (limit, search.demands(request, limit, edit catalog)))
   Drafter { search, catalog, demands }
 }
 

@@ -4,7 +4,7 @@ import ./fixtures { request_of, ul }
 fn drafted(request: Request) -> Plan {
   typed = planner.plan(request)
   var made = Plan(request)
-  var drafter = Drafter(request.series[0], typed)
+  var drafter = Drafter(request, request.series[0], typed)
   for step in drafter.steps_for(made, typed.stock_drawn) { made.add(step) }
   if made.steps.count(step => step.target is not none) < request.targets.size {
     panic("a point wasn't met")
@@ -61,4 +61,13 @@ test "a few percent of the stock isn't worth a tube or many strokes, but a third
     (cost(0, 9, 30), cost(100, 8, 20)),
   )
   expect better.beats(worse) and not worse.beats(better)
+}
+
+test "a series is searched coarsely only among many, and if it can't lose a point" {
+  (count, met, grain) = each((6, 24, Grain.fine), (7, 24, :coarse), (7, 23, :fine))
+  parts = "concentration 1 mM, factor 2, points 24, volume 50 uL, tolerance 10%"
+  request = fixtures.bench_with(List.filled_by(count, row => "series {row}-: {parts}").join("\n"))
+  var required = Set<Size>()
+  for index in 0..met { required.add(index) }
+  expect grain_for(request, request.series[0], required) == grain
 }

@@ -19,13 +19,19 @@ pub data Link {
   has_long_run: Bool,
 }
 
-// Each is about 8% more than the one before, but they're closer just above what a tube needs and
-// just below what it holds.
-fn totals_to_try(request: Request, volume: Int) -> List<Int> {
+// How finely a series' search tells volumes and ranges apart. Each total that it tries is more than
+// the one before by one part in `total_parts`.
+pub table Grain | total_parts: Int | sizes_per_decade: F64 | draws_per_decade: F64 | leeways: Int {
+  fine          | 12               | 30.0                  | 30.0                  | 40
+  coarse        | 6                | 15.0                  | 10.0                  | 20
+}
+
+// They're closer together just above what a tube needs, and just below what it holds.
+fn totals_to_try(request: Request, volume: Int, grain: Grain) -> List<Int> {
   var totals = List<Int>(), total = volume
   while request.tubes.any(tube => total <= tube.capacity) {
     totals.push(total)
-    total += total.ceil_div(12)
+    total += total.ceil_div(grain.total_parts)
   }
 
   for tube in request.tubes {
@@ -52,11 +58,11 @@ fn Link.cost(self, merit: Merit) -> F64 {
 
 // Returns links from a source at that concentration, which each make at least the wanted volume and
 // would be within tolerance if the source were exact.
-fn between(request: Request, source: i128, wanted: Target) -> List<Link> {
+fn between(request: Request, source: i128, wanted: Target, grain: Grain) -> List<Link> {
   kit = Kit { pipettes: request.pipettes, limit: :long }
   ratio = F64(wanted.concentration) / F64(source)
   var best = Map<(Int, Int, Bool, Merit), Link>()
-  for total in totals_to_try(request, wanted.volume) {
+  for total in totals_to_try(request, wanted.volume, grain) {
     recipes.each_recipe_near(kit, total, source, wanted.concentration, recipe => {
       (low, high) = recipe.factors()
       miss = max(1.0 - low / ratio, high / ratio - 1.0)
@@ -67,7 +73,7 @@ fn between(request: Request, source: i128, wanted: Target) -> List<Link> {
         (drawn, usable) = (recipe.dye_span().most, fill.usable())
         effort = fill.effort(miss)
         link = Link { fill, low, high, drawn, usable, miss, effort, has_long_run }
-        size = routes.magnitude(F64(usable), 30.0)
+        size = routes.magnitude(F64(usable), grain.sizes_per_decade)
         for merit in Merit.all {
           kind = (size, fill.tube.dead_volume, has_long_run, merit)
           if best.get(kind) is not some(rival) or link.cost(merit) < rival.cost(merit) {
@@ -85,9 +91,12 @@ fn between(request: Request, source: i128, wanted: Target) -> List<Link> {
 
 // Remembers links by the ratio that they're for, since most pairs of tubes in a series have the
 // same ratio as another pair.
-pub type Catalog { known: Map<(Int, Int, units.Share), Frozen<List<Link>>> }
+pub type Catalog {
+  pub readonly grain: Grain,
+  known: Map<(Int, Int, units.Share), Frozen<List<Link>>>,
+}
 
-pub fn Catalog.new() -> Catalog { Catalog { known: Map() } }
+pub fn Catalog.new(grain: Grain) -> Catalog { Catalog { grain, known: Map() } }
 
 pub fn Catalog.between(
   edit self,
@@ -99,7 +108,7 @@ pub fn Catalog.between(
   ratio = routes.magnitude(F64(source) / F64(wanted.concentration), 40_000.0)
   @known.get_or_insert_by(
     (ratio, wanted.volume, wanted.tolerance),
-    () => Frozen.of(between(request, source, wanted)),
+    () => Frozen.of(between(request, source, wanted, @grain)),
   )
 }
 

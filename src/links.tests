@@ -3,7 +3,7 @@ import ./mixing
 
 fn from_stock(concentration: Str) -> List<Link> {
   request = bench_with("target a: concentration {concentration}, volume 200 uL, tolerance 4%")
-  between(request, request.stock.concentration, request.targets[0])
+  between(request, request.stock.concentration, request.targets[0], :fine)
 }
 
 test "there are links of every size, from just enough to a full tube" {

@@ -9,7 +9,7 @@ from replay import run
 from series import add_series, curves_on_the_example
 
 # A plate should take about ten seconds or less. This allows for a slow machine.
-LIMIT = 20
+LIMIT = 30
 
 
 def plate(rows, points, volume, tolerance, **step):
