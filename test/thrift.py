@@ -30,6 +30,17 @@ def crowded_lab(rng):
     return (stock, pipettes, tubes, targets), series
 
 
+def lab_with_check_sample(rng):
+    """Its large points need intermediates as target lines, which their series may do without."""
+    stock, pipettes, tubes, _ = ordinary_lab(rng)
+    pick, targets = rng.choice, {}
+    strongest = F(pick([50, 100, 200]))
+    series = [add_series(targets, "S", strongest / pick([20, 100]), rng.randint(2, 4), "1000", pick("45"), "2"),
+              add_series(targets, "T", strongest, rng.randint(6, 8), "5000", "8", pick("345"))]
+    targets["Q"] = (strongest * pick([5, 30, 50, 75, 90]) / 100, pick(["20", "50", "130"]), pick("58"))
+    return (stock, pipettes, tubes, targets), series
+
+
 def bench_for(lab, series=()):
     done = ask(*lab, series)[2]
     assert done.returncode in (0, 1), (lab, series, done.stderr)
@@ -124,23 +135,39 @@ def check_order_of_lines(rng, bench, lab, series):
     lines = [name for name in targets if not series_of(name, series)]
     moved = dict(zip(lines, rng.sample(lines, len(lines))))
     order = [moved.get(name, name) for name in targets]
+    if order == list(targets):
+        return
     shuffled = bench_for((*equipment, {name: targets[name] for name in order}), series)
     assert shuffled["stock"].left == bench["stock"].left, f"the stock changes in the order {order}"
 
 
+def check_alone(bench, lab, series):
+    """Returns how many target lines it compared with their plans by themselves."""
+    *equipment, targets = lab
+    takers = {name: drawn for name in targets if not series_of(name, series) and (drawn := own_stock(bench, name)[0])}
+    for name, drawn in takers.items():
+        alone, own = own_stock(bench_for((*equipment, {name: targets[name]})), name)
+        assert drawn <= alone or not own, f"{name} takes {float(drawn)} µL, and by itself {float(alone)} µL"
+    return len(takers)
+
+
+def check(rng, lab, series):
+    bench = bench_for(lab, series)
+    try:
+        check_order_of_lines(rng, bench, lab, series)
+        return check_spares(bench, lab, series), check_alone(bench, lab, series)
+    except Exception:
+        _, request, done = ask(*lab, series)
+        print(request, done.stdout, sep="\n\n")
+        raise
+
+
 if __name__ == "__main__":
     rng = random.Random(1)
-    pairs = 0
-    for _ in range(160):
-        lab, series = crowded_lab(rng)
-        bench = bench_for(lab, series)
-        try:
-            pairs += check_spares(bench, lab, series)
-            check_order_of_lines(rng, bench, lab, series)
-        except Exception:
-            _, request, done = ask(*lab, series)
-            print(request, done.stdout, sep="\n\n")
-            raise
-    print(f"160 labs: {pairs} times, a standard took stock beside an intermediate")
+    counts = [check(rng, *crowded_lab(rng)) for _ in range(160)]
+    samples = random.Random(2)
+    counts += [check(rng, *lab_with_check_sample(samples)) for _ in range(30)]
+    pairs, takers = map(sum, zip(*counts))
+    print(f"190 labs: {takers} target lines took stock, and {pairs} times a standard did so beside an intermediate")
     # Labs with no intermediates would keep every rule.
-    assert pairs >= 100
+    assert pairs >= 100 and takers >= 100
