@@ -19,6 +19,7 @@
 12. Having more on hand never makes the order larger.
 13. No standard takes stock when one ordinary step from a spare intermediate would make it.
 14. Every target that I list is on the sheet, or the request is refused.
+15. A target line, with the intermediates that only it uses, never takes more stock than the recipe found for it straight from the stock.
 
 ## Other rules
 - A target that can't be kept within tolerance isn't made. It gets no steps, and adds nothing to the order.
@@ -29,7 +30,8 @@
 - The search needn't be exhaustive. But when all my pipettes are fixed, any target that can be met through one intermediate, with at most ten strokes for each liquid, is met.
 - In rule 13, a standard also takes stock through intermediates that only it uses. An ordinary step keeps to the usual limit of strokes, and leaves every other step as it is, so all that's made from a point has to be met still. If an intermediate can't serve them all, the standards that take the most stock come first.
 - Nothing is ever drawn from a target line's standard.
-- A standard is made at up to twice the volume that's needed. More is made only if that saves stock, or if no other way is found, or in a series if it saves a tube or work elsewhere. A target line never takes more stock than the recipe that's found for it straight from the stock.
+- A standard is made at up to twice the volume that's needed. More is made only if that saves stock, or if no other way is found, or in a series if it saves a tube or work elsewhere.
+- A target line, with the intermediates that only it uses, takes no more stock among others than by itself.
 - A target that's met by itself is also met among others, and so is one that's given the suggested tolerance. One that's met only through another target's intermediate can be lost when that target changes.
 - Each liquid goes in with one pipette at one setting, in as few strokes as that pipette allows.
 - Ten strokes for one liquid is the usual limit. Any pipette may make up to fifty, where that meets a target that would otherwise be unmet, or at least halves the stock of its own target or series. The largest pipette has no limit.

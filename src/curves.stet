@@ -24,8 +24,10 @@ pub fn plan(request: Request) -> Plan {
   as_lines = leftovers.use_up(typed)
   if request.series.is_empty() { return as_lines }
 
+  benches = planner.benches_of(request)
+  best = leftovers.use_up(without_costly_intermediates(replan(request, benches, typed), benches))
+
   // Using up the leftovers may save the target lines more than it saves the series.
-  best = leftovers.use_up(replan(request, planner.benches_of(request), typed))
   rival = with_steps(Plan(request), as_lines.steps)
   if does_no_harm(best, rival) and not improves(rival, best, Cost {}) { best } else { rival }
 }
@@ -50,6 +52,24 @@ fn replan(request: Request, benches: [Bench], typed: Plan) -> Plan {
   }
 
   best
+}
+
+// A series may have left an intermediate to one target line, which doesn't need so much. That line
+// gets the route that it has by itself, if that takes less stock.
+fn without_costly_intermediates(take made: Plan, benches: [Bench]) -> Plan {
+  claim result.request == (old made).request
+
+  for index in planner.weakest_first(made.request) {
+    at = made.standard_for(index) else continue
+    if made.request.series_of(index) is not none or made.steps[at].source is :stock { continue }
+    stock = revisions.own_stock(made, at)
+    if stock == 0 { continue }
+
+    route = planner.route_alone(made.request, benches, made.request.targets[index]) else continue
+    if route.stock_drawn() < stock { made = revisions.rerouted(made, at, route) }
+  }
+
+  made
 }
 
 // Plans from the weakest to the strongest, and each series when its first point comes up.

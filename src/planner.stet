@@ -93,6 +93,11 @@ pub fn add_target(edit made: Plan, benches: [Bench], index: Size) {
   }
 }
 
+// Returns the route that a target would get if it were the only one.
+pub fn route_alone(request: Request, benches: [Bench], target: Target) -> Route? {
+  choose_route(Plan(request), benches, target)
+}
+
 // The usual bench comes first.
 pub fn benches_of(request: Request) -> List<Bench> {
   claim kits(request.pipettes) returns _
