@@ -1,8 +1,7 @@
 # Notes
 
 ## Open questions
-- **Does the open vial keep a dead volume too?** For now it does, like any vial, or the stock could run out (rule 6). So with a dead volume of 5 µL, 50 µL on hand gives 45 µL.
-- **Is an open vial "used" if it has no more than its dead volume?** For now it is, since the sheet says "Use it first" for any amount above 0. So it counts toward the "When a vial…" line, though it takes nothing off the order.
+None.
 
 ## Rules that must always hold
 1. I'm never told to set a pipette to a volume that it can't be set to.
@@ -45,7 +44,7 @@
 - An unmet point's suggested tolerance is the one that it would get as a target line, so its series may manage a tighter one.
 - The steps make the intermediates first, and then the standards in the request's order. But an intermediate whose dye has been in a standard comes just before the first standard that needs it. Intermediates are numbered in the order of the steps.
 - TREE appears whenever a tube is made from another. "Usable volume" is what's left after all draws.
-- STOCK says that the dead volume is "in each vial" whenever more than one vial is used, counting the open one.
+- STOCK says that the dead volume is "in each vial" whenever more than one vial is used, counting the open one if it holds more than its dead volume.
 - There's no limit on tubes of any size, or on diluent.
 - A target that's stronger than the stock's label is met by undiluted stock if that's within its tolerance.
 - Ranges are printed to four significant digits, rounded outward, with more if four would seem to pass the tolerance. Settings are printed exactly.

@@ -52,7 +52,7 @@ The order then counts only what you have to buy, or says "Order nothing." if you
     Order 50 µL (2 vials of 25 µL). The steps draw at most 90.9 µL.
     When a vial has too little for a stroke, pipette what's left into the next.
 
-Give all that's in the open vial. It keeps the stock's dead volume like any other, so with `dead volume 5 uL`, 50 µL on hand gives 45 µL, and 5 µL or less gives nothing. What you have on hand changes only the STOCK section.
+Give all that's in the open vial. It keeps the stock's dead volume like any other, so with `dead volume 5 uL`, 50 µL on hand gives 45 µL, and 5 µL or less gives nothing. The sheet then says "That's all dead volume." in place of "Use it first.", and the rest of STOCK is as if you had none. What you have on hand changes only the STOCK section.
 
 ## A series
 

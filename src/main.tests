@@ -246,6 +246,22 @@ test "what's on hand changes only STOCK, even with a target that isn't met" with
   })
 }
 
+test "an open vial that's all dead volume isn't counted as used" with scenarios {
+  draw = "The steps draw at most 90.9 µL"
+  (sold_by, on_hand, order) = each(
+    (100, 5, "Order 100 µL. {draw}, and 5 µL is dead volume."),
+    (
+      50,
+      3,
+      "Order 150 µL (3 vials of 50 µL). {draw}, and 5 µL in each vial is dead volume.\n{carry_over}",
+    ),
+  )
+  with_tool(() => {
+    expect order_lines(with_stock("dead volume 5 uL, sold by {sold_by} uL, on hand {on_hand} uL"))
+      == "On hand: {on_hand} µL. That's all dead volume.\n{order}"
+  })
+}
+
 test "0 on hand is the same as leaving the part out" with scenarios {
   parts = each("sold by 25 uL", vials, "dead volume 5 uL")
   with_tool(() => {

@@ -32,13 +32,15 @@ fn order_lines(plan: Plan, on_hand: Volume) -> Text {
   if plan.stock_drawn == 0 { return "None is needed.\n" }
   order = plan.stock_order(on_hand)
   var lines = "", vials_used = order?.vials else 0
-  if on_hand > 0 {
+  dead_volume = plan.request.stock.dead_volume
+  if on_hand > dead_volume {
     lines.add("On hand: {volume_text(on_hand)}. Use it first.\n")
     vials_used += 1
+  } else if on_hand > 0 {
+    lines.add("On hand: {volume_text(on_hand)}. That's all dead volume.\n")
   }
 
   var draw = "The steps draw at most {volume_text(plan.stock_drawn)}"
-  dead_volume = plan.request.stock.dead_volume
   if dead_volume > 0 {
     place = if vials_used == 1 { "" } else { " in each vial" }
     draw.add(", and {volume_text(dead_volume)}{place} is dead volume")

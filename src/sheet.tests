@@ -133,5 +133,5 @@ test "an open vial and a new one each keep a dead volume" {
 test "an open vial that gives nothing is still listed" {
   on_hand = each("0.000001", "5")
   expect order_lines_with(on_hand)
-    == "On hand: {on_hand} µL. Use it first.\n{order_lines_with("0")}"
+    == "On hand: {on_hand} µL. That's all dead volume.\n{order_lines_with("0")}"
 }

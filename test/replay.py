@@ -203,11 +203,12 @@ def check_order(sheet, bench, measure, stock, on_hand=0):
         assert lines == "None is needed."
         return 0
 
-    printed_on_hand, order, count, size, printed_draw, printed_dead, in_each, carry_over = re.fullmatch(
-        r"(?:On hand: (\S+ \w+)\. Use it first\.\n)?"
+    printed_on_hand, advice, order, count, size, printed_draw, printed_dead, in_each, carry_over = re.fullmatch(
+        r"(?:On hand: (\S+ \w+)\. (.+)\.\n)?"
         r"Order (?:nothing|(\S+ \w+)(?: \((\d+) vials of (.+)\))?)\. The steps draw at most (\S+ \w+)"
         r"(?:, and (\S+ \w+)( in each vial)? is dead volume)?\.(\nWhen a vial .*)?", lines).groups()
     assert (printed_on_hand and quantity(printed_on_hand)) == (on_hand or None)
+    assert not on_hand or advice == ("Use it first" if on_hand > dead else "That's all dead volume")
     ordered, printed_draw, printed_dead = map(quantity, [order or "0 L", printed_draw, printed_dead or "0 L"])
     assert 0 <= printed_draw - drawn < F("0.001") and printed_dead == dead
     lacking = printed_draw - max(on_hand - dead, 0)
@@ -225,7 +226,7 @@ def check_order(sheet, bench, measure, stock, on_hand=0):
         assert (int(count), quantity(size)) == (vials, sold_by)
     else:
         assert not count
-    uses_several = vials + (on_hand > 0) > 1
+    uses_several = vials + (on_hand > dead) > 1
     assert (bool(in_each), bool(carry_over)) == (uses_several and dead > 0, uses_several)
     return ordered
 
