@@ -2,6 +2,7 @@
 // from the stock. The searches can't see to that themselves, since a target may be planned before
 // the intermediate that suits it.
 
+import ./mixing { Strength }
 import ./pipettes { Kit }
 import ./plans { Plan, may_pass_on }
 import ./recipes { Supply }
@@ -45,27 +46,35 @@ fn move_standards(edit made: Plan) -> Bool {
   made.stock_drawn < before
 }
 
-// Returns the easiest single step from an intermediate to the standard `at`, for target `index`.
-fn route_from_spare(made: Plan, at: Size, index: Size) -> Route? {
-  request = made.request
-  (kit, own, goal) = (Kit { pipettes: request.pipettes }, own_tubes(made, at), goal_of(made, at))
-  var best: Route? = none, least_effort = F64.infinity()
+// Returns what the intermediates could give to the standard `at`, for target `index`. Of those with
+// the same range, only the one with the most to spare is worth a sweep.
+fn supplies_for(made: Plan, at: Size, index: Size) -> List<Chain> {
+  own = own_tubes(made, at)
+  var fullest = Map<Strength, Size>()
   for from, step in made.steps {
     if step.target is not none or own.has(from) { continue }
-    if made.last_standards[from] is some(last) and not may_pass_on(request, last, index) {
+    if made.last_standards[from] is some(last) and not may_pass_on(made.request, last, index) {
       continue
     }
 
-    supply = Supply { strength: made.strengths[from], spare: made.spare(from) }
-    standard =
-      sweeps.best_standard(kit, request.tubes, supply, request.targets[index], goal) else continue
-    if standard.effort < least_effort {
-      least_effort = standard.effort
-      best = Route { chain: Chain { source: :step(from), supply }, standard: standard.fill }
-    }
+    edit kept = fullest.get_or_insert(made.strengths[from], from)
+    if made.spare(from) > made.spare(kept) { kept = from }
   }
 
-  best
+  fullest.map((strength, from) => Chain {
+    source: :step(from),
+    supply: Supply { strength, spare: made.spare(from) },
+  })
+}
+
+// Returns the easiest single step from one of those.
+fn route_from_spare(made: Plan, at: Size, index: Size) -> Route? {
+  request = made.request
+  (kit, goal) = (Kit { pipettes: request.pipettes }, goal_of(made, at))
+  routes.cheapest(
+    supplies_for(made, at, index),
+    supply => sweeps.best_standard(kit, request.tubes, supply, request.targets[index], goal),
+  )
 }
 
 // Returns what a tube has to be like, for its own target and for all that's made from it.

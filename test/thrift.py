@@ -1,5 +1,6 @@
 #!/usr/bin/env python3
 """Looks for stock that made-up labs' sheets needn't have drawn, by trying every other step."""
+import os
 import random
 import sys
 from bisect import bisect_left
@@ -162,6 +163,15 @@ def check(rng, lab, series):
         raise
 
 
+def near_misses(rng):
+    """Hundreds of its standards can almost be made from each of dozens of intermediates."""
+    stock, pipettes, tubes, _ = ordinary_lab(rng)
+    del pipettes["serological"]
+    targets = {f"B{n}": (200, "1000", "2") for n in range(300)}
+    targets |= {f"C{n}": (rng.randint(60, 150), "50", rng.choice(["2.3", "2.4", "10"])) for n in range(300)}
+    return stock, pipettes, tubes, targets
+
+
 if __name__ == "__main__":
     rng = random.Random(1)
     counts = [check(rng, *crowded_lab(rng)) for _ in range(160)]
@@ -171,3 +181,8 @@ if __name__ == "__main__":
     print(f"190 labs: {takers} target lines took stock, and {pairs} times a standard did so beside an intermediate")
     # Labs with no intermediates would keep every rule.
     assert pairs >= 100 and takers >= 100
+
+    # The limit allows for a slow machine.
+    started = os.times().children_user
+    bench_for(near_misses(rng))
+    assert os.times().children_user - started < 15, "looking for spare liquid should take a few seconds"
