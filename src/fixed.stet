@@ -9,12 +9,9 @@ import ./requests { Target, Tube }
 import ./routes { Bench, Chain, Route }
 import ./sweeps { Goal }
 
-// The fill's concentration is from `low` to `high` times its source's.
-pub data Dilution { fill: Fill, low: F64, high: F64, drawn: Int }
-
 // Returns all that a kit can make, from the weakest up, if it has only fixed pipettes and ten
 // strokes of each. Any other kit gets none.
-pub fn dilutions(kit: Kit, tubes: [Frozen<Tube>]) -> List<Dilution> {
+pub fn every_fill(kit: Kit, tubes: [Frozen<Tube>]) -> List<Fill> {
   if kit.limit is not :strict or not kit.pipettes.all(pipette => pipette.is_fixed()) { return [] }
 
   var transfers = List<Transfer>()
@@ -26,24 +23,28 @@ pub fn dilutions(kit: Kit, tubes: [Frozen<Tube>]) -> List<Dilution> {
     }
   }
 
-  var all = List<Dilution>()
-  for dye in transfers {
-    for recipe in [Recipe { dye, diluent: none }]
-        + transfers.map(diluent => Recipe { dye, diluent }) {
-      (low, high) = recipe.factors()
-      for fill in recipes.fills_of(recipe, tubes, 1) {
-        all.push(Dilution { fill, low, high, drawn: recipe.dye_span().most })
-      }
-    }
-  }
-
-  all.sorted_by(dilution => dilution.low)
+  transfers
+    .flat_map(
+      dye => [Recipe { dye, diluent: none }] + transfers.map(diluent => Recipe { dye, diluent })
+    )
+    .flat_map(recipe => recipes.fills_of(recipe, tubes, 1))
+    .sorted_by(fill => fill.recipe.factors().0)
 }
 
-// Returns a route with at most one new intermediate, if the bench's dilutions have any.
+// It makes a standard that's from `low` to `high` times as strong as its source.
+data LastStep { low: F64, high: F64, drawn: Int }
+
+fn LastStep.of(recipe: Recipe) -> LastStep {
+  (low, high) = recipe.factors()
+  LastStep { low, high, drawn: recipe.dye_span().most }
+}
+
+// Returns a route with at most one new intermediate, if the bench's fixed pipettes have any.
 pub fn find(bench: Bench, starts: [Chain], target: Target) -> Route? {
   goal = Goal.of(target)
-  last_steps = bench.dilutions.filter(dilution => dilution.fill.usable() >= target.volume)
+  last_steps = bench.fixed_fills
+    .filter(fill => fill.usable() >= target.volume)
+    .map(fill => LastStep.of(fill.recipe))
   direct = routes.cheapest(starts, supply => standard_from(bench, last_steps, supply, target))
   if direct is not none { return direct }
 
@@ -53,7 +54,7 @@ pub fn find(bench: Bench, starts: [Chain], target: Target) -> Route? {
       continue
     }
 
-    for Dilution { fill, .. } in bench.dilutions {
+    for fill in bench.fixed_fills {
       if not start.supply.can_give(fill.recipe) { continue }
       strength = fill.recipe.dilute(start.supply.strength)
       if not goal.is_out_of_reach(strength) { chains.push(start.and_then(fill, strength)) }
@@ -66,7 +67,7 @@ pub fn find(bench: Bench, starts: [Chain], target: Target) -> Route? {
 // Few of the thousands of supplies suit any last step, so only those are searched for the best.
 fn standard_from(
   bench: Bench,
-  last_steps: [Dilution],
+  last_steps: [LastStep],
   supply: Supply,
   target: Target,
 ) -> Standard? {

@@ -1,6 +1,6 @@
 // Searches for a chain of new intermediate tubes that leads from a source to one target.
 
-import ./fixed { Dilution }
+import ./fixed
 import ./intermediates
 import ./mixing { Recipe, Strength }
 import ./pipettes { Kit, Pipette, Transfer }
@@ -10,10 +10,15 @@ import ./requests { Target, Tube }
 import ./units { hundred_percent }
 
 // All that one search has to work with.
-pub data Bench { kit: Kit, tubes: List<Frozen<Tube>>, menu: List<Fill>, dilutions: List<Dilution> }
+pub data Bench { kit: Kit, tubes: List<Frozen<Tube>>, menu: List<Fill>, fixed_fills: List<Fill> }
 
 pub fn Bench.new(kit: Kit, tubes: [Frozen<Tube>]) -> Bench {
-  Bench { kit, tubes, menu: intermediates.menu(kit, tubes), dilutions: fixed.dilutions(kit, tubes) }
+  Bench {
+    kit,
+    tubes,
+    menu: intermediates.menu(kit, tubes),
+    fixed_fills: fixed.every_fill(kit, tubes),
+  }
 }
 
 // A source, and the new intermediates that are made from it, each from the one before.
