@@ -5,6 +5,7 @@ part proofs/curves
 
 import ./branches { Work }
 import ./drafts { Cost, Drafter }
+import ./leftovers
 import ./pipettes { StrokeLimit }
 import ./planner { is_met }
 import ./plans { Plan, Step }
@@ -12,7 +13,6 @@ import ./recipes { Fill }
 import ./requests { Request, Series }
 import ./revisions { does_no_harm, is_no_worse, keeps_stroke_limit, run_of, with_steps }
 import ./routes { Bench }
-import ./leftovers
 
 pub fn plan(request: Request) -> Plan {
   claim result.request == request and keeps_stroke_limit(result)

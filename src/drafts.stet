@@ -100,21 +100,20 @@ pub type Drafter { search: Search, catalog: Catalog, demands: Map<StrokeLimit, L
 
 // Keeps to `allowance` of stock, unless taking more meets more points.
 fn Drafter.best_draft(edit self, made: Plan, limit: StrokeLimit, allowance: i128) -> Draft {
-  search = @search
   demands = @demands[limit]
   supplies = Map.of(planner.sources(made), chain => (chain.source, chain.supply))
 
   // The best draft for the points before each one.
-  var best = Map.of_pairs([(search.start, Draft { supplies })])
-  for start in search.start..search.end {
+  var best = Map.of_pairs([(@search.start, Draft { supplies })])
+  for start in @search.start..@search.end {
     draft = copy best[start]
-    passed_over = if search.required.has(start) { Work { lost: 1 } } else { Work { unmet: 1 } }
+    passed_over = if @search.required.has(start) { Work { lost: 1 } } else { Work { unmet: 1 } }
     without = Cost { ..draft.cost, work: draft.cost.work.plus(passed_over) }
     if is_better(without, best.get(start + 1)?.cost, allowance) {
       best[start + 1] = Draft { ..draft, cost: without }
     }
 
-    for at, level in search.levels {
+    for at, level in @search.levels {
       if level.start != start or demands[at].is_empty() { continue }
       for source, supply in draft.supplies {
         if not supply.has_dye_for(made.request.targets[start]) { continue }
@@ -130,7 +129,7 @@ fn Drafter.best_draft(edit self, made: Plan, limit: StrokeLimit, allowance: i128
     }
   }
 
-  best[search.end]
+  best[@search.end]
 }
 
 fn is_better(cost: Cost, so_far: Cost?, allowance: i128) -> Bool {

@@ -3,13 +3,13 @@
 
 part proofs/planner
 
+import ./leftovers
 import ./mixing { Recipe }
 import ./pipettes { Kit, StrokeLimit, kits }
 import ./plans { Plan, Source, Step }
 import ./recipes { Fill, Supply, Surplus }
 import ./requests { Request, Target }
 import ./routes { Bench, Chain, Route, is_allowed }
-import ./leftovers
 import ./units { Share, hundred_percent }
 
 pub spec fn is_met(made: Plan, index: Int) -> Bool {
