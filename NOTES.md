@@ -1,7 +1,7 @@
 # Notes
 
 ## Open questions
-None.
+- **Should rule 13 also rework the tubes that are made from a point?** For now it doesn't. A point stays on the stock if taking it from an intermediate would put a later point out of tolerance, even where other steps for that later point would mend it.
 
 ## Rules that must always hold
 1. I'm never told to set a pipette to a volume that it can't be set to.
@@ -27,7 +27,7 @@ None.
 - Target lines are planned from the weakest to the strongest. Each one's usual plan takes as few new intermediates as can be found, and then the chain of them that takes the least stock. The standard's own recipe is a balance of little liquid, few strokes, a narrow range and a small tube, even where it's made straight from the stock, so it needn't take strictly the least stock.
 - Of two targets with the same concentration, the tighter is planned first, then the larger, and then it goes by name. So swapping two target lines never changes the stock that's drawn.
 - The search needn't be exhaustive. But when all my pipettes are fixed, any target that can be met through one intermediate, with at most ten strokes for each liquid, is met.
-- In rule 13, a standard also takes stock through intermediates that only it uses. An ordinary step keeps to the usual limit of strokes, and leaves every other step as it is, so all that's made from a point has to be met still. If an intermediate can't serve them all, the standards that take the most stock come first.
+- In rule 13, a standard also takes stock through intermediates that only it uses. An ordinary step keeps to the usual limit of strokes, and leaves every other step as it is, so all that's made from a point has to be met still. If an intermediate can't serve them all, the standards that take the most stock come first. Volumes that differ by less than one part in 100,000 count as the same step.
 - Nothing is ever drawn from a target line's standard.
 - A standard is made at up to twice the volume that's needed. More is made only if that saves stock, or if no other way is found, or in a series if it saves a tube or work elsewhere.
 - A target line, with the intermediates that only it uses, takes no more stock among others than by itself.

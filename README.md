@@ -40,6 +40,8 @@ Volumes are in L, mL, uL or nL. Concentrations are molar (M, mM, uM, nM, pM, fM)
 
 A pipette usually makes at most ten strokes for one liquid. It may make up to fifty where that meets a target that would otherwise be unmet, or at least halves the stock of its own target or series. Your largest pipette has no limit.
 
+No standard takes stock if one step from an intermediate's spare liquid would make it, within the usual limit of strokes. Swapping two target lines never changes the stock that's drawn. If all your pipettes are fixed, any target that can be met through one intermediate, with at most ten strokes for each liquid, is met.
+
 A target that isn't met gets no steps and uses no stock. The sheet says why, and suggests a tolerance that can be met if it finds one.
 
 ## Stock that you already have
@@ -63,6 +65,8 @@ A series stands for the targets S1, S2 and so on. With a factor, each later poin
 
 Its standards may be made from its earlier ones, which often saves stock. On the example's bench, S draws 7.3 µL, where eight target lines draw 22.3 µL. You still get each standard's whole volume, and its "Usable volume" is what's left after all draws. Nothing is drawn from a target line's standard, and no target line is made from a series' standard, so use target lines for independent check samples.
 
+A 384-well plate of series takes about ten seconds or less, since so large a request is searched more coarsely, which can cost a few percent of the stock. A series with a point that can't be met as a target line still gets the full search, so a plate of those takes about half a minute.
+
 ## How sure it is
 
 The guarantees assume that the stock and every stroke are within the errors that you gave, that tubes are mixed well, that volumes add up, and that no dye is lost or strays from tube to tube. When a vial has too little for a stroke, you pipette what's left into the next, and a vial is assumed to have room for what's carried over.
@@ -85,6 +89,8 @@ The guarantees assume that the stock and every stroke are within the errors that
 - A target that's met by itself, with at most fifty strokes for each liquid, is still met when you list a pipette that's larger than all your others.
 - Only your largest pipette makes more than fifty strokes for one liquid.
 
+The last pass, which makes standards from spare liquid, isn't proved to keep these rules. Its result is checked on every run, and the program would stop if a target were lost or the stock went up.
+
 "By itself" means as the only target line, with no series. A point that's met only as part of its series isn't covered, and listing a larger pipette can lose it. That the search meets any target at all is only tested.
 
 **Proved of one function each.** That the rest of the program uses these answers properly is only tested.
@@ -95,8 +101,12 @@ The guarantees assume that the stock and every stroke are within the errors that
 - Rounding for the sheet never narrows a range, takes a met target's range out of tolerance, or overstates what's left of a standard.
 
 **Only tested:**
+- That every target you list is read, or the request is refused, whichever line breaks it has.
 - Reading numbers and units, and working out a series' points and which targets they are. The proofs start from the numbers as they were read. Each unit's size is compared with what its SI prefixes say.
 - Writing the sheet's text, and the exit codes. test/replay.py writes requests for 400 made-up labs in every unit, and follows the printed sheets in exact fractions. It checks the settings, strokes, volumes, ranges, tree and order again, and tries each suggested tolerance. test/series.py does that for 150 labs with series, checks where each standard's dye has been and when each intermediate is made, and compares them with target lines.
 - That what you have on hand changes only the STOCK section, though the search is never given that amount. test/on_hand.py gives 60 labs several amounts each, checks each order, and compares the rest of the sheet and the exit code.
+- That no stock is taken where one step from an intermediate would do, that a target line takes no more stock than it does by itself, and that the order of the target lines doesn't change the stock. test/thrift.py checks these on 190 labs' sheets, trying every setting of every pipette for such a step.
+- That fixed pipettes meet what one intermediate can. The test builds targets from two known steps.
+- The time for a plate of series, which test/plates.py takes in five layouts.
 - Finding a plan, and choosing among plans. The tests check that the order of the tubes doesn't matter, that another tube never loses a standard that can be made in one step, that a larger pipette doesn't double the stock that a target takes by itself, that the usual limit of ten strokes is passed only to meet a target or halve its stock, and that a plan takes no more stock than making each standard straight from it. The search isn't exhaustive. It can miss a target that's only just possible, take several times the stock for one, or use a long run of strokes where a shorter one would do. It also never uses two pipettes for one liquid.
 - How much a series saves, and that it adds no tube or long run that doesn't pay. Its search tries only a few concentrations for intermediates, and mostly makes consecutive points from one tube, so it can miss a better plan. Listing a larger pipette can triple a series' stock.
