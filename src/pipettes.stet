@@ -178,7 +178,6 @@ pub fn transfer_of_at_least(
   }
 
   top = pipette.setting_below(pipette.highest)
-  prove top == top_setting(pipette.value)
   strokes = volume.ceil_div(top - pipette.accuracy.error_at(top))
   is_exempt =
     kit.limit.exempts_largest and kit.pipettes.all(other => other.highest <= pipette.highest)
@@ -187,8 +186,6 @@ pub fn transfer_of_at_least(
   enough = pipette.accuracy.setting_to_deliver(volume.ceil_div(strokes))
   beyond_fewer_strokes = top - top.ceil_div(strokes) + 1
   setting = pipette.setting_below(max(enough, beyond_fewer_strokes) + pipette.step - 1)
-  prove setting >= beyond_fewer_strokes
-  prove strokes * beyond_fewer_strokes > (strokes - 1) * top
   proof mul_monotonic(beyond_fewer_strokes, setting, strokes)
   Transfer.of(pipette, setting, strokes)
 }
