@@ -63,9 +63,9 @@ Give all that's in the open vial. It keeps the stock's dead volume like any othe
 
 A series stands for the targets S1, S2 and so on. With a factor, each later point is worked out exactly from the first, and then rounded half up to six significant digits. With a spacing, a last point of 0 is a blank.
 
-Its standards may be made from its earlier ones, which often saves stock. On the example's bench, S draws 7.3 µL, where eight target lines draw 22.3 µL. You still get each standard's whole volume, and its "Usable volume" is what's left after all draws. Nothing is drawn from a target line's standard, and no target line is made from a series' standard, so use target lines for independent check samples.
+Its standards may be made from any of its earlier ones, directly or through intermediates, which often saves stock. On the example's bench, S draws 7.3 µL, where eight target lines draw 22.3 µL. You still get each standard's whole volume, and its "Usable volume" is what's left after all draws. Nothing is drawn from a target line's standard, and no target line is made from a series' standard, so use target lines for independent check samples.
 
-A 384-well plate of series takes about ten seconds or less, since so large a request is searched more coarsely, which can cost a few percent of the stock. A series with a point that can't be met as a target line still gets the full search, so a plate of those takes about half a minute.
+A 384-well plate of series takes about ten seconds or less, since a request with more than six series of 24 points, or 24 of twelve, is searched more coarsely, which can cost a few percent of the stock. A series with a point that can't be met as a target line still gets the full search, so a plate of those takes about half a minute.
 
 ## How sure it is
 
@@ -91,7 +91,7 @@ The guarantees assume that the stock and every stroke are within the errors that
 
 The last pass, which makes standards from spare liquid, isn't proved to keep these rules. Its result is checked on every run, and the program would stop if a target were lost or the stock went up.
 
-"By itself" means as the only target line, with no series. A point that's met only as part of its series isn't covered, and listing a larger pipette can lose it. That the search meets any target at all is only tested.
+"By itself" means as the only target line, with no series. A point that's met only as part of its series isn't covered, and listing a larger pipette can lose it. A target that's met only through another's intermediate can be lost when that one changes. That the search meets any target at all is only tested.
 
 **Proved of one function each.** That the rest of the program uses these answers properly is only tested.
 - A request is accepted only if every target is in the stock's kind of unit.
