@@ -754,3 +754,240 @@ test "an intermediate's last drop is used before the stock, in either order" wit
     expect run_command("", input: input) == CommandResult { stdout }
   })
 }
+
+test "a named stock by mass gets a sheet, read from a file" with scenarios {
+  input = """
+    stock Nile red: concentration 1 mg/mL, error 1%
+    pipette F: range 100 uL, error 0%
+    tube T: capacity 400 uL
+    target A: concentration 250 ug/mL, volume 400 uL, tolerance 1%
+    """
+
+  stdout = """
+    STOCK
+    Nile red, 1 mg/mL (±1%)
+    Order 100 µL. The steps draw at most 100 µL.
+
+    STEPS
+    Add the diluent first. Mix each tube well before going on.
+    1. Make standard A in a new tube (T)
+       Add 300 µL of diluent: F set to 100 µL, 3 times
+       Add 100 µL of stock: F set to 100 µL
+
+    TARGETS
+    Target  Wanted         Nominal    Guaranteed range            Usable volume    Status
+    A       250 µg/mL ±1%  250 µg/mL  247.5 µg/mL to 252.5 µg/mL  at least 400 µL  met
+
+    """
+
+  with_tool(() => {
+    scenarios.write_file("lab.txt", input)
+    expect run_command("lab.txt") == CommandResult { stdout }
+  })
+}
+
+test "a tolerance, a tube and a tube's brim each get their own reason" with scenarios {
+  input = """
+    stock: concentration 10 mM
+    pipette F: range 90 uL, error 1%
+    tube T: capacity 190 uL
+    target tight: concentration 5 mM, volume 170 uL, tolerance 0.5%
+    target large: concentration 5 mM, volume 191 uL, tolerance 2%
+    target brim: concentration 5 mM, volume 185 uL, tolerance 2%
+    """
+
+  stdout = """
+    STOCK
+    10 mM (taken as exact)
+    None is needed.
+
+    TARGETS
+    Target  Wanted      Nominal  Guaranteed range  Usable volume  Status
+    tight   5 mM ±0.5%  -        -                 -              NOT MET
+    large   5 mM ±2%    -        -                 -              NOT MET
+    brim    5 mM ±2%    -        -                 -              NOT MET
+
+    NOT MET
+    These have no steps, and the order doesn't include them.
+    tight: no plan was found for this tolerance, but 1% can be met.
+    large: no tube holds 191 µL on top of its dead volume.
+    brim: no way was found to make this volume with these pipettes and tubes.
+
+    """
+
+  with_tool(() => {
+    expect run_command("", input: input) == CommandResult { exit_code: 1, stdout }
+  })
+}
+
+test "undiluted stock meets a stronger target only within its tolerance" with scenarios {
+  input = """
+    stock: concentration 100x
+    pipette F: range 100 uL, error 0%
+    tube T: capacity 100 uL
+    target A: concentration 104x, volume 100 uL, tolerance 4%
+    target B: concentration 105x, volume 100 uL, tolerance 4%
+    """
+
+  stdout = """
+    STOCK
+    100x (taken as exact)
+    Order 100 µL. The steps draw at most 100 µL.
+
+    STEPS
+    Add the diluent first. Mix each tube well before going on.
+    1. Make standard A in a new tube (T)
+       Add 100 µL of stock: F set to 100 µL
+
+    TARGETS
+    Target  Wanted    Nominal  Guaranteed range  Usable volume    Status
+    A       104x ±4%  100x     100x to 100x      at least 100 µL  met
+    B       105x ±4%  -        -                 -                NOT MET
+
+    NOT MET
+    These have no steps, and the order doesn't include them.
+    B: it's stronger than the stock.
+
+    """
+
+  with_tool(() => {
+    expect run_command("", input: input) == CommandResult { exit_code: 1, stdout }
+  })
+}
+
+test "a pipette's steps count from the bottom of its range" with scenarios {
+  input = """
+    stock: concentration 10 mM
+    pipette P10: range 0.5 uL to 10 uL, step 0.2 uL, error 0%
+    tube T: capacity 10 uL
+    target A: concentration 10 mM, volume 9.8 uL, tolerance 0%
+    """
+
+  stdout = """
+    STOCK
+    10 mM (taken as exact)
+    Order 10 µL. The steps draw at most 9.9 µL.
+
+    STEPS
+    Add the diluent first. Mix each tube well before going on.
+    1. Make standard A in a new tube (T)
+       Add 9.9 µL of stock: P10 set to 9.9 µL
+
+    TARGETS
+    Target  Wanted     Nominal  Guaranteed range  Usable volume    Status
+    A       10 mM ±0%  10 mM    10 mM to 10 mM    at least 9.9 µL  met
+
+    """
+
+  with_tool(() => {
+    expect run_command("", input: input) == CommandResult { stdout }
+  })
+}
+
+test "a standard goes in the smallest tube that leaves enough to use" with scenarios {
+  input = """
+    stock: concentration 10 mM
+    pipette F: range 100 uL, error 0%
+    tube large: capacity 1 mL
+    tube well: capacity 200 uL, dead volume 50 uL
+    tube small: capacity 250 uL
+    target A: concentration 5 mM, volume 200 uL, tolerance 1%
+    """
+
+  stdout = """
+    STOCK
+    10 mM (taken as exact)
+    Order 100 µL. The steps draw at most 100 µL.
+
+    STEPS
+    Add the diluent first. Mix each tube well before going on.
+    1. Make standard A in a new tube (small)
+       Add 100 µL of diluent: F set to 100 µL
+       Add 100 µL of stock: F set to 100 µL
+
+    TARGETS
+    Target  Wanted    Nominal  Guaranteed range  Usable volume    Status
+    A       5 mM ±1%  5 mM     5 mM to 5 mM      at least 200 µL  met
+
+    """
+
+  with_tool(() => {
+    expect run_command("", input: input) == CommandResult { stdout }
+  })
+}
+
+test "a range gets more digits if four would seem to pass the tolerance" with scenarios {
+  input = """
+    stock: concentration 1 mM
+    pipette F: range 100 uL, error 0%
+    tube T: capacity 300 uL
+    target A: concentration 333.3 uM, volume 300 uL, tolerance 0.02%
+    """
+
+  stdout = """
+    STOCK
+    1 mM (taken as exact)
+    Order 100 µL. The steps draw at most 100 µL.
+
+    STEPS
+    Add the diluent first. Mix each tube well before going on.
+    1. Make standard A in a new tube (T)
+       Add 200 µL of diluent: F set to 100 µL, 2 times
+       Add 100 µL of stock: F set to 100 µL
+
+    TARGETS
+    Target  Wanted           Nominal   Guaranteed range        Usable volume    Status
+    A       333.3 µM ±0.02%  333.3 µM  333.33 µM to 333.34 µM  at least 300 µL  met
+
+    """
+
+  with_tool(() => {
+    expect run_command("", input: input) == CommandResult { stdout }
+  })
+}
+
+test "the open vial and each new one keep a dead volume" with scenarios {
+  input = """
+    stock: concentration 10 mM, dead volume 5 uL, sold by 25 uL, on hand 55 uL
+    pipette F: range 90 uL, error 1%
+    tube T: capacity 190 uL
+    target A: concentration 5 mM, volume 170 uL, tolerance 2%
+    """
+
+  stdout = """
+    STOCK
+    10 mM (taken as exact)
+    On hand: 55 µL. Use it first.
+    Order 75 µL (3 vials of 25 µL). The steps draw at most 90.9 µL, and 5 µL in each vial is dead volume.
+    {carry_over}
+
+    STEPS
+    Add the diluent first. Mix each tube well before going on.
+    1. Make standard A in a new tube (T)
+       Add 90 µL of diluent: F set to 90 µL
+       Add 90 µL of stock: F set to 90 µL
+
+    TARGETS
+    Target  Wanted    Nominal  Guaranteed range    Usable volume      Status
+    A       5 mM ±2%  5 mM     4.95 mM to 5.05 mM  at least 178.2 µL  met
+
+    """
+
+  with_tool(() => {
+    expect run_command("", input: input) == CommandResult { stdout }
+  })
+}
+
+test "a target in another kind of unit gets no sheet" with scenarios {
+  input = """
+    stock: concentration 10 mM
+    pipette F: range 90 uL, error 1%
+    tube T: capacity 190 uL
+    target A: concentration 5 mg/mL, volume 170 uL, tolerance 2%
+    """
+
+  with_tool(() => {
+    expect run_command("", input: input)
+      == refused("target A: mg/mL can't be converted to the stock's mM")
+  })
+}
