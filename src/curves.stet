@@ -4,6 +4,7 @@
 part proofs/curves
 
 import ./branches { Work }
+import ./choices
 import ./drafts { Cost, Drafter }
 import ./leftovers
 import ./pipettes { StrokeLimit }
@@ -24,7 +25,7 @@ pub fn plan(request: Request) -> Plan {
   as_lines = leftovers.use_up(typed)
   if request.series.is_empty() { return as_lines }
 
-  benches = planner.benches_of(request)
+  benches = choices.benches_of(request)
   best = leftovers.use_up(without_costly_intermediates(replan(request, benches, typed), benches))
 
   // Using up the leftovers may save the target lines more than it saves the series.
@@ -65,7 +66,7 @@ fn without_costly_intermediates(take made: Plan, benches: [Bench]) -> Plan {
     stock = revisions.own_stock(made, at)
     if stock == 0 { continue }
 
-    route = planner.route_alone(made.request, benches, made.request.targets[index]) else continue
+    route = choices.route_alone(made.request, benches, made.request.targets[index]) else continue
     if route.stock_drawn() < stock { made = revisions.rerouted(made, at, route) }
   }
 

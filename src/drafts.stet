@@ -2,10 +2,10 @@
 // already made.
 
 import ./branches { Branch, Demand, Level, Search, Work }
+import ./choices
 import ./links { Catalog, Grain, Link, rounding_error }
 import ./mixing { Strength }
 import ./pipettes { Kit, StrokeLimit }
-import ./planner
 import ./plans { Plan, Source, Step }
 import ./recipes { Supply }
 import ./requests { Request, Series, Target }
@@ -101,7 +101,7 @@ pub type Drafter { search: Search, catalog: Catalog, demands: Map<StrokeLimit, L
 // Keeps to `allowance` of stock, unless taking more meets more points.
 fn Drafter.best_draft(edit self, made: Plan, limit: StrokeLimit, allowance: i128) -> Draft {
   demands = @demands[limit]
-  supplies = Map.of(planner.sources(made), chain => (chain.source, chain.supply))
+  supplies = Map.of(choices.sources(made), chain => (chain.source, chain.supply))
 
   // The best draft for the points before each one.
   var best = Map.of_pairs([(@search.start, Draft { supplies })])

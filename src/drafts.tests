@@ -1,4 +1,5 @@
 import ./fixtures { request_of, ul }
+import ./planner
 
 // Follows the steps that are chosen for the request's only series, which has to be wholly met.
 fn drafted(request: Request) -> Plan {

@@ -180,7 +180,7 @@ test "no plan takes more stock than making each standard straight from it" (port
   }
 
   request = bench_with(lines)
-  (kit, supply) = (Kit { pipettes: request.pipettes }, from_stock(request).supply)
+  (kit, supply) = (Kit { pipettes: request.pipettes }, choices.from_stock(request).supply)
   var straight = 0
   for target in request.targets {
     standard = recipes.best_standard(kit, request.tubes, supply, target, :any_that_fits) else return
@@ -199,8 +199,8 @@ test "the order of the tubes doesn't change what's made" (rack: Rack, wish: Wish
 }
 
 // Here a chain from the weaker target's intermediate looks like the stock's chain that the stronger
-// one needs. Both `Likeness.is_from_stock` and the last try in `choose_route` keep it from being
-// lost.
+// one needs. Both `Likeness.is_from_stock` and the last try in `choices.route_on` keep it from
+// being lost.
 test "one target's intermediate doesn't hide another's only route" {
   request = request_of("""
     stock: concentration 10 mM, error 2%
@@ -316,7 +316,7 @@ test "a larger pipette never loses a target, or doubles its stock" (larger: Larg
 test "the usual plan is given up only to halve the stock" (larger: Larger, batch: Batch) {
   request = example_with_larger(larger, batch)
   bench = Bench(Kit { pipettes: request.pipettes, limit: :usual }, request.tubes)
-  usual = route_on(request, bench, [], request.targets[0]) else return
+  usual = choices.route_alone(request, [bench], request.targets[0]) else return
   made = plan(request)
   expect 2 * made.stock_drawn <= usual.stock_drawn()
     or made.steps.map(step => step.recipe)

@@ -3,6 +3,8 @@
 
 part of planner
 
+import ../choices
+
 spec fn has_same_bench(a: Request, b: Request) -> Bool {
   a.stock == b.stock and a.pipettes == b.pipettes and a.tubes == b.tubes
 }
