@@ -1,4 +1,4 @@
-import ./fixtures { Rack, bench_with, example_with, request_of, ul }
+import ./fixtures { Rack, bench_with, example_with, request_of, serological, ul }
 
 fn met(made: Plan) -> Set<Size> { Set.of(made.steps.filter_map(step => step.target)) }
 
@@ -141,7 +141,7 @@ test "beside two series, a target line doesn't keep an intermediate that costs m
     ),
     (
       """
-        pipette serological: range 1 mL to 10 mL, step 0.1 mL, error 2%
+        {serological}
         series S: concentration 1 uM, factor 2, points 4, volume 1 mL, tolerance 5%
         series T: concentration 100 uM, factor 3, points 8, volume 5 mL, tolerance 8%
         target Q: concentration 75 uM, volume 50 uL, tolerance 5%

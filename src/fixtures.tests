@@ -58,6 +58,9 @@ pub fn example_with(lines: Str) -> Request {
     """)
 }
 
+// A coarse pipette that's larger than the example's.
+pub const serological = "pipette serological: range 1 mL to 10 mL, step 0.1 mL, error 2%"
+
 // Tubes to add to a bench. There are few sizes, so that they often tie, and a smaller tube often
 // has the larger dead volume.
 pub data Rack { tubes: List<(Capacity, DeadVolume)> } where tubes.size <= 3

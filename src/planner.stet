@@ -6,12 +6,12 @@ part proofs/planner
 import ./choices { benches_of, is_found, is_found_on }
 import ./leftovers
 import ./mixing { Recipe }
+import ./obstacles { obstacle }
 import ./pipettes { Kit, kits }
 import ./plans { Plan, Source, Step }
 import ./recipes { Fill }
 import ./requests { Request, Target }
 import ./routes { Bench, Route, is_allowed }
-import ./units { Share, hundred_percent }
 
 pub spec fn is_met(made: Plan, index: Int) -> Bool {
   any step in made.steps { step.target is some(met) and met == index }
@@ -95,62 +95,4 @@ fn add_step(edit made: Plan, source: Source, fill: Fill, target: Size?) -> Sourc
   // allow(slow-guard): checking each step is what lets the search go unproved.
   made.add(Step { source, recipe: fill.recipe, tube: fill.tube, target })
   :step(made.steps.size - 1)
-}
-
-// Why a target wasn't met.
-pub type Obstacle =
-  | stronger_than_stock
-  | no_tube_holds_it
-  | needs_tolerance(Share)
-  | no_recipe_found
-
-pub fn obstacle(request: Request, target: Target) -> Obstacle {
-  claim if result is :needs_tolerance(tolerance) {
-    tolerance > target.tolerance
-      and is_found(request, benches_of(request), Target { ..target, tolerance })
-  }
-
-  if target.concentration > request.stock.concentration { return :stronger_than_stock }
-  if recipes.needed_volume(request.tubes, target) is none { return :no_tube_holds_it }
-  :needs_tolerance(workable_tolerance(request, target) else return :no_recipe_found)
-}
-
-const tenth_of_a_percent = hundred_percent / 1000
-
-// Bisects for a looser tolerance with which `plan` would meet the target.
-fn workable_tolerance(request: Request, target: Target) -> Share? {
-  proved require recipes.needed_volume(request.tubes, target) is not none
-  claim if result is some(tolerance) {
-    tolerance > target.tolerance
-      and is_found(request, benches_of(request), Target { ..target, tolerance })
-  }
-
-  benches = benches_of(request)
-  var workable: Share? = none, loose_enough = 1001
-  for position, bench in benches {
-    var too_tight = target.tolerance / tenth_of_a_percent
-
-    // Few of the later benches can do any better, which one search is enough to show.
-    var tenths = if position == 0 { (too_tight + loose_enough) / 2 } else { loose_enough - 1 }
-    while loose_enough - too_tight > 1 {
-      invariant too_tight >= target.tolerance / tenth_of_a_percent
-      invariant if loose_enough - too_tight > 1 { tenths > too_tight }
-      invariant if workable is some(tolerance) {
-        tolerance > target.tolerance and is_found(request, benches, Target { ..target, tolerance })
-      }
-
-      looser = Target { ..target, tolerance: tenths * tenth_of_a_percent }
-      if choices.is_reachable(request, bench, looser) {
-        prove choices.found(request, bench, looser, :any_that_fits) is not none
-        loose_enough = tenths
-        workable = looser.tolerance
-      } else {
-        too_tight = tenths
-      }
-
-      tenths = (too_tight + loose_enough) / 2
-    }
-  }
-
-  workable
 }

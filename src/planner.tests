@@ -1,4 +1,5 @@
-import ./fixtures { Rack, bench_with, example_with, request_of, ul }
+import ./fixtures { Rack, bench_with, example_with, request_of, serological, ul }
+import ./units { hundred_percent }
 
 fn intermediate_count(made: Plan) -> Int { made.steps.count(step => step.target is none) }
 
@@ -226,15 +227,6 @@ test "a suggested tolerance is looser, and is met" (wish: Wish) {
   expect is_all_met(plan(request))
 }
 
-test "the suggested tolerance is the tightest tenth of a percent, however loose that is" {
-  // Undiluted stock is off by just its label's error.
-  (error, suggested) =
-    each(("0.31%", 4_000), ("0.7%", 7_000), ("37.25%", 373_000), ("100%", 1_000_000))
-  var request = bench_with("target a: concentration 10 mM, volume 500 uL, tolerance 0%")
-  request.stock.error = units.read_share(error)
-  expect obstacle(request, request.targets[0]) == :needs_tolerance(suggested)
-}
-
 test "equipment that spans every volume is planned for in good time" {
   request = request_of("""
     stock: concentration 3.3 mM
@@ -245,8 +237,6 @@ test "equipment that spans every volume is planned for in good time" {
     """)
   expect not is_all_met(plan(request))
 }
-
-const serological = "pipette serological: range 1 mL to 10 mL, step 0.1 mL, error 2%"
 
 // Returns the most strokes for any one liquid.
 fn most_strokes(made: Plan) -> Int {
@@ -358,12 +348,6 @@ test "a long run from an intermediate can save all of a target's stock" {
     target b: concentration 29 uM, volume 1 mL, tolerance 2%
     """))
   expect is_all_met(made) and made.stock_drawn == ul("1")
-}
-
-test "a larger pipette doesn't loosen the suggested tolerance" {
-  line = "target a: concentration 200 uM, volume 12 mL, tolerance 1%"
-  request = example_with("{each("", serological)}\n{line}")
-  expect obstacle(request, request.targets[0]) == :needs_tolerance(19_000)
 }
 
 const small_and_tight = "target B: concentration 200 uM, volume 50 uL, tolerance 2%"

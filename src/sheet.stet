@@ -2,8 +2,8 @@
 
 import unicode
 import ./mixing { Strength }
+import ./obstacles
 import ./pipettes { Transfer }
-import ./planner
 import ./plans { Order, Plan, Source }
 import ./requests { Target }
 import ./units { Volume, hundred_percent, rounded, share_text, volume_text }
@@ -234,7 +234,7 @@ fn unmet_section(plan: Plan) -> Text {
   var lines = ""
   for index, target in plan.request.targets {
     if plan.standard_for(index) is not none { continue }
-    reason = match planner.obstacle(plan.request, target) {
+    reason = match obstacles.obstacle(plan.request, target) {
       :stronger_than_stock => "it's stronger than the stock"
       :no_tube_holds_it => "no tube holds {volume_text(target.volume)} on top of its dead volume"
       :needs_tolerance(share) =>

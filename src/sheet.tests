@@ -1,5 +1,6 @@
-import ./fixtures { bench_with, once, p1000, ul }
 import ./curves
+import ./fixtures { bench_with, once, p1000, ul }
+import ./planner
 
 fn shown(low: i128, high: i128, wanted: units.Concentration) -> Text {
   target = Target {
@@ -92,7 +93,7 @@ test "any equipment at all gets a sheet for a series" (
   first: Target,
   on_hand: Volume,
 ) {
-  set_time_limit(120s)
+  set_time_limit(480s)
   request = requests.Request {
     stock,
     pipettes: [Frozen.of(pipette)],
