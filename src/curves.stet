@@ -8,11 +8,11 @@ import ./choices
 import ./drafts { Cost, Drafter }
 import ./leftovers
 import ./pipettes { StrokeLimit }
-import ./planner { is_met }
-import ./plans { Plan, Step }
+import ./planner
+import ./plans { Plan, Step, is_met }
 import ./recipes { Fill }
 import ./requests { Request, Series }
-import ./revisions { does_no_harm, is_no_worse, keeps_stroke_limit, run_of, with_steps }
+import ./revisions { does_no_harm, is_no_worse, keeps_stroke_limit, run_of }
 import ./routes { Bench }
 
 pub fn plan(request: Request) -> Plan {
@@ -29,7 +29,7 @@ pub fn plan(request: Request) -> Plan {
   best = leftovers.use_up(without_costly_intermediates(replan(request, benches, typed), benches))
 
   // Using up the leftovers may save the target lines more than it saves the series.
-  rival = with_steps(Plan(request), as_lines.steps)
+  rival = Plan.of(request, as_lines.steps)
   if does_no_harm(best, rival) and not improves(rival, best, Cost {}) { best } else { rival }
 }
 
@@ -37,7 +37,7 @@ pub fn plan(request: Request) -> Plan {
 fn replan(request: Request, benches: [Bench], typed: Plan) -> Plan {
   claim result.request == request
 
-  var best = with_steps(Plan(request), typed.steps)
+  var best = Plan.of(request, typed.steps)
   var drafters = request.series.map(series => Drafter(request, series, typed))
   for at, series in request.series {
     others = without(best, series)
@@ -122,7 +122,7 @@ fn with_series(
   claim result.request == (old made).request
 
   steps = drafter.steps_for(made, most_stock - made.stock_drawn)
-  made = with_steps(made, steps)
+  made.add_all(steps)
 
   // That leaves any blank, and now and then a point that only a target line's search finds.
   for index in series.start..series.end {

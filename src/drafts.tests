@@ -6,7 +6,7 @@ fn drafted(request: Request) -> Plan {
   typed = planner.plan(request)
   var made = Plan(request)
   var drafter = Drafter(request, request.series[0], typed)
-  for step in drafter.steps_for(made, typed.stock_drawn) { made.add(step) }
+  made.add_all(drafter.steps_for(made, typed.stock_drawn))
   if made.steps.count(step => step.target is not none) < request.targets.size {
     panic("a point wasn't met")
   }

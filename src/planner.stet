@@ -8,14 +8,9 @@ import ./leftovers
 import ./mixing { Recipe }
 import ./obstacles { obstacle }
 import ./pipettes { Kit, kits }
-import ./plans { Plan, Source, Step }
-import ./recipes { Fill }
+import ./plans { Plan, is_met }
 import ./requests { Request, Target }
 import ./routes { Bench, Route, is_allowed }
-
-pub spec fn is_met(made: Plan, index: Int) -> Bool {
-  any step in made.steps { step.target is some(met) and met == index }
-}
 
 spec fn recipes_of(made: Plan) -> [Recipe] { made.steps.map(step => step.recipe) }
 
@@ -80,19 +75,5 @@ fn follow(edit made: Plan, route: Route, target: Size) {
     if is_met(old made, index) { is_met(made, index) }
   }
 
-  var source = route.chain.source
-  for at, fill in route.chain.intermediates {
-    invariant recipes_of(made) == recipes_of(old made) + route.recipes()[..at]
-
-    source = add_step(edit made, source, fill, none)
-  }
-
-  _ = add_step(edit made, source, route.standard, target)
-}
-
-// Returns the new tube, as a source for later steps.
-fn add_step(edit made: Plan, source: Source, fill: Fill, target: Size?) -> Source {
-  // allow(slow-guard): checking each step is what lets the search go unproved.
-  made.add(Step { source, recipe: fill.recipe, tube: fill.tube, target })
-  :step(made.steps.size - 1)
+  made.add_all(route.steps(made.steps.size, target))
 }

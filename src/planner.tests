@@ -1,4 +1,5 @@
 import ./fixtures { Rack, bench_with, example_with, request_of, serological, ul }
+import ./recipes
 import ./units { hundred_percent }
 
 fn intermediate_count(made: Plan) -> Int { made.steps.count(step => step.target is none) }

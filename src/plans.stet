@@ -89,6 +89,10 @@ pub spec fn most_drawn(steps: [Step], source: Source) -> Int {
   steps.sum(step => if step.source == source { step.recipe.dye_span().most } else { 0 })
 }
 
+pub spec fn is_met(made: Plan, index: Int) -> Bool {
+  any step in made.steps { step.target is some(met) and met == index }
+}
+
 spec fn is_on_bench(request: Request, step: Step) -> Bool {
   request.tubes.has(step.tube)
     and (if step.recipe.dye is some(dye) { request.pipettes.has(dye.pipette) })
@@ -185,6 +189,21 @@ pub fn Plan.add(edit self, step: Step) {
   @strengths.push(strength)
   @last_standards.push(last_standard)
   @drawn.push(0)
+}
+
+pub fn Plan.add_all(edit self, steps: [Step]) {
+  claim @steps == old @steps + steps and @request == old @request
+
+  // allow(slow-guard): checking each step is what lets the search go unproved.
+  for step in steps { @add(step) }
+}
+
+pub fn Plan.of(take request: Request, steps: [Step]) -> Plan {
+  claim result.request == request and result.steps == steps
+
+  var made = Plan(request)
+  made.add_all(steps)
+  made
 }
 
 // Returns the position of the step that meets this target, or none if the target isn't met.

@@ -1,8 +1,7 @@
 // Rebuilds a finished plan with other steps, and checks that the new one is no worse.
 
 import ./pipettes { StrokeLimit }
-import ./planner { is_met }
-import ./plans { Plan, Source, Step }
+import ./plans { Plan, Source, Step, is_met }
 import ./requests { Request }
 import ./routes { Route, is_allowed }
 
@@ -19,14 +18,6 @@ pub spec fn keeps_stroke_limit(made: Plan) -> Bool {
   every step in made.steps { is_allowed(step.recipe, made.request.pipettes) }
 }
 
-pub fn with_steps(take made: Plan, steps: [Step]) -> Plan {
-  claim result.request == (old made).request and result.steps == (old made).steps + steps
-
-  // allow(slow-guard): checking each step is what lets the search go unproved.
-  for step in steps { made.add(step) }
-  made
-}
-
 // Leaves out the intermediates that no standard needs.
 pub fn pruned(take request: Request, steps: [Step]) -> Plan {
   claim result.request == request
@@ -41,7 +32,7 @@ pub fn pruned(take request: Request, steps: [Step]) -> Plan {
   for at, step in steps {
     if not is_kept[at] { continue }
     moved_to[:step(at)] = :step(rest.steps.size)
-    rest = with_steps(rest, [Step { ..step, source: moved_to[dye_source(step)] }])
+    rest.add_all([Step { ..step, source: moved_to[dye_source(step)] }])
   }
 
   rest
@@ -78,12 +69,7 @@ pub fn own_stock(made: Plan, at: Size) -> Int {
 pub fn rerouted(made: Plan, at: Size, route: Route) -> Plan {
   claim result.request == made.request
 
-  var steps = copy made.steps, source = route.chain.source
-  for fill in route.chain.intermediates + [route.standard] {
-    steps.push(Step { source, recipe: fill.recipe, tube: fill.tube, target: none })
-    source = :step(steps.size - 1)
-  }
-
+  var steps = copy made.steps + route.steps(made.steps.size, none)
   var moved_to = Map.of_pairs([(at, steps.size - 1)])
   for position, step in made.steps {
     if step.source is :step(from) and moved_to.get(from) is some(to) {

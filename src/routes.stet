@@ -4,7 +4,7 @@ import ./fixed
 import ./intermediates
 import ./mixing { Recipe, Strength }
 import ./pipettes { Kit, Pipette, Transfer }
-import ./plans { Source }
+import ./plans { Source, Step }
 import ./recipes { Fill, Standard, Supply, Surplus }
 import ./requests { Target, Tube }
 import ./units { hundred_percent }
@@ -48,6 +48,22 @@ pub fn Chain.and_then(self, fill: Fill, strength: Strength) -> Chain {
 
 pub data Route { chain: Chain, standard: Fill }
 
+fn Route.fills(self) -> List<Fill> { @chain.intermediates + [@standard] }
+
+// Returns the steps that follow the route, for a plan that already has `first` steps.
+pub fn Route.steps(self, first: Size, target: Size?) -> List<Step> {
+  claim result.map(step => step.recipe) == @recipes()
+  claim result.size > 0 and result[result.size - 1].target == target
+
+  fills = @fills()
+  List.filled_by(fills.size, at => Step {
+    source: if at == 0 { @chain.source } else { :step(first + at - 1) },
+    recipe: fills[at].recipe,
+    tube: fills[at].tube,
+    target: if at == fills.size - 1 { target } else { none },
+  })
+}
+
 // Returns the most that following the route can take from the stock.
 pub fn Route.stock_drawn(self) -> Int {
   if @chain.source is not :stock { return 0 }
@@ -77,7 +93,7 @@ pub fn Route.longest_run(self, pipettes: [Frozen<Pipette>]) -> Int {
   claim (result <= 50) == every recipe in @recipes() { is_allowed(recipe, pipettes) }
 
   var longest = 0
-  fills = @chain.intermediates + [@standard]
+  fills = @fills()
   for at, fill in fills {
     invariant (longest <= 50) == every done in fills[..at] { is_allowed(done.recipe, pipettes) }
 
