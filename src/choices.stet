@@ -1,12 +1,12 @@
 // Chooses one target's route. It searches on several benches, since more pipettes or a different
 // limit on strokes can lead the search to another route.
 
-import ./mixing { Recipe }
+import ./mixing { Recipe, is_allowed }
 import ./pipettes { Kit, StrokeLimit, kits }
 import ./plans { Plan }
 import ./recipes { Supply, Surplus }
 import ./requests { Request, Target }
-import ./routes { Bench, Chain, Route, is_allowed }
+import ./routes { Bench, Chain, Route }
 
 // Returns what one search finds from the stock alone, unless that takes too many strokes.
 pub spec fn found(request: Request, bench: Bench, target: Target, surplus: Surplus) -> Route? {

@@ -7,12 +7,11 @@ import ./branches { Work }
 import ./choices
 import ./drafts { Cost, Drafter }
 import ./leftovers
-import ./pipettes { StrokeLimit }
 import ./planner
 import ./plans { Plan, Step, is_met }
 import ./recipes { Fill }
 import ./requests { Request, Series }
-import ./revisions { does_no_harm, is_no_worse, keeps_stroke_limit, run_of }
+import ./revisions { does_no_harm, is_no_worse, keeps_stroke_limit }
 import ./routes { Bench }
 
 pub fn plan(request: Request) -> Plan {
@@ -137,7 +136,7 @@ fn with_series(
 fn cost_of(made: Plan) -> Cost {
   work = Work {
     unmet: made.request.targets.size - made.steps.count(step => step.target is not none),
-    long_runs: made.steps.count(step => run_of(made, step) > StrokeLimit.usual.strokes),
+    long_runs: made.steps.count(step => step.recipe.has_long_run(made.request.pipettes)),
     tubes: made.steps.size,
     effort: made.steps.sum(step => Fill { recipe: step.recipe, tube: step.tube }.effort(0.0)),
     strokes: made.steps.sum(step => step.recipe.strokes()),

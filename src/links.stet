@@ -1,7 +1,7 @@
 // The ways to make one tube from another in a single step, in every size. A series has to choose
 // among them, since a larger tube has more to give and is usually more accurate.
 
-import ./pipettes { Kit, StrokeLimit }
+import ./pipettes { Kit }
 import ./recipes { Fill }
 import ./requests { Request, Target }
 import ./routes
@@ -68,7 +68,7 @@ fn between(request: Request, source: i128, wanted: Target, grain: Grain) -> List
       miss = max(1.0 - low / ratio, high / ratio - 1.0)
       if miss > units.fraction(wanted.tolerance) + rounding_error { return }
 
-      has_long_run = routes.longest_run(recipe, request.pipettes) > StrokeLimit.usual.strokes
+      has_long_run = recipe.has_long_run(request.pipettes)
       for fill in recipes.fills_of(recipe, request.tubes, wanted.volume) {
         (drawn, usable) = (recipe.dye_span().most, fill.usable())
         effort = fill.effort(miss)

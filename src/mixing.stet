@@ -1,6 +1,6 @@
 // What's known about a tube's contents after dye and diluent are pipetted into it.
 
-import ./pipettes { Span, Transfer }
+import ./pipettes { Pipette, Span, StrokeLimit, Transfer }
 import ./units { Concentration, Share, hundred_percent, max_concentration }
 
 // A concentration is `nominal` if nothing is off, and is always from `low` to `high`.
@@ -66,6 +66,30 @@ pub fn Recipe.most(self) -> Int { @dye_span().most + @diluent_span().most }
 pub fn Recipe.dye_volume(self) -> Int { @dye?.volume() else 0 }
 pub fn Recipe.volume(self) -> Int { @dye_volume() + (@diluent?.volume() else 0) }
 pub fn Recipe.strokes(self) -> Int { (@dye?.strokes else 0) + (@diluent?.strokes else 0) }
+
+// Only the largest of these pipettes makes more than fifty strokes.
+pub spec fn is_allowed(recipe: Recipe, pipettes: [Frozen<Pipette>]) -> Bool {
+  every other in pipettes {
+    (if recipe.dye is some(dye) { dye.strokes <= 50 or other.highest <= dye.pipette.highest })
+      and (if recipe.diluent is some(diluent) {
+        diluent.strokes <= 50 or other.highest <= diluent.pipette.highest
+      })
+  }
+}
+
+// Returns the most strokes that any but the largest of these pipettes makes for one liquid.
+pub fn Recipe.longest_run(self, pipettes: [Frozen<Pipette>]) -> Int {
+  max(limited_strokes(@dye, pipettes), limited_strokes(@diluent, pipettes))
+}
+
+fn limited_strokes(transfer: Transfer?, pipettes: [Frozen<Pipette>]) -> Int {
+  made = transfer else return 0
+  if made.pipette.value.is_largest_of(pipettes) { 0 } else { made.strokes }
+}
+
+pub fn Recipe.has_long_run(self, pipettes: [Frozen<Pipette>]) -> Bool {
+  @longest_run(pipettes) > StrokeLimit.usual.strokes
+}
 
 // Returns about how weak and how strong the mixture can be, as fractions of its source.
 pub fn Recipe.factors(self) -> (F64, F64) {

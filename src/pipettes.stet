@@ -35,6 +35,10 @@ pub fn Pipette.can_set(self, volume: Int) -> Bool {
 
 pub fn Pipette.is_fixed(self) -> Bool { @lowest + @step > @highest }
 
+pub fn Pipette.is_largest_of(self, pipettes: [Frozen<Pipette>]) -> Bool {
+  pipettes.all(other => other.highest <= @highest)
+}
+
 // Returns the nearest setting that isn't above `volume`, or the lowest if they all are.
 fn Pipette.setting_below(self, volume: Int) -> PositiveVolume {
   claim @can_set(result)
@@ -43,17 +47,20 @@ fn Pipette.setting_below(self, volume: Int) -> PositiveVolume {
   @lowest + (within_range - @lowest) / @step * @step
 }
 
+// A stroke is at least a picoliter, so no transfer has more of them than this.
+pub type StrokeCount = Int where 1 <= it <= max_volume
+
 // One liquid's addition to a tube, in one or more strokes at the same setting.
 pub type Transfer {
   pub readonly pipette: Frozen<Pipette>,
   pub readonly setting: PositiveVolume,
-  pub readonly strokes: PositiveVolume,
+  pub readonly strokes: StrokeCount,
 }
   claim @pipette.value.can_set(@setting)
   claim @setting * @strokes <= max_volume
 
 // Returns none if the total is above `max_volume`.
-pub fn Transfer.of(pipette: Frozen<Pipette>, setting: Int, strokes: PositiveVolume) -> Transfer? {
+pub fn Transfer.of(pipette: Frozen<Pipette>, setting: Int, strokes: StrokeCount) -> Transfer? {
   proved require pipette.value.can_set(setting)
 
   if i128(setting) * strokes > max_volume { return none }
@@ -84,6 +91,10 @@ pub table StrokeLimit | strokes: Int | exempts_largest: Bool {
 
 // The pipettes that one search may use, and how.
 pub data Kit { pipettes: List<Frozen<Pipette>>, limit: StrokeLimit = :usual }
+
+fn Kit.allows(self, pipette: Pipette, strokes: Int) -> Bool {
+  strokes <= @limit.strokes or (@limit.exempts_largest and pipette.is_largest_of(@pipettes))
+}
 
 // Returns the usual kit, and then the others. A search can do worse with more pipettes to choose
 // from, so these include every kit that the lab would have without its larger pipettes.
@@ -137,14 +148,12 @@ pub fn transfers_near(kit: Kit, volume: Volume) -> List<Transfer> {
   claim every transfer in result { has_fewest_strokes(transfer) }
   claim every transfer in result { is_within_limit(transfer, kit) }
 
-  largest = kit.pipettes.map(pipette => pipette.highest).max() else return []
   var transfers = List<Transfer>()
   for pipette in kit.pipettes {
     top = pipette.setting_below(pipette.highest)
     prove top == top_setting(pipette.value)
     strokes = max(volume.ceil_div(top), 1)
-    is_exempt = kit.limit.exempts_largest and pipette.highest == largest
-    if strokes > kit.limit.strokes and not is_exempt { continue }
+    if not kit.allows(pipette.value, strokes) { continue }
 
     below = pipette.setting_below(volume / strokes)
     above = pipette.setting_below(below + pipette.step)
@@ -179,9 +188,7 @@ pub fn transfer_of_at_least(
 
   top = pipette.setting_below(pipette.highest)
   strokes = volume.ceil_div(top - pipette.accuracy.error_at(top))
-  is_exempt =
-    kit.limit.exempts_largest and kit.pipettes.all(other => other.highest <= pipette.highest)
-  if strokes > kit.limit.strokes and not is_exempt { return none }
+  if not kit.allows(pipette.value, strokes) { return none }
 
   enough = pipette.accuracy.setting_to_deliver(volume.ceil_div(strokes))
   beyond_fewer_strokes = top - top.ceil_div(strokes) + 1

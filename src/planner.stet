@@ -5,12 +5,12 @@ part proofs/planner
 
 import ./choices { benches_of, is_found, is_found_on }
 import ./leftovers
-import ./mixing { Recipe }
+import ./mixing { Recipe, is_allowed }
 import ./obstacles { obstacle }
 import ./pipettes { Kit, kits }
 import ./plans { Plan, is_met }
 import ./requests { Request, Target }
-import ./routes { Bench, Route, is_allowed }
+import ./routes { Bench, Route }
 
 spec fn recipes_of(made: Plan) -> [Recipe] { made.steps.map(step => step.recipe) }
 

@@ -1,9 +1,10 @@
 // Rebuilds a finished plan with other steps, and checks that the new one is no worse.
 
+import ./mixing { is_allowed }
 import ./pipettes { StrokeLimit }
 import ./plans { Plan, Source, Step, is_met }
 import ./requests { Request }
-import ./routes { Route, is_allowed }
+import ./routes { Route }
 
 // It meets every target that the rival does, and takes more stock only if it meets another too.
 pub spec fn is_no_worse(made: Plan, rival: Plan) -> Bool {
@@ -93,10 +94,6 @@ pub fn checked(take revised: Plan, original: Plan) -> Plan {
   revised
 }
 
-pub fn run_of(made: Plan, step: Step) -> Int {
-  routes.longest_run(step.recipe, made.request.pipettes)
-}
-
 fn meets_all_of(made: Plan, rival: Plan) -> Bool {
   rival.request.targets.size.all_below(
     index => rival.standard_for(index) is none or made.standard_for(index) is not none
@@ -107,7 +104,7 @@ pub fn does_no_harm(made: Plan, rival: Plan) -> Bool {
   proved require made.request == rival.request
   claim if result { keeps_stroke_limit(made) and is_no_worse(made, rival) }
 
-  made.steps.all(step => run_of(made, step) <= StrokeLimit.long.strokes)
+  made.steps.all(step => step.recipe.longest_run(made.request.pipettes) <= StrokeLimit.long.strokes)
     and meets_all_of(made, rival)
     and (made.stock_drawn <= rival.stock_drawn or not meets_all_of(rival, made))
 }

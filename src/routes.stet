@@ -2,8 +2,8 @@
 
 import ./fixed
 import ./intermediates
-import ./mixing { Recipe, Strength }
-import ./pipettes { Kit, Pipette, Transfer }
+import ./mixing { Recipe, Strength, is_allowed }
+import ./pipettes { Kit, Pipette }
 import ./plans { Source, Step }
 import ./recipes { Fill, Standard, Supply, Surplus }
 import ./requests { Target, Tube }
@@ -78,17 +78,6 @@ pub spec fn Route.recipes(self) -> [Recipe] {
   @chain.intermediates.map(fill => fill.recipe) + [@standard.recipe]
 }
 
-// Only the largest of these pipettes makes more than fifty strokes.
-pub spec fn is_allowed(recipe: Recipe, pipettes: [Frozen<Pipette>]) -> Bool {
-  every other in pipettes {
-    (if recipe.dye is some(dye) { dye.strokes <= 50 or other.highest <= dye.pipette.highest })
-      and (if recipe.diluent is some(diluent) {
-        diluent.strokes <= 50 or other.highest <= diluent.pipette.highest
-      })
-  }
-}
-
-// Returns the most strokes that any but the largest of these pipettes makes for one liquid.
 pub fn Route.longest_run(self, pipettes: [Frozen<Pipette>]) -> Int {
   claim (result <= 50) == every recipe in @recipes() { is_allowed(recipe, pipettes) }
 
@@ -97,19 +86,10 @@ pub fn Route.longest_run(self, pipettes: [Frozen<Pipette>]) -> Int {
   for at, fill in fills {
     invariant (longest <= 50) == every done in fills[..at] { is_allowed(done.recipe, pipettes) }
 
-    longest = max(longest, longest_run(fill.recipe, pipettes))
+    longest = max(longest, fill.recipe.longest_run(pipettes))
   }
 
   longest
-}
-
-pub fn longest_run(recipe: Recipe, pipettes: [Frozen<Pipette>]) -> Int {
-  max(run_of(recipe.dye, pipettes), run_of(recipe.diluent, pipettes))
-}
-
-fn run_of(transfer: Transfer?, pipettes: [Frozen<Pipette>]) -> Int {
-  made = transfer else return 0
-  if pipettes.any(other => other.highest > made.pipette.highest) { made.strokes } else { 0 }
 }
 
 // Chains with the same Likeness can do much the same things, so only the most accurate is followed.
