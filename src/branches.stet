@@ -2,6 +2,7 @@
 // it are to be made from it. Only this way round is it known how much of a standard to make, and
 // how accurately. Each branch of the tree makes a run of consecutive points.
 
+import ./costs { Work }
 import ./links { Catalog, Grain, Link, rounding_error }
 import ./pipettes { StrokeLimit }
 import ./recipes { Fill }
@@ -19,30 +20,6 @@ pub data Search {
   end: Size,
   levels: List<Level>,  // each may be made from those before it
   required: Set<Size>,  // the points that are met as target lines
-}
-
-// What some steps cost, other than stock. The worst comes first.
-pub data Work {
-  lost: Int = 0,  // required points that aren't met
-  unmet: Int = 0,
-  long_runs: Int = 0,
-  tubes: Int = 0,
-  effort: F64 = 0.0,
-  strokes: Int = 0,
-}
-
-pub fn Work.flaws(self) -> (Int, Int, Int) { (@lost, @unmet, @long_runs) }
-pub fn Work.rank(self) -> ((Int, Int, Int), Int, F64) { (@flaws(), @tubes, @effort) }
-
-pub fn Work.plus(self, other: Work) -> Work {
-  Work {
-    lost: @lost + other.lost,
-    unmet: @unmet + other.unmet,
-    long_runs: @long_runs + other.long_runs,
-    tubes: @tubes + other.tubes,
-    effort: @effort + other.effort,
-    strokes: @strokes + other.strokes,
-  }
 }
 
 // What it takes of a source to make the points up to `end`. Its whole range has to be from `low` to

@@ -3,15 +3,14 @@
 
 part proofs/curves
 
-import ./branches { Work }
 import ./choices
-import ./drafts { Cost, Drafter }
+import ./costs { Cost, does_no_harm, improves, is_no_worse, keeps_stroke_limit }
+import ./drafts { Drafter }
 import ./leftovers
 import ./planner
 import ./plans { Plan, Step, is_met }
-import ./recipes { Fill }
 import ./requests { Request, Series }
-import ./revisions { does_no_harm, is_no_worse, keeps_stroke_limit }
+import ./revisions
 import ./routes { Bench }
 
 pub fn plan(request: Request) -> Plan {
@@ -29,7 +28,7 @@ pub fn plan(request: Request) -> Plan {
 
   // Using up the leftovers may save the target lines more than it saves the series.
   rival = Plan.of(request, as_lines.steps)
-  if does_no_harm(best, rival) and not improves(rival, best, Cost {}) { best } else { rival }
+  if does_no_harm(best, rival) and not improves(rival, best) { best } else { rival }
 }
 
 // Plans each series again as a whole, and keeps the changes that are for the better.
@@ -40,7 +39,7 @@ fn replan(request: Request, benches: [Bench], typed: Plan) -> Plan {
   var drafters = request.series.map(series => Drafter(request, series, typed))
   for at, series in request.series {
     others = without(best, series)
-    shared = cost_of(others)
+    shared = Cost.of(others)
     replanned = with_series(others, benches, series, edit drafters[at], typed, best.stock_drawn)
     if improves(replanned, best, shared) { best = replanned }
   }
@@ -48,7 +47,7 @@ fn replan(request: Request, benches: [Bench], typed: Plan) -> Plan {
   // So far an intermediate has been kept as long as anything else uses it, however large it is.
   if not request.series.has(Series { start: 0, end: request.targets.size }) {
     fresh = from_scratch(request, benches, edit drafters, typed, best.stock_drawn)
-    if improves(fresh, best, Cost {}) { best = fresh }
+    if improves(fresh, best) { best = fresh }
   }
 
   best
@@ -131,34 +130,4 @@ fn with_series(
   }
 
   made
-}
-
-fn cost_of(made: Plan) -> Cost {
-  work = Work {
-    unmet: made.request.targets.size - made.steps.count(step => step.target is not none),
-    long_runs: made.steps.count(step => step.recipe.has_long_run(made.request.pipettes)),
-    tubes: made.steps.size,
-    effort: made.steps.sum(step => Fill { recipe: step.recipe, tube: step.tube }.effort(0.0)),
-    strokes: made.steps.sum(step => step.recipe.strokes()),
-  }
-
-  Cost { stock: made.stock_drawn, work }
-}
-
-// The two plans are compared by what they cost beyond `shared`.
-fn improves(made: Plan, rival: Plan, shared: Cost) -> Bool {
-  proved require made.request == rival.request
-
-  does_no_harm(made, rival)
-    and is_worthwhile(cost_of(made).beyond(shared), cost_of(rival).beyond(shared))
-}
-
-// The rival's long runs have already paid their way. Any more have to meet a target, or halve the
-// stock.
-fn is_worthwhile(cost: Cost, rival: Cost) -> Bool {
-  if cost.work.unmet == rival.work.unmet and cost.work.long_runs > rival.work.long_runs {
-    return rival.stock > 0 and 2 * cost.stock <= rival.stock
-  }
-
-  Cost { ..cost, work: Work { ..cost.work, long_runs: rival.work.long_runs } }.beats(rival)
 }

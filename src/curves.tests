@@ -48,21 +48,6 @@ fn has_no_idle_tube(made: Plan) -> Bool {
   made.steps.size.all_below(at => made.steps[at].target is not none or sources.has(:step(at)))
 }
 
-fn cost(stock: i128, tubes: Int, long_runs: Int, unmet: Int = 0) -> Cost {
-  Cost { stock, work: Work { unmet, long_runs, tubes } }
-}
-
-test "another long run has to halve the stock or meet a target" {
-  expect is_worthwhile(cost(50, 8, 2), cost(100, 8, 1))
-  expect is_worthwhile(cost(200, 9, 2), cost(100, 8, 1, unmet: 1))
-  expect not is_worthwhile(cost(51, 8, 2), cost(100, 8, 1))
-  expect not is_worthwhile(cost(0, 7, 1), cost(0, 8, 0))
-}
-
-test "for equal stock, a tube isn't added to avoid a target line's long run" {
-  expect not is_worthwhile(cost(100, 9, 0), cost(100, 8, 1))
-}
-
 // A line with one point is a target line.
 data Line {
   digits: Digits,

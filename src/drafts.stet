@@ -1,8 +1,9 @@
 // Chooses the steps for one series, by hanging its branches on the stock or on tubes that are
 // already made.
 
-import ./branches { Branch, Demand, Level, Search, Work }
+import ./branches { Branch, Demand, Level, Search }
 import ./choices
+import ./costs { Cost, Work }
 import ./links { Catalog, Grain, Link, rounding_error }
 import ./mixing { Strength }
 import ./pipettes { Kit, StrokeLimit }
@@ -10,37 +11,6 @@ import ./plans { Plan, Source, Step }
 import ./recipes { Supply }
 import ./requests { Request, Series, Target }
 import ./routes { Bench, Chain }
-
-pub data Cost { stock: i128 = 0, work: Work = Work {} }
-
-// Leaves out the cost of some of the steps. The same targets are still unmet.
-pub fn Cost.beyond(self, part: Cost) -> Cost {
-  work = Work {
-    ..@work,
-    long_runs: @work.long_runs - part.work.long_runs,
-    tubes: @work.tubes - part.work.tubes,
-    effort: @work.effort - part.work.effort,
-    strokes: @work.strokes - part.work.strokes,
-  }
-
-  Cost { stock: @stock - part.stock, work }
-}
-
-// One more tube has to save about 13% of the stock. A stroke has to save about 1%, or less among
-// very many.
-fn Cost.weighted_stock(self) -> F64 {
-  F64(@stock).ln() + 0.14 * F64(@work.tubes) + 0.5 * F64(@work.strokes + 30).ln()
-}
-
-pub fn Cost.beats(self, rival: Cost) -> Bool {
-  if @work.flaws() != rival.work.flaws() or @stock == rival.stock {
-    return @work.rank() < rival.work.rank()
-  }
-
-  if @stock < rival.stock and @work.tubes < rival.work.tubes { return true }
-  if @stock > rival.stock and @work.tubes > rival.work.tubes { return false }
-  @weighted_stock() < rival.weighted_stock()
-}
 
 // Steps to add to a plan, for a series' first few points.
 data Draft { steps: List<Step> = [], supplies: Map<Source, Supply>, cost: Cost = Cost {} }
@@ -109,7 +79,7 @@ fn Drafter.best_draft(edit self, made: Plan, limit: StrokeLimit, allowance: i128
     draft = copy best[start]
     passed_over = if @search.required.has(start) { Work { lost: 1 } } else { Work { unmet: 1 } }
     without = Cost { ..draft.cost, work: draft.cost.work.plus(passed_over) }
-    if is_better(without, best.get(start + 1)?.cost, allowance) {
+    if without.beats_draft(best.get(start + 1)?.cost, allowance) {
       best[start + 1] = Draft { ..draft, cost: without }
     }
 
@@ -121,7 +91,7 @@ fn Drafter.best_draft(edit self, made: Plan, limit: StrokeLimit, allowance: i128
         each_branch(supply, ways.value, level, demands[at], limit, (need, branch) => {
           stock = draft.cost.stock + if source is :stock { need.drawn } else { 0 }
           cost = Cost { stock, work: draft.cost.work.plus(need.work) }
-          if not is_better(cost, best.get(need.end)?.cost, allowance) { return }
+          if not cost.beats_draft(best.get(need.end)?.cost, allowance) { return }
           var longer = Draft { ..draft, cost }
           if longer.add(made, source, branch.value) { best[need.end] = longer }
         })
@@ -130,16 +100,6 @@ fn Drafter.best_draft(edit self, made: Plan, limit: StrokeLimit, allowance: i128
   }
 
   best[@search.end]
-}
-
-fn is_better(cost: Cost, so_far: Cost?, allowance: i128) -> Bool {
-  rival = so_far else return true
-  if cost.work.flaws() == rival.work.flaws()
-      and (cost.stock <= allowance) != (rival.stock <= allowance) {
-    return cost.stock <= allowance
-  }
-
-  cost.beats(rival)
 }
 
 // Returns the concentrations of the intermediates that lead to a target's standard in this plan.

@@ -48,22 +48,6 @@ test "two equal steps are tried where round volumes can't make the factor" {
   expect made.steps.map(step => step.source) == [:stock, :step(0), :step(1)]
 }
 
-fn cost(stock: i128, tubes: Int, strokes: Int) -> Cost {
-  Cost { stock, work: Work { tubes, strokes } }
-}
-
-test "a few percent of the stock isn't worth a tube or many strokes, but a third is" {
-  (better, worse) = each(
-    (cost(100, 8, 20), cost(93, 9, 20)),
-    (cost(100, 8, 20), cost(93, 8, 30)),
-    (cost(100, 8, 200), cost(100, 9, 20)),
-    (cost(99, 8, 200), cost(100, 9, 20)),
-    (cost(66, 9, 30), cost(100, 8, 20)),
-    (cost(0, 9, 30), cost(100, 8, 20)),
-  )
-  expect better.beats(worse) and not worse.beats(better)
-}
-
 test "a series is searched coarsely only among many, and if it can't lose a point" {
   (count, met, grain) = each((6, 24, Grain.fine), (7, 24, :coarse), (7, 23, :fine))
   parts = "concentration 1 mM, factor 2, points 24, volume 50 uL, tolerance 10%"

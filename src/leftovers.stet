@@ -2,11 +2,12 @@
 // from the stock. The searches can't see to that themselves, since a target may be planned before
 // the intermediate that suits it.
 
+import ./costs { does_no_harm, is_no_worse, keeps_stroke_limit }
 import ./mixing { Strength }
 import ./pipettes { Kit }
 import ./plans { Plan, may_pass_on }
 import ./recipes { Supply }
-import ./revisions { is_no_worse, keeps_stroke_limit, own_stock, own_tubes }
+import ./revisions { own_stock, own_tubes }
 import ./routes { Chain, Route }
 import ./sweeps { Goal }
 import ./units
@@ -22,7 +23,18 @@ pub fn use_up(made: Plan) -> Plan {
   // A point's move changes the intermediates that are made from it, which may then suit another.
   var revised = copy made
   while move_standards(edit revised) {}
-  revisions.checked(revised, made)
+  checked(revised, made)
+}
+
+// Returns a plan that came from `original` by changes that each saved stock, or by none.
+fn checked(take revised: Plan, original: Plan) -> Plan {
+  proved require revised.request == original.request
+  claim result.request == original.request and is_no_worse(result, original)
+  claim if keeps_stroke_limit(original) { keeps_stroke_limit(result) }
+
+  if revised.stock_drawn == original.stock_drawn { return original }
+  if not does_no_harm(revised, original) { panic("saving stock does no harm") }
+  revised
 }
 
 // Those that take the most stock get the first turn. Returns whether any was moved.

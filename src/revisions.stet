@@ -1,23 +1,8 @@
-// Rebuilds a finished plan with other steps, and checks that the new one is no worse.
+// Rebuilds a finished plan with some of its steps replaced or left out.
 
-import ./mixing { is_allowed }
-import ./pipettes { StrokeLimit }
-import ./plans { Plan, Source, Step, is_met }
+import ./plans { Plan, Source, Step }
 import ./requests { Request }
 import ./routes { Route }
-
-// It meets every target that the rival does, and takes more stock only if it meets another too.
-pub spec fn is_no_worse(made: Plan, rival: Plan) -> Bool {
-  (every index, _ in rival.request.targets {
-    if is_met(rival, index) { is_met(made, index) }
-  })
-    and (made.stock_drawn <= rival.stock_drawn
-      or any index, _ in made.request.targets { is_met(made, index) and not is_met(rival, index) })
-}
-
-pub spec fn keeps_stroke_limit(made: Plan) -> Bool {
-  every step in made.steps { is_allowed(step.recipe, made.request.pipettes) }
-}
 
 // Leaves out the intermediates that no standard needs.
 pub fn pruned(take request: Request, steps: [Step]) -> Plan {
@@ -81,30 +66,4 @@ pub fn rerouted(made: Plan, at: Size, route: Route) -> Plan {
 
   for from, to in moved_to { steps[to].target = steps[from].target.take() }
   pruned(copy made.request, steps)
-}
-
-// Returns a plan that came from `original` by changes that each saved stock, or by none.
-pub fn checked(take revised: Plan, original: Plan) -> Plan {
-  proved require revised.request == original.request
-  claim result.request == original.request and is_no_worse(result, original)
-  claim if keeps_stroke_limit(original) { keeps_stroke_limit(result) }
-
-  if revised.stock_drawn == original.stock_drawn { return original }
-  if not does_no_harm(revised, original) { panic("saving stock does no harm") }
-  revised
-}
-
-fn meets_all_of(made: Plan, rival: Plan) -> Bool {
-  rival.request.targets.size.all_below(
-    index => rival.standard_for(index) is none or made.standard_for(index) is not none
-  )
-}
-
-pub fn does_no_harm(made: Plan, rival: Plan) -> Bool {
-  proved require made.request == rival.request
-  claim if result { keeps_stroke_limit(made) and is_no_worse(made, rival) }
-
-  made.steps.all(step => step.recipe.longest_run(made.request.pipettes) <= StrokeLimit.long.strokes)
-    and meets_all_of(made, rival)
-    and (made.stock_drawn <= rival.stock_drawn or not meets_all_of(rival, made))
 }
