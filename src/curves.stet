@@ -1,38 +1,16 @@
-// Plans a whole request. It starts from the plan that has every point as a target line, and changes
-// that only for the better, so using a series never costs a target or any stock.
+// Plans each series as a whole, so that its standards can be made from one another.
 
-part proofs/curves
-
-import ./choices
-import ./costs { Cost, does_no_harm, improves, is_no_worse, keeps_stroke_limit }
+import ./costs { Cost, improves }
 import ./drafts { Drafter }
-import ./leftovers
-import ./planner
-import ./plans { Plan, Step, is_met }
+import ./plans { Plan, Step }
 import ./requests { Request, Series }
 import ./revisions
 import ./routes { Bench }
+import ./target_lines
 
-pub fn plan(request: Request) -> Plan {
-  claim result.request == request and keeps_stroke_limit(result)
-  claim planner.plan(request.as_target_lines()) returns _
-  claim is_no_worse(result, planner.plan(request.as_target_lines()))
-  claim if request.series.is_empty() { result == planner.plan(request.as_target_lines()) }
-
-  typed = planner.one_by_one(request.as_target_lines())
-  as_lines = leftovers.use_up(typed)
-  if request.series.is_empty() { return as_lines }
-
-  benches = choices.benches_of(request)
-  best = leftovers.use_up(without_costly_intermediates(replan(request, benches, typed), benches))
-
-  // Using up the leftovers may save the target lines more than it saves the series.
-  rival = Plan.of(request, as_lines.steps)
-  if does_no_harm(best, rival) and not improves(rival, best) { best } else { rival }
-}
-
-// Plans each series again as a whole, and keeps the changes that are for the better.
-fn replan(request: Request, benches: [Bench], typed: Plan) -> Plan {
+// Starts from `typed`, the plan with every point as a target line, and keeps only the changes that
+// are for the better.
+pub fn replan(request: Request, benches: [Bench], typed: Plan) -> Plan {
   claim result.request == request
 
   var best = Plan.of(request, typed.steps)
@@ -44,31 +22,15 @@ fn replan(request: Request, benches: [Bench], typed: Plan) -> Plan {
     if improves(replanned, best, shared) { best = replanned }
   }
 
-  // So far an intermediate has been kept as long as anything else uses it, however large it is.
-  if not request.series.has(Series { start: 0, end: request.targets.size }) {
+  // So far an intermediate has been kept as long as another line uses it, however large it is. A
+  // series with no other lines has had a fresh start already.
+  has_other_lines = not request.series.has(Series { start: 0, end: request.targets.size })
+  if has_other_lines {
     fresh = from_scratch(request, benches, edit drafters, typed, best.stock_drawn)
     if improves(fresh, best) { best = fresh }
   }
 
   best
-}
-
-// A series may have left an intermediate to one target line, which doesn't need so much. That line
-// gets the route that it has by itself, if that takes less stock.
-fn without_costly_intermediates(take made: Plan, benches: [Bench]) -> Plan {
-  claim result.request == (old made).request
-
-  for index in planner.weakest_first(made.request) {
-    at = made.standard_for(index) else continue
-    if made.request.series_of(index) is not none or made.steps[at].source is :stock { continue }
-    stock = revisions.own_stock(made, at)
-    if stock == 0 { continue }
-
-    route = choices.route_alone(made.request, benches, made.request.targets[index]) else continue
-    if route.stock_drawn() < stock { made = revisions.rerouted(made, at, route) }
-  }
-
-  made
 }
 
 // Plans from the weakest to the strongest, and each series when its first point comes up.
@@ -82,9 +44,9 @@ fn from_scratch(
   claim result.request == request
 
   var made = Plan(request)
-  for index in planner.weakest_first(request) {
+  for index in target_lines.weakest_first(request) {
     if request.series_of(index) is not some(at) {
-      planner.add_target(edit made, benches, index)
+      target_lines.add_target(edit made, benches, index)
     } else if request.series[at].start == index {
       made = with_series(made, benches, request.series[at], edit drafters[at], typed, most_stock)
     }
@@ -125,7 +87,7 @@ fn with_series(
   // That leaves any blank, and now and then a point that only a target line's search finds.
   for index in series.start..series.end {
     if made.standard_for(index) is none and typed.standard_for(index) is not none {
-      planner.add_target(edit made, benches, index)
+      target_lines.add_target(edit made, benches, index)
     }
   }
 

@@ -1,4 +1,5 @@
-import ./fixtures { Rack, bench_with, example_with, request_of, serological, ul }
+import ./fixtures { Rack, bench_with, example_with, request_of, ul }
+import ./planner { plan }
 
 fn met(made: Plan) -> Set<Size> { Set.of(made.steps.filter_map(step => step.target)) }
 
@@ -112,30 +113,4 @@ test "swapping two target lines never changes the stock that's drawn" (
   for at, (line, points) in between { rest.add(line.text(at + 2, points)) }
   expect plan(request_of("{one.text(0)}{rest}{other.text(1)}")).stock_drawn
     == plan(request_of("{other.text(1)}{rest}{one.text(0)}")).stock_drawn
-}
-
-test "beside two series, a target line doesn't keep an intermediate that costs more than its recipe" {
-  (lines, most) = each(
-    (
-      """
-        series S: concentration 200 uM, factor 10, points 8, volume 5 mL, tolerance 8%
-        series T: concentration 10 uM, factor 5, points 6, volume 5 mL, tolerance 4%
-        target Q: concentration 5 uM, volume 50 uL, tolerance 5%
-        """,
-      "3.6175",
-    ),
-    (
-      """
-        {serological}
-        series S: concentration 1 uM, factor 2, points 4, volume 1 mL, tolerance 5%
-        series T: concentration 100 uM, factor 3, points 8, volume 5 mL, tolerance 8%
-        target Q: concentration 75 uM, volume 50 uL, tolerance 5%
-        """,
-      "3.3964",
-    ),
-  )
-  set_time_limit(120s)
-  made = plan(example_with(lines))
-  at = made.standard_for(made.request.targets.size - 1) else panic("Q isn't met")
-  expect revisions.own_stock(made, at) <= ul(most)
 }

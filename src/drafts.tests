@@ -3,7 +3,7 @@ import ./planner
 
 // Follows the steps that are chosen for the request's only series, which has to be wholly met.
 fn drafted(request: Request) -> Plan {
-  typed = planner.plan(request)
+  typed = planner.plan(request.as_target_lines())
   var made = Plan(request)
   var drafter = Drafter(request, request.series[0], typed)
   made.add_all(drafter.steps_for(made, typed.stock_drawn))

@@ -1,7 +1,7 @@
 import cli
 import io
 import system
-import ./curves
+import ./planner
 import ./requests { Input }
 import ./sheet
 
@@ -36,7 +36,7 @@ fn main() -> u8 {
     return io.report(2, "dilute: {system.unquoted_line(e.message)}")
   }
 
-  plan = curves.plan(request)
+  plan = planner.plan(request)
   io.write_stdout(sheet.write(plan, on_hand)) catch e {
     return io.report(3, "dilute: the sheet is incomplete: {e}")
   }

@@ -1,5 +1,6 @@
 import ./fixtures { Rack, bench_with, example_with, request_of, serological, ul }
 import ./recipes
+import ./routes { Bench }
 import ./units { hundred_percent }
 
 fn intermediate_count(made: Plan) -> Int { made.steps.count(step => step.target is none) }
@@ -64,25 +65,6 @@ test "an intermediate with enough to spare is used, even where the stock would d
   expect intermediate_count(plan_for(["25 uM"], "10%")) == 0
   together = plan_for(["25 uM", "1 uM"], "10%")
   expect together.stock_drawn == plan_for(["1 uM"], "10%").stock_drawn
-}
-
-test "the weakest target is planned first, and of two equal ones the tighter" {
-  made = plan(bench_with("""
-    target third: concentration 2 mM, volume 500 uL, tolerance 5%
-    target second: concentration 1 mM, volume 500 uL, tolerance 10%
-    target first: concentration 1 mM, volume 500 uL, tolerance 5%
-    """))
-  expect made.steps.filter_map(step => step.target) == [2, 1, 0]
-}
-
-test "of two targets that are as weak and as tight, the larger is first, and then it goes by name" {
-  request = bench_with("""
-    target A10: concentration 1 mM, volume 100 uL, tolerance 5%
-    target A3: concentration 1 mM, volume 100 uL, tolerance 5%
-    target A2: concentration 1 mM, volume 100 uL, tolerance 5%
-    target large: concentration 1 mM, volume 500 uL, tolerance 5%
-    """)
-  expect weakest_first(request) == [3, 2, 1, 0]
 }
 
 test "undiluted stock meets a stronger target only if it's within tolerance" {

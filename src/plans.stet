@@ -93,6 +93,8 @@ pub spec fn is_met(made: Plan, index: Int) -> Bool {
   any step in made.steps { step.target is some(met) and met == index }
 }
 
+pub spec fn recipes_of(made: Plan) -> [Recipe] { made.steps.map(step => step.recipe) }
+
 spec fn is_on_bench(request: Request, step: Step) -> Bool {
   request.tubes.has(step.tube)
     and (if step.recipe.dye is some(dye) { request.pipettes.has(dye.pipette) })

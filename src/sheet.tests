@@ -1,4 +1,3 @@
-import ./curves
 import ./fixtures { bench_with, once, p1000, ul }
 import ./planner
 
@@ -102,7 +101,7 @@ test "any equipment at all gets a sheet for a series" (
     series: [requests.Series { start: 0, end: 2 }],
   }
 
-  expect write(curves.plan(request), on_hand).contains("TARGETS")
+  expect write(planner.plan(request), on_hand).contains("TARGETS")
 }
 
 // The stock is sold by 10 µL, and its dead volume is 5 µL.

@@ -1,5 +1,5 @@
-// Adding targets or a larger pipette to a request never costs a target that could be met. The
-// search isn't proved to finish without a panic, so each claim supposes that it does.
+// Adding targets, series or a larger pipette to a request never costs a target that could be met.
+// The search isn't proved to finish without a panic, so each claim supposes that it does.
 
 part of planner
 
@@ -9,9 +9,24 @@ spec fn has_same_bench(a: Request, b: Request) -> Bool {
   a.stock == b.stock and a.pipettes == b.pipettes and a.tubes == b.tubes
 }
 
+pub proof fn series_cost_no_target_or_stock(request: Request, typed: Request) {
+  require typed == Request { ..request, series: [] }
+  claim if plan(request) returns as_series and plan(typed) returns as_lines {
+    (every index, _ in request.targets {
+      if is_met(as_lines, index) { is_met(as_series, index) }
+    })
+      and if every index, _ in request.targets {
+        is_met(as_series, index) == is_met(as_lines, index)
+      } {
+        plans.most_drawn(as_series.steps, :stock) <= plans.most_drawn(as_lines.steps, :stock)
+      }
+  }
+}
+
+// The others may be target lines or series, and the target itself may be a point.
 pub proof fn met_alone_is_met_among_others(alone: Request, together: Request, index: Size) {
   require has_same_bench(alone, together), index < together.targets.size
-  require alone.targets == [together.targets[index]]
+  require alone.targets == [together.targets[index]], alone.series.is_empty()
   claim if plan(alone) returns by_itself and plan(together) returns among_others {
     if is_met(by_itself, 0) { is_met(among_others, index) }
   }
@@ -41,7 +56,7 @@ pub proof fn larger_pipette_loses_no_target(alone: Request, more: Request, at: S
   require alone.stock == more.stock and alone.tubes == more.tubes
   require at < more.pipettes.size, alone.pipettes == more.pipettes[..at] + more.pipettes[at + 1..]
   require every pipette in alone.pipettes { pipette.highest < more.pipettes[at].highest }
-  require index < more.targets.size, alone.targets == [more.targets[index]]
+  require index < more.targets.size, alone.targets == [more.targets[index]], alone.series.is_empty()
   claim if plan(alone) returns without_it and plan(more) returns with_it {
     if is_met(without_it, 0) and every step in without_it.steps { is_within_fifty(step.recipe) } {
       is_met(with_it, index)
