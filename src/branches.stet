@@ -173,9 +173,8 @@ fn Shortlist.all(take self) -> List<Demand> {
 // A standard has to meet its own target, and an intermediate has nothing of its own to meet.
 fn Level.own_need(self) -> Need {
   if not @is_standard { return Need { end: @start } }
-  wanted = @wanted.concentration
-  margin = wanted * @wanted.tolerance / units.hundred_percent
-  Need { end: @start + 1, low: F64(wanted - margin), high: F64(wanted + margin) }
+  (low, high) = @wanted.allowed_range()
+  Need { end: @start + 1, low: F64(low), high: F64(high) }
 }
 
 // Returns the single branches from `source` that begin with the point `start`. `known` has the

@@ -28,6 +28,12 @@ pub data Target {
   tolerance: Share,
 }
 
+// Returns the weakest and the strongest concentrations that are within tolerance.
+pub fn Target.allowed_range(self) -> (i128, i128) {
+  margin = @concentration * @tolerance / units.hundred_percent
+  (@concentration - margin, @concentration + margin)
+}
+
 // A series' points are the request's `targets[start..end]`, from the strongest to the weakest.
 pub data Series { start: Size, end: Size }
 

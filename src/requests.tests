@@ -204,3 +204,12 @@ test "every target that's listed is read, or the request is refused" {
 
   expect input.request.targets.map(target => target.name) == ["low 1"] + first_names + second_names
 }
+
+test "a target's allowed range is just what the plan accepts" (target: Target) {
+  (low, high) = target.allowed_range()
+  for (end, is_allowed) in [(low - 1, false), (low, true), (high, true), (high + 1, false)] {
+    if not (0 <= end <= 2 * units.max_concentration) { continue }
+    exact = Strength { low: end, nominal: end, high: end }
+    expect exact.is_within(target.tolerance, target.concentration) == is_allowed
+  }
+}

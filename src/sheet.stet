@@ -180,14 +180,11 @@ fn shown_range(strength: Strength, target: Target) -> (i128, i128) {
   claim result.0 * hundred_percent >= target.concentration * (hundred_percent - target.tolerance)
   claim result.1 * hundred_percent <= target.concentration * (hundred_percent + target.tolerance)
 
-  allowed = target.concentration * target.tolerance / hundred_percent
+  (weakest, strongest) = target.allowed_range()
   var digits = shown_digits
   loop {
     (low, high) = widened(strength, digits)
-    if target.concentration - low <= allowed and high - target.concentration <= allowed {
-      return (low, high)
-    }
-
+    if weakest <= low and high <= strongest { return (low, high) }
     digits += 1
   }
 }

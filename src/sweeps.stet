@@ -11,9 +11,8 @@ import ./units { PositiveVolume }
 pub data Goal { low: i128, high: i128, volume: Int }
 
 pub fn Goal.of(target: Target) -> Goal {
-  wanted = target.concentration
-  margin = wanted * target.tolerance / units.hundred_percent
-  Goal { low: wanted - margin, high: wanted + margin, volume: target.volume }
+  (low, high) = target.allowed_range()
+  Goal { low, high, volume: target.volume }
 }
 
 // Adds that `recipe` has to make another tube from this one, and meet that tube's goal.
