@@ -54,9 +54,9 @@ pub fn Need.through(self, link: Link, level: Level, limit: StrokeLimit) -> Need?
   work = Work { long_runs, tubes: 1, effort: link.effort, strokes: link.fill.recipe.strokes() }
   Need {
     end: @end,
-    low: @low / link.low,
-    high: @high / link.high,
-    drawn: link.drawn,
+    low: @low / link.dilution.low,
+    high: @high / link.dilution.high,
+    drawn: link.dilution.drawn,
     work: @work.plus(work),
   }
 }

@@ -2,7 +2,7 @@
 // they have so few recipes that every pair can be tried.
 
 import ./links { rounding_error }
-import ./mixing { Recipe }
+import ./mixing { Dilution, Recipe }
 import ./pipettes { Kit, Transfer }
 import ./recipes { Fill, Standard, Supply }
 import ./requests { Target, Tube }
@@ -28,15 +28,7 @@ pub fn every_fill(kit: Kit, tubes: [Frozen<Tube>]) -> List<Fill> {
       dye => [Recipe { dye, diluent: none }] + transfers.map(diluent => Recipe { dye, diluent })
     )
     .flat_map(recipe => recipes.fills_of(recipe, tubes, 1))
-    .sorted_by(fill => fill.recipe.factors().0)
-}
-
-// It makes a standard that's from `low` to `high` times as strong as its source.
-data LastStep { low: F64, high: F64, drawn: Int }
-
-fn LastStep.of(recipe: Recipe) -> LastStep {
-  (low, high) = recipe.factors()
-  LastStep { low, high, drawn: recipe.dye_span().most }
+    .sorted_by(fill => fill.recipe.dilution().low)
 }
 
 // Returns a route with at most one new intermediate, if the bench's fixed pipettes have any.
@@ -44,7 +36,7 @@ pub fn find(bench: Bench, starts: [Chain], target: Target) -> Route? {
   goal = Goal.of(target)
   last_steps = bench.fixed_fills
     .filter(fill => fill.usable() >= target.volume)
-    .map(fill => LastStep.of(fill.recipe))
+    .map(fill => fill.recipe.dilution())
   direct = routes.cheapest(starts, supply => standard_from(bench, last_steps, supply, target))
   if direct is not none { return direct }
 
@@ -67,7 +59,7 @@ pub fn find(bench: Bench, starts: [Chain], target: Target) -> Route? {
 // Few of the thousands of supplies suit any last step, so only those are searched for the best.
 fn standard_from(
   bench: Bench,
-  last_steps: [LastStep],
+  last_steps: [Dilution],
   supply: Supply,
   target: Target,
 ) -> Standard? {

@@ -1,18 +1,17 @@
 // The ways to make one tube from another in a single step, in every size. A series has to choose
 // among them, since a larger tube has more to give and is usually more accurate.
 
+import ./mixing { Dilution }
 import ./pipettes { Kit }
 import ./recipes { Fill }
 import ./requests { Request, Target }
 import ./routes
 import ./units
 
-// The fill's concentration is from `low` to `high` times its source's.
+// A fill, with all that the search asks about it worked out once.
 pub data Link {
   fill: Fill,
-  low: F64,
-  high: F64,
-  drawn: Int,   // the most that it takes from its source
+  dilution: Dilution,
   usable: Int,  // the least that can be pipetted out again
   miss: F64,    // how far this step alone may be from what's wanted, as a fraction
   effort: F64,
@@ -64,15 +63,14 @@ fn between(request: Request, source: i128, wanted: Target, grain: Grain) -> List
   var best = Map<(Int, Int, Bool, Merit), Link>()
   for total in totals_to_try(request, wanted.volume, grain) {
     recipes.each_recipe_near(kit, total, source, wanted.concentration, recipe => {
-      (low, high) = recipe.factors()
-      miss = max(1.0 - low / ratio, high / ratio - 1.0)
+      dilution = recipe.dilution()
+      miss = max(1.0 - dilution.low / ratio, dilution.high / ratio - 1.0)
       if miss > units.fraction(wanted.tolerance) + rounding_error { return }
 
       has_long_run = recipe.has_long_run(request.pipettes)
       for fill in recipes.fills_of(recipe, request.tubes, wanted.volume) {
-        (drawn, usable) = (recipe.dye_span().most, fill.usable())
-        effort = fill.effort(miss)
-        link = Link { fill, low, high, drawn, usable, miss, effort, has_long_run }
+        (usable, effort) = (fill.usable(), fill.effort(miss))
+        link = Link { fill, dilution, usable, miss, effort, has_long_run }
         size = routes.magnitude(F64(usable), grain.sizes_per_decade)
         for merit in Merit.all {
           kind = (size, fill.tube.dead_volume, has_long_run, merit)

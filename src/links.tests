@@ -1,5 +1,4 @@
 import ./fixtures { bench_with, ul }
-import ./mixing
 
 fn from_stock(concentration: Str) -> List<Link> {
   request = bench_with("target a: concentration {concentration}, volume 200 uL, tolerance 4%")
@@ -18,8 +17,8 @@ test "a link's range is the one that the plan will work out" {
   expect not links.is_empty()
   for link in links {
     exact = link.fill.recipe.dilute(source)
-    expect (link.low * 1e18 / F64(exact.low) - 1.0).abs() < rounding_error
-    expect (link.high * 1e18 / F64(exact.high) - 1.0).abs() < rounding_error
+    expect (link.dilution.low * 1e18 / F64(exact.low) - 1.0).abs() < rounding_error
+    expect (link.dilution.high * 1e18 / F64(exact.high) - 1.0).abs() < rounding_error
   }
 }
 

@@ -91,10 +91,17 @@ pub fn Recipe.has_long_run(self, pipettes: [Frozen<Pipette>]) -> Bool {
   @longest_run(pipettes) > StrokeLimit.usual.strokes
 }
 
-// Returns about how weak and how strong the mixture can be, as fractions of its source.
-pub fn Recipe.factors(self) -> (F64, F64) {
+// What a recipe does with any source, in floats for the searches. The mixture is from about `low`
+// to `high` times as strong as the source, and takes at most `drawn` of it.
+pub data Dilution { low: F64, high: F64, drawn: Int }
+
+pub fn Recipe.dilution(self) -> Dilution {
   (dye, diluent) = (@dye_span(), @diluent_span())
-  (F64(dye.least) / F64(dye.least + diluent.most), F64(dye.most) / F64(dye.most + diluent.least))
+  Dilution {
+    low: F64(dye.least) / F64(dye.least + diluent.most),
+    high: F64(dye.most) / F64(dye.most + diluent.least),
+    drawn: dye.most,
+  }
 }
 
 // Returns the concentration of `dye` picoliters at `source`, mixed with `diluent` picoliters.
