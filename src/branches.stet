@@ -3,11 +3,11 @@
 // how accurately. Each branch of the tree makes a run of consecutive points.
 
 import ./costs { Work }
-import ./links { Catalog, Grain, Link, rounding_error }
+import ./floats { magnitude, rounding_error }
+import ./links { Catalog, Grain, Link }
 import ./pipettes { StrokeLimit }
 import ./recipes { Fill }
 import ./requests { Request, Target }
-import ./routes
 import ./units
 
 // A tube that the series might use: a point's standard, or an intermediate that's made only if it's
@@ -158,7 +158,7 @@ fn Shortlist.offer(edit self, need: Need, branches: fn() -> List<Frozen<Branch>>
     return
   }
 
-  volume = routes.magnitude(F64(@level.wanted.volume + need.drawn), @grain.draws_per_decade)
+  volume = magnitude(F64(@level.wanted.volume + need.drawn), @grain.draws_per_decade)
   rivals.offer(need, Likeness { leeway, volume }, branches)
 }
 

@@ -4,7 +4,8 @@
 import ./branches { Branch, Demand, Level, Search }
 import ./choices
 import ./costs { Cost, Work }
-import ./links { Catalog, Grain, Link, rounding_error }
+import ./floats { rounding_error }
+import ./links { Catalog, Grain, Link }
 import ./mixing { Strength }
 import ./pipettes { Kit, StrokeLimit }
 import ./plans { Plan, Source, Step }

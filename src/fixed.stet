@@ -1,7 +1,7 @@
 // The last resort for a kit of fixed pipettes. Round volumes miss most of what they can make, but
 // they have so few recipes that every pair can be tried.
 
-import ./links { rounding_error }
+import ./floats { rounding_error }
 import ./mixing { Dilution, Recipe }
 import ./pipettes { Kit, Transfer }
 import ./recipes { Fill, Standard, Supply }

@@ -1,11 +1,11 @@
 // The ways to make one tube from another in a single step, in every size. A series has to choose
 // among them, since a larger tube has more to give and is usually more accurate.
 
+import ./floats { magnitude, rounding_error }
 import ./mixing { Dilution }
 import ./pipettes { Kit }
 import ./recipes { Fill }
 import ./requests { Request, Target }
-import ./routes
 import ./units
 
 // A fill, with all that the search asks about it worked out once.
@@ -71,7 +71,7 @@ fn between(request: Request, source: i128, wanted: Target, grain: Grain) -> List
       for fill in recipes.fills_of(recipe, request.tubes, wanted.volume) {
         (usable, effort) = (fill.usable(), fill.effort(miss))
         link = Link { fill, dilution, usable, miss, effort, has_long_run }
-        size = routes.magnitude(F64(usable), grain.sizes_per_decade)
+        size = magnitude(F64(usable), grain.sizes_per_decade)
         for merit in Merit.all {
           kind = (size, fill.tube.dead_volume, has_long_run, merit)
           if best.get(kind) is not some(rival) or link.cost(merit) < rival.cost(merit) {
@@ -103,13 +103,9 @@ pub fn Catalog.between(
   wanted: Target,
 ) -> Frozen<List<Link>> {
   // Points are rounded, so ratios that are within about 0.01% count as the same.
-  ratio = routes.magnitude(F64(source) / F64(wanted.concentration), 40_000.0)
+  ratio = magnitude(F64(source) / F64(wanted.concentration), 40_000.0)
   @known.get_or_insert_by(
     (ratio, wanted.volume, wanted.tolerance),
     () => Frozen.of(between(request, source, wanted, @grain)),
   )
 }
-
-// A series is searched for in floats, and checked exactly afterward. This allowance keeps the
-// search from missing a plan that's right at its tolerance.
-pub const rounding_error = 1e-12

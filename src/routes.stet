@@ -1,6 +1,7 @@
 // Searches for a chain of new intermediate tubes that leads from a source to one target.
 
 import ./fixed
+import ./floats { magnitude }
 import ./intermediates
 import ./mixing { Recipe, Strength, is_allowed }
 import ./pipettes { Kit, Pipette }
@@ -99,10 +100,6 @@ data Likeness {
   concentration: Int,
   spare: Int,
   dead_volume: Int,
-}
-
-pub fn magnitude(amount: F64, classes_per_decade: F64) -> Int {
-  ((amount + 1.0).log10() * classes_per_decade).round().to_int() else panic("amounts are finite")
 }
 
 fn likeness(source: Source, dye_taken: F64, supply: Supply, tube: Tube) -> Likeness {
