@@ -72,10 +72,10 @@ pub fn Demand.branch(self, link: Link, level: Level) -> Frozen<Branch> {
   Frozen.of(Branch { fill: link.fill, target, children: @branches })
 }
 
-// Needs with the same Likeness ask much the same of a tube.
-data Likeness { leeway: Int, volume: Int }
+// Needs of the same class ask much the same of a tube.
+data NeedClass { leeway: Int, volume: Int }
 
-fn Likeness.asks_no_more_than(self, other: Likeness) -> Bool {
+fn NeedClass.asks_no_more_than(self, other: NeedClass) -> Bool {
   @leeway >= other.leeway and @volume <= other.volume
 }
 
@@ -83,7 +83,7 @@ fn Likeness.asks_no_more_than(self, other: Likeness) -> Bool {
 // asks no more of the tube.
 type Rivals {
   demands: List<Demand> = [],
-  likenesses: List<Likeness> = [],
+  classes: List<NeedClass> = [],
 
   // For each leeway, the need that last won against an offer. It nearly always beats the next too.
   last_winners: List<Winner?>,
@@ -92,15 +92,12 @@ type Rivals {
 // It beats any need with the same leeway that draws as much and is as much work.
 data Winner { drawn: Int, work: Work }
 
-fn Rivals.offer(edit self, need: Need, likeness: Likeness, branches: fn() -> List<Frozen<Branch>>) {
+fn Rivals.offer(edit self, need: Need, class: NeedClass, branches: fn() -> List<Frozen<Branch>>) {
   rank = need.work.rank()
-  if @likenesses.find_where(rival => rival.asks_no_more_than(likeness)) is some(easiest) {
+  if @classes.find_where(rival => rival.asks_no_more_than(class)) is some(easiest) {
     rival = @demands[easiest].need
     if rival.work.rank() <= rank {
-      @last_winners[likeness.leeway] = Winner {
-        drawn: min(rival.drawn, need.drawn),
-        work: rival.work,
-      }
+      @last_winners[class.leeway] = Winner { drawn: min(rival.drawn, need.drawn), work: rival.work }
 
       return
     }
@@ -108,14 +105,14 @@ fn Rivals.offer(edit self, need: Need, likeness: Likeness, branches: fn() -> Lis
 
   place = @demands.partition_point(rival => rival.need.work.rank() <= rank)
   for at in reverse place..@demands.size {
-    if likeness.asks_no_more_than(@likenesses[at]) {
+    if class.asks_no_more_than(@classes[at]) {
       _ = @demands.remove(at)
-      _ = @likenesses.remove(at)
+      _ = @classes.remove(at)
     }
   }
 
   @demands.insert(place, Demand { need, branches: branches() })
-  @likenesses.insert(place, likeness)
+  @classes.insert(place, class)
 }
 
 // The demands that one level's tube might meet.
@@ -149,8 +146,8 @@ fn Shortlist.offer(edit self, need: Need, branches: fn() -> List<Frozen<Branch>>
   if need.high * (1.0 - @least_spread) < need.low * (1.0 + @least_spread) { return }
 
   share = min(@nominal - need.low, need.high - @nominal) / @tolerance
-  classes = @grain.leeways
-  leeway = classes + (share * F64(classes)).to_int_clamped(-classes, classes)
+  leeways = @grain.leeways
+  leeway = leeways + (share * F64(leeways)).to_int_clamped(-leeways, leeways)
   edit rivals = @by_end[need.end - @level.start]
   if rivals.last_winners[leeway] is some(winner)
       and winner.drawn <= need.drawn
@@ -159,7 +156,7 @@ fn Shortlist.offer(edit self, need: Need, branches: fn() -> List<Frozen<Branch>>
   }
 
   volume = magnitude(F64(@level.wanted.volume + need.drawn), @grain.draws_per_decade)
-  rivals.offer(need, Likeness { leeway, volume }, branches)
+  rivals.offer(need, NeedClass { leeway, volume }, branches)
 }
 
 fn Shortlist.ending_at(self, end: Size) -> List<Demand> { @by_end[end - @level.start].demands }

@@ -69,7 +69,7 @@ fn standard_from(
   for step in last_steps[last_steps.partition_point(each => each.low * low < least)..] {
     if step.low * high > most { break }
     if step.high * high <= most and step.drawn <= (supply.spare else step.drawn) {
-      return sweeps.best_standard(bench.kit, bench.tubes, supply, target, goal)
+      return sweeps.swept_standard(bench.kit, bench.tubes, supply, target, goal)
     }
   }
 

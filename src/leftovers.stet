@@ -85,7 +85,7 @@ fn route_from_spare(made: Plan, at: Size, index: Size) -> Route? {
   (kit, goal) = (Kit { pipettes: request.pipettes }, goal_of(made, at))
   routes.cheapest(
     supplies_for(made, at, index),
-    supply => sweeps.best_standard(kit, request.tubes, supply, request.targets[index], goal),
+    supply => sweeps.swept_standard(kit, request.tubes, supply, request.targets[index], goal),
   )
 }
 

@@ -25,8 +25,9 @@ pub table Grain | total_parts: Int | sizes_per_decade: F64 | draws_per_decade: F
   coarse        | 6                | 15.0                  | 10.0                  | 20
 }
 
-// They're closer together just above what a tube needs, and just below what it holds.
-fn totals_to_try(request: Request, volume: Int, grain: Grain) -> List<Int> {
+// Returns the total volumes to aim at. They're closer together just above what a tube needs, and
+// just below what it holds.
+fn link_totals(request: Request, volume: Int, grain: Grain) -> List<Int> {
   var totals = List<Int>(), total = volume
   while request.tubes.any(tube => total <= tube.capacity) {
     totals.push(total)
@@ -61,7 +62,7 @@ fn between(request: Request, source: i128, wanted: Target, grain: Grain) -> List
   kit = Kit { pipettes: request.pipettes, limit: :long }
   ratio = F64(wanted.concentration) / F64(source)
   var best = Map<(Int, Int, Bool, Merit), Link>()
-  for total in totals_to_try(request, wanted.volume, grain) {
+  for total in link_totals(request, wanted.volume, grain) {
     recipes.each_recipe_near(kit, total, source, wanted.concentration, recipe => {
       dilution = recipe.dilution()
       miss = max(1.0 - dilution.low / ratio, dilution.high / ratio - 1.0)

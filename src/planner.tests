@@ -167,7 +167,8 @@ test "no plan takes more stock than making each standard straight from it" (port
   (kit, supply) = (Kit { pipettes: request.pipettes }, choices.from_stock(request).supply)
   var straight = 0
   for target in request.targets {
-    standard = recipes.best_standard(kit, request.tubes, supply, target, :any_that_fits) else return
+    standard =
+      recipes.quick_standard(kit, request.tubes, supply, target, :any_that_fits) else return
     straight += standard.fill.recipe.dye_span().most
   }
 
@@ -183,7 +184,7 @@ test "the order of the tubes doesn't change what's made" (rack: Rack, wish: Wish
 }
 
 // Here a chain from the weaker target's intermediate looks like the stock's chain that the stronger
-// one needs. Both `Likeness.is_from_stock` and the last try in `choices.route_on` keep it from
+// one needs. Both `ChainClass.is_from_stock` and the last try in `choices.route_on` keep it from
 // being lost.
 test "one target's intermediate doesn't hide another's only route" {
   request = request_of("""

@@ -1,4 +1,5 @@
-// Searches for the best way to make one standard in a single step from a given source.
+// Fills a tube in a single step from a given source. The search here is quick, since it aims at
+// only a few total volumes. The one in sweeps tries them all.
 
 import ./mixing { Recipe, Strength }
 import ./pipettes { Kit, Pipette, Transfer, transfers_near }
@@ -64,7 +65,7 @@ pub fn needed_volume(tubes: [Frozen<Tube>], target: Target) -> Volume? {
 
 // Returns the total volumes to aim at. Each tube has its own, so one tube never hides a recipe that
 // suits another. They're closest together just above what that tube needs.
-fn totals_to_try(tubes: [Frozen<Tube>], target: Target, limit: Volume) -> List<Int> {
+fn standard_totals(tubes: [Frozen<Tube>], target: Target, limit: Volume) -> List<Int> {
   var totals = List<Int>()
   for tube in tubes {
     needed = target.volume + tube.dead_volume
@@ -154,7 +155,7 @@ fn is_hopeless(
 pub data Standard { fill: Fill, effort: F64 }
 
 // Returns the easiest recipe that it finds to meet the target, or none if it finds none.
-pub fn best_standard(
+pub fn quick_standard(
   kit: Kit,
   tubes: [Frozen<Tube>],
   supply: Supply,
@@ -180,7 +181,7 @@ pub fn best_standard(
   if wanted > 0 and is_hopeless(kit.pipettes, supply, target, needed, limit) { return none }
 
   var best: Standard? = none
-  for total in totals_to_try(tubes, target, limit) {
+  for total in standard_totals(tubes, target, limit) {
     invariant if best is some(standard) { standard.fill.recipe.volume() <= limit }
 
     each_recipe_near(kit, total, supply.strength.nominal, wanted, recipe => {

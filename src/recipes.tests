@@ -11,7 +11,7 @@ fn found(lines: Str, surplus: Surplus = :up_to_double, spare: Int? = none) -> Te
   supply = Supply { strength: request.stock.strength(), spare }
   kit = Kit { pipettes: request.pipettes }
   fill =
-    best_standard(kit, request.tubes, supply, request.targets[0], surplus)?.fill else return "none"
+    quick_standard(kit, request.tubes, supply, request.targets[0], surplus)?.fill else return "none"
   "{strokes_of(fill.recipe.dye)} + {strokes_of(fill.recipe.diluent)} in {fill.tube.name}"
 }
 
@@ -61,9 +61,9 @@ test "having other tubes never loses a standard, or makes it harder" (
   supply = Supply { strength: request.stock.strength(), spare: none }
   target = request.targets[0]
   kit = Kit { pipettes: request.pipettes }
-  with_all = best_standard(kit, request.tubes, supply, target, :any_that_fits)
+  with_all = quick_standard(kit, request.tubes, supply, target, :any_that_fits)
   for tube in request.tubes {
-    with_one = best_standard(kit, [tube], supply, target, :any_that_fits) else continue
+    with_one = quick_standard(kit, [tube], supply, target, :any_that_fits) else continue
     expect with_all is some(standard) and standard.effort <= with_one.effort
   }
 }

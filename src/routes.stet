@@ -93,8 +93,8 @@ pub fn Route.longest_run(self, pipettes: [Frozen<Pipette>]) -> Int {
   longest
 }
 
-// Chains with the same Likeness can do much the same things, so only the most accurate is followed.
-data Likeness {
+// Chains of the same class can do much the same things, so only the most accurate is followed.
+data ChainClass {
   is_from_stock: Bool,
   dye_taken: Int,
   concentration: Int,
@@ -102,8 +102,8 @@ data Likeness {
   dead_volume: Int,
 }
 
-fn likeness(source: Source, dye_taken: F64, supply: Supply, tube: Tube) -> Likeness {
-  Likeness {
+fn class_of(source: Source, dye_taken: F64, supply: Supply, tube: Tube) -> ChainClass {
+  ChainClass {
     is_from_stock: source is :stock,
     dye_taken: magnitude(dye_taken, 3.0),
     concentration: magnitude(F64(supply.strength.nominal), 3.0),
@@ -119,14 +119,14 @@ fn could_lead_to(strength: Strength, target: Target) -> Bool {
 }
 
 // Adds one more intermediate to each chain, in every way that's worth following. `narrowest` has
-// the least spread of each kind of chain so far.
+// the least spread of each class of chain so far.
 fn lengthen(
   chains: [Chain],
   menu: [Fill],
   target: Target,
-  edit narrowest: Map<Likeness, F64>,
+  edit narrowest: Map<ChainClass, F64>,
 ) -> List<Chain> {
-  var longer = Map<Likeness, Chain>()
+  var longer = Map<ChainClass, Chain>()
   for chain in chains {
     for fill in menu {
       recipe = fill.recipe
@@ -135,10 +135,10 @@ fn lengthen(
       if not could_lead_to(strength, target) { continue }
 
       supply = Supply { strength, spare: fill.usable() }
-      kind = likeness(chain.source, chain.dye_taken_with(fill), supply, fill.tube.value)
-      if narrowest.get(kind) is some(rival) and rival <= strength.spread() { continue }
-      narrowest[kind] = strength.spread()
-      longer[kind] = chain.and_then(fill, strength)
+      class = class_of(chain.source, chain.dye_taken_with(fill), supply, fill.tube.value)
+      if narrowest.get(class) is some(rival) and rival <= strength.spread() { continue }
+      narrowest[class] = strength.spread()
+      longer[class] = chain.and_then(fill, strength)
     }
   }
 
@@ -168,7 +168,10 @@ pub fn cheapest(chains: [Chain], standard_from: fn(Supply) -> Standard?) -> Rout
 }
 
 fn finish(bench: Bench, chains: [Chain], target: Target, surplus: Surplus) -> Route? {
-  cheapest(chains, supply => recipes.best_standard(bench.kit, bench.tubes, supply, target, surplus))
+  cheapest(
+    chains,
+    supply => recipes.quick_standard(bench.kit, bench.tubes, supply, target, surplus),
+  )
 }
 
 // Returns a route with as few new intermediates as it can find. Each of `starts` has none yet.
@@ -176,7 +179,7 @@ pub fn find(bench: Bench, starts: [Chain], target: Target, surplus: Surplus) -> 
   // No intermediate helps with a blank.
   if target.concentration == 0 { return finish(bench, starts, target, surplus) }
 
-  var chains = copy starts, narrowest = Map<Likeness, F64>()
+  var chains = copy starts, narrowest = Map<ChainClass, F64>()
   while not chains.is_empty() {
     if finish(bench, chains, target, surplus) is some(route) { return route }
     chains = lengthen(chains, bench.menu, target, edit narrowest)

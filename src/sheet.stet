@@ -123,11 +123,11 @@ fn tree_section(plan: Plan) -> Text {
     captions[at].add(": {unit.show(low)} to {unit.show(high)}")
   }
 
-  "TREE\nstock\n{branches(children, captions, :stock, "")}"
+  "TREE\nstock\n{subtree_text(children, captions, :stock, "")}"
 }
 
 // A series is short, and so is a chain of intermediates, so the recursion is shallow.
-fn branches(
+fn subtree_text(
   children: Map<Source, List<Int>>,
   captions: [Text],
   parent: Source,
@@ -138,7 +138,7 @@ fn branches(
   for position, at in siblings {
     (fork, rail) = if position == siblings.size - 1 { ("└─ ", "   ") } else { ("├─ ", "│  ") }
     text.add("{indent}{fork}{captions[at]}\n")
-    text.add(branches(children, captions, :step(at), "{indent}{rail}"))
+    text.add(subtree_text(children, captions, :step(at), "{indent}{rail}"))
   }
 
   text

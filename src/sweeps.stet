@@ -116,7 +116,7 @@ fn Goal.is_met_by(self, recipe: Recipe, tube: Tube, source: Strength) -> Bool {
 const surplus_effort = 1000.0
 
 // Returns an easy recipe that meets the goal and is near the target, or none if no recipe meets it.
-pub fn best_standard(
+pub fn swept_standard(
   kit: Kit,
   tubes: [Frozen<Tube>],
   supply: Supply,

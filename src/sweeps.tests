@@ -5,7 +5,7 @@ import ./plans { Plan, Step }
 fn swept(request: requests.Request, spare: Int?) -> Fill? {
   (kit, target) = (Kit { pipettes: request.pipettes, limit: :strict }, request.targets[0])
   supply = Supply { strength: request.stock.strength(), spare }
-  best_standard(kit, request.tubes, supply, target, Goal.of(target))?.fill
+  swept_standard(kit, request.tubes, supply, target, Goal.of(target))?.fill
 }
 
 test "a standard is made on the weak side only if there's too little dye for the middle" {
