@@ -1,5 +1,5 @@
-// Splits a line of a request, such as `tube small: capacity 1.5 mL, dead volume 10 uL`, into its
-// kind, its name and its labeled values.
+// Splits a request into lines, and a line such as `tube small: capacity 1.5 mL, dead volume 10 uL`
+// into its kind, its name and its labeled values.
 
 import ./units { PositiveVolume }
 

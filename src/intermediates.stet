@@ -1,5 +1,5 @@
-// The ways of making an intermediate tube that the planner chooses from. An intermediate needn't
-// hit any given concentration, so these use round volumes, such as 10 µL in 1 mL.
+// The ways of making an intermediate tube that a route is built from. An intermediate needn't hit
+// any given concentration, so these use round volumes, such as 10 µL in 1 mL.
 
 import ./mixing { Recipe }
 import ./pipettes { Kit, Transfer, transfers_near }

@@ -79,7 +79,7 @@ fn supplies_for(made: Plan, at: Size, index: Size) -> List<Chain> {
   })
 }
 
-// Returns the easiest single step from one of those.
+// Returns the easiest single step that makes the standard `at` from an intermediate.
 fn route_from_spare(made: Plan, at: Size, index: Size) -> Route? {
   request = made.request
   (kit, goal) = (Kit { pipettes: request.pipettes }, goal_of(made, at))

@@ -1,4 +1,4 @@
-// What's known about a tube's contents after dye and diluent are pipetted into it.
+// A recipe of dye and diluent: the strokes that it takes, and what's known about the mixture.
 
 import ./pipettes { Pipette, Span, StrokeLimit, Transfer }
 import ./units { Concentration, Share, hundred_percent, max_concentration }

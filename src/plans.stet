@@ -1,5 +1,6 @@
-// A tree of dilutions that keeps every rule in NOTES.md. The search only proposes steps, and `add`
-// is the one way to put a step in a plan.
+// A tree of dilutions that's safe to follow, as Plan's claims say, and the stock to order for it.
+// The search only proposes steps, and `add` is the one way to put a step in a plan. Whether the
+// steps are thrifty, or keep to the limits on strokes, is up to the search.
 
 import ./mixing { Recipe, Strength }
 import ./requests { Request, Tube }

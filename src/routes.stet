@@ -1,4 +1,5 @@
-// Searches for a chain of new intermediate tubes that leads from a source to one target.
+// Searches one bench for a route, which leads from a source through any new intermediates to one
+// target's standard.
 
 import ./fixed
 import ./floats { magnitude }

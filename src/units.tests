@@ -29,8 +29,8 @@ table si_power(prefix: Str) -> Int {
   else => panic("that isn't an SI prefix")
 }
 
-// Works out a unit's measure and size from its symbol alone. NOTES.md has concentrations counted in
-// 10⁻¹⁸ M, 10⁻¹⁸ g/L or 10⁻¹⁵x, and the size is a power of ten of those.
+// Works out a unit's measure and size from its symbol alone. The finest that NOTES.md allows are
+// 10⁻¹⁸ M, 10⁻¹⁸ g/L and 10⁻¹⁵x, and the size is a power of ten of those.
 fn meaning_of(symbol: Str) -> (Measure, Int) {
   if symbol == "x" { return (:fold, 15) }
   if symbol.strip_suffix("M") is some(prefix) { return (:molar, 18 + si_power(prefix)) }
