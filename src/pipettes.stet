@@ -36,6 +36,8 @@ pub fn Pipette.can_set(self, volume: Int) -> Bool {
 pub fn Pipette.is_fixed(self) -> Bool { @lowest + @step > @highest }
 
 pub fn Pipette.is_largest_of(self, pipettes: [Frozen<Pipette>]) -> Bool {
+  // The searches ask this of every pipette. In a list that's sorted either way, one end settles it.
+  if pipettes.last() is some(last) and last.highest > @highest { return false }
   pipettes.all(other => other.highest <= @highest)
 }
 
