@@ -6,8 +6,9 @@ import sys
 from fractions import Fraction as F
 
 sys.dont_write_bytecode = True
-from replay import ask, check_order, follow_steps, make_lab, quantity
-from series import lab_with_series
+from labs import lab_with_series, make_lab
+from program import ask, quantity
+from sheets import check_order, follow_steps
 
 PICOLITER = F(1, 10**6)
 LARGEST = F(10**9)  # 1,000 L

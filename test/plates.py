@@ -1,12 +1,12 @@
 #!/usr/bin/env python3
 """Times whole plates of series on the example's bench, and replays their sheets."""
-import os
 import sys
 from fractions import Fraction as F
 
 sys.dont_write_bytecode = True
-from replay import run
-from series import add_series, curves_on_the_example
+from labs import add_series, curves_on_the_example
+from program import time_limit
+from sheets import run
 
 # A plate should take about ten seconds or less. This allows for a slow machine.
 LIMIT = 30
@@ -16,12 +16,10 @@ def plate(rows, points, volume, tolerance, **step):
     """Returns the stock that's drawn. The rows start at 100 µM, 99 µM and so on."""
     (stock, pipettes, tubes, targets), _ = curves_on_the_example("", 0, [])
     series = [add_series(targets, f"R{row}_", F(100 - row), points, volume, tolerance, **step) for row in range(rows)]
-    started = os.times().children_user
-    met, _, drawn = run(stock, pipettes, tubes, targets, series)
-    seconds = os.times().children_user - started
-    print(f"{rows} series of {points} points, {step}: {seconds:.1f} s, {float(drawn)} µL")
+    with time_limit(LIMIT, f"{rows} series of {points} points, {step}"):
+        met, _, drawn = run(stock, pipettes, tubes, targets, series)
+    print(f"They draw {float(drawn)} µL.")
     assert len(met) == rows * points
-    assert seconds < LIMIT, "a plate should take about ten seconds"
     return drawn
 
 

@@ -1,6 +1,5 @@
 #!/usr/bin/env python3
 """Looks for stock that made-up labs' sheets needn't have drawn, by trying every other step."""
-import os
 import random
 import sys
 from bisect import bisect_left
@@ -8,8 +7,9 @@ from fractions import Fraction as F
 from math import ceil
 
 sys.dont_write_bytecode = True
-from replay import ask, follow_steps, make_lab, ordinary_lab, series_of
-from series import add_series
+from labs import add_series, make_lab, ordinary_lab, series_of
+from program import ask, time_limit
+from sheets import follow_steps
 
 # This search is in floats, so a step counts only if it works with this much to spare.
 MARGIN = 1 + 1e-6
@@ -183,6 +183,5 @@ if __name__ == "__main__":
     assert pairs >= 100 and takers >= 100
 
     # The limit allows for a slow machine.
-    started = os.times().children_user
-    bench_for(near_misses(rng))
-    assert os.times().children_user - started < 15, "looking for spare liquid should take a few seconds"
+    with time_limit(15, "looking for spare liquid"):
+        bench_for(near_misses(rng))
