@@ -4,13 +4,11 @@ import random
 import re
 import subprocess
 from contextlib import contextmanager
+from dataclasses import astuple, dataclass
 from decimal import Decimal
 from fractions import Fraction as F
 
-from labs import series_of
-
-# A lab's volumes are in µL, and its concentrations in µM, mg/L or 0.001x. Its request says the same
-# in any units of the same kind.
+# Each unit's size, in a lab's own units. A request may use any unit of the right kind.
 PREFIXES = {prefix: F(1, 1000**n) for n, prefix in enumerate(["", "m", "µ", "n", "p", "f"])}
 VOLUMES = {f"{prefix}L": PREFIXES[prefix] * 10**6 for prefix in ["", "m", "µ", "n"]}
 MOLAR = {f"{prefix}M": size * 10**6 for prefix, size in PREFIXES.items()}
@@ -25,41 +23,76 @@ def quantity(text, units=VOLUMES):
     return F(number) * units[unit]
 
 
-def spell(rng, amount, units):
-    unit = rng.choice(list(units))
-    number = F(amount) / units[unit]
-    typed = rng.choice([unit, unit.replace("µ", "u"), unit.replace("L", "l")])
-    return f"{Decimal(number.numerator) / number.denominator:f}{rng.choice(['', ' '])}{typed}"
+def decimal_text(number):
+    return f"{Decimal(number.numerator) / number.denominator:f}"
 
 
-def request_text(rng, measure, stock, pipettes, tubes, targets, series):
+def request_text(rng, measure, lab, on_hand):
+    def spell(amount, units=VOLUMES):
+        unit = rng.choice(list(units))
+        typed = rng.choice([unit, unit.replace("µ", "u"), unit.replace("L", "l")])
+        return f"{decimal_text(F(amount) / units[unit])}{rng.choice(['', ' '])}{typed}"
+
+    stock = lab.stock
+    stock_line = (f"stock dye: concentration {spell(stock.concentration, measure)}, "
+                  f"error {spell(stock.error, PERCENT)}, dead volume {spell(stock.dead_volume)}")
+    if stock.sold_by:
+        stock_line += f", sold by {spell(stock.sold_by)}"
+
     lines = []
-    for form, entries in [
-        ("stock {}: concentration {C}, error {P}, dead volume {V}" + (", sold by {V}" if stock[3] else ""), {"dye": stock}),
-        ("pipette {}: range {V} to {V}, step {V}, error {P} + {V}", pipettes),
-        ("tube {}: capacity {V}, dead volume {V}", tubes),
-        ("target {}: concentration {C}, volume {V}, tolerance {P}", targets),
-    ]:
-        kinds = [{"C": measure, "V": VOLUMES, "P": PERCENT}[kind] for kind in re.findall(r"{(\w)}", form)]
-        for name, values in entries.items():
-            spelled = [spell(rng, value, units) for value, units in zip(values, kinds)]
-            line = re.sub(r"{\w}", "{}", form).format(name, *spelled)
-            if not (curve := series_of(name, series)):
-                lines.append(line)
-            elif name == curve.points[0]:
-                step = f"factor {curve.factor}" if curve.factor else f"spacing {spell(rng, curve.spacing, measure)}"
-                lines.append(f"series {curve.name}:{line.split(':')[1]}, {step}, points {len(curve.points)}")
-    return "\n".join(lines)
+    for name, pipette in lab.pipettes.items():
+        lines.append(f"pipette {name}: range {spell(pipette.lowest)} to {spell(pipette.highest)}, "
+                     f"step {spell(pipette.step)}, "
+                     f"error {spell(pipette.relative_error, PERCENT)} + {spell(pipette.fixed_error)}")
+    for name, tube in lab.tubes.items():
+        lines.append(f"tube {name}: capacity {spell(tube.capacity)}, dead volume {spell(tube.dead_volume)}")
+    for name, target in lab.targets.items():
+        parts = (f"concentration {spell(target.concentration, measure)}, volume {spell(target.volume)}, "
+                 f"tolerance {spell(target.tolerance, PERCENT)}")
+        if not (series := lab.series_of(name)):
+            lines.append(f"target {name}: {parts}")
+        elif name == series.points[0]:
+            step = f"factor {series.factor}" if series.factor else f"spacing {spell(series.spacing, measure)}"
+            lines.append(f"series {series.name}: {parts}, {step}, points {len(series.points)}")
+
+    if on_hand is not None:  # This is spelled last, so that it leaves the other lines as they'd be without it.
+        stock_line += f", on hand {spell(on_hand)}"
+    return "\n".join([stock_line, *lines])
 
 
-def ask(stock, pipettes, tubes, targets, series, on_hand=None):
-    """Returns the request's units of concentration, its text, and how the program answered."""
-    rng = random.Random(str((stock, pipettes, tubes)))
+def spelling_seed(lab):
+    """Labs with the same stock and equipment get the same seed, and so the same kind of unit."""
+    def texts(record):
+        return tuple(None if amount is None else decimal_text(amount) for amount in astuple(record))
+
+    pipettes = {name: texts(pipette) for name, pipette in lab.pipettes.items()}
+    tubes = {name: texts(tube) for name, tube in lab.tubes.items()}
+    return str((texts(lab.stock), pipettes, tubes))
+
+
+@dataclass
+class Answer:
+    request: str
+    measure: dict[str, F]  # the units of concentration that the request and the sheet may use
+    sheet: str
+    errors: str
+    exit_code: int
+
+    @contextmanager
+    def shown_on_failure(self):
+        try:
+            yield
+        except Exception:
+            print(self.request, self.sheet, self.errors, sep="\n\n")
+            raise
+
+
+def ask(lab, on_hand=None):
+    rng = random.Random(spelling_seed(lab))
     measure = rng.choice([MOLAR, MOLAR, MASS, MASS, FOLD])
-    request = request_text(rng, measure, stock, pipettes, tubes, targets, series)
-    if on_hand is not None:  # The stock's line is the first.
-        request = request.replace("\n", f", on hand {spell(rng, on_hand, VOLUMES)}\n", 1)
-    return measure, request, subprocess.run([os.environ["PROGRAM"]], input=request, capture_output=True, encoding="utf-8")
+    request = request_text(rng, measure, lab, on_hand)
+    done = subprocess.run([os.environ["PROGRAM"]], input=request, capture_output=True, encoding="utf-8")
+    return Answer(request, measure, done.stdout, done.stderr, done.returncode)
 
 
 @contextmanager

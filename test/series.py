@@ -4,29 +4,38 @@ import random
 import sys
 
 sys.dont_write_bytecode = True
-from labs import curves_on_the_example, lab_with_series
+from labs import Target, example_lab, random_lab_with_series
 from program import time_limit
-from sheets import run
+from sheets import replay
 
 
-def compare(lab, series):
+def compare(lab):
     """Returns whether the series met more targets or took less stock."""
-    met, intermediates, drawn = run(*lab, series)
-    typed_met, typed_intermediates, typed_drawn = run(*lab)
-    assert met >= typed_met, f"a target is lost: {lab}"
-    assert met > typed_met or (drawn, intermediates) <= (typed_drawn, typed_intermediates), lab
-    return met > typed_met or drawn < typed_drawn
+    planned, typed = replay(lab), replay(lab.with_target_lines(lab.targets))
+    assert planned.met >= typed.met, f"a target is lost: {lab}"
+    meets_more = planned.met > typed.met
+    assert meets_more or (planned.stock_drawn, planned.intermediates) <= (typed.stock_drawn, typed.intermediates), lab
+    return meets_more or planned.stock_drawn < typed.stock_drawn
+
+
+def curves_on_the_example(count, factors):
+    """Has a series of `count` points for each factor. One with no factor is evenly spaced."""
+    lab = example_lab()
+    for n, factor in enumerate(factors):
+        first = Target(240 - 24 * n, volume="200", tolerance="8")
+        step = {"factor": factor} if factor else {"spacing": first.concentration / count}
+        lab.add_series("ABCDEFGH"[n], first, count, **step)
+    return lab
 
 
 if __name__ == "__main__":
     rng = random.Random(1)
-    improved = sum(compare(*lab_with_series(rng)) for _ in range(150))
+    improved = sum(compare(random_lab_with_series(rng)) for _ in range(150))
     print(f"150 labs: {improved} did better with series")
     # A planner that ignored series would keep every rule.
     assert improved >= 60
-    assert compare(*curves_on_the_example("AB", 24, ["1.5", None]))
+    assert compare(curves_on_the_example(24, ["1.5", None]))
 
     # The limit allows for a slow machine.
-    lab, series = curves_on_the_example("ABCDEFGH", 12, ["2", "2.5", "1.5", None] * 2)
     with time_limit(15, "eight series"):
-        assert len(run(*lab, series)[0]) == 96
+        assert len(replay(curves_on_the_example(12, ["2", "2.5", "1.5", None] * 2)).met) == 96

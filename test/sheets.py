@@ -3,54 +3,69 @@
 It shares nothing with the program, so it also covers reading the request and writing the sheet.
 """
 import re
-from dataclasses import make_dataclass
+from dataclasses import dataclass, replace
 from fractions import Fraction as F
 from itertools import product
 
-from labs import series_of
 from program import PERCENT, ask, quantity
 
-# `left` is the least that can still be pipetted out. The stock's starts at 0, and goes below it.
-# `taken` is the most that the tube took from its source.
-Contents = make_dataclass("Contents", ["source", "low", "nominal", "high", "left", "taken"])
+
+@dataclass
+class Delivery:
+    least: F = 0
+    nominal: F = 0
+    most: F = 0
 
 
-def follow_transfer(line, pipettes):
-    """Returns the liquid, and the least, the nominal and the most that's delivered."""
-    total, liquid, pipette, setting, strokes = re.fullmatch(
+@dataclass
+class Contents:
+    source: str | None
+    low: F
+    nominal: F
+    high: F
+    left: F = 0  # the least that can still be pipetted out. The stock's starts at 0, and goes below it.
+    taken: F = 0  # the most that the tube took from its source
+
+
+def follow_transfer(line, lab):
+    """Returns the liquid, and how much of it is delivered."""
+    total, liquid, name, setting, strokes = re.fullmatch(
         r"   Add (.+) of (.+): (.+) set to (\S+ \w+)(?:, (\d+) times)?", line).groups()
-    lowest, highest, step, percent, fixed = map(F, pipettes[pipette])
-    setting, strokes = quantity(setting), int(strokes or 1)
-    assert lowest <= setting <= highest and (setting - lowest) % step == 0, line
+    pipette, setting, strokes = lab.pipettes[name], quantity(setting), int(strokes or 1)
+    assert pipette.lowest <= setting <= pipette.highest and (setting - pipette.lowest) % pipette.step == 0, line
     assert quantity(total) == setting * strokes, line
-    assert (strokes - 1) * (highest - (highest - lowest) % step) < strokes * setting, f"too many strokes: {line}"
-    assert strokes <= 50 or highest == max(F(other[1]) for other in pipettes.values()), line
-    off = setting * percent / 100 + fixed
-    return liquid, ((setting - off) * strokes, setting * strokes, (setting + off) * strokes)
+    assert (strokes - 1) * pipette.top_setting < strokes * setting, f"too many strokes: {line}"
+    assert strokes <= 50 or lab.is_largest(pipette), line
+    off = setting * pipette.relative_error / 100 + pipette.fixed_error
+    return liquid, Delivery((setting - off) * strokes, setting * strokes, (setting + off) * strokes)
 
 
-def follow_steps(sheet, stock, pipettes, tubes):
-    """Returns what the stock and each new tube hold at the end."""
-    label, error = map(F, stock[:2])
-    bench = {"stock": Contents(None, label * (1 - error / 100), label, label * (1 + error / 100), 0, 0)}
-    for number, name, tube, adds in re.findall(r"^(\d+)\. Make (.+) in a new tube \((.+)\)\n((?:   .*\n)+)", sheet, re.M):
+def follow_steps(sheet, lab):
+    """Returns what the stock and each new tube hold at the end, by their labels."""
+    label, error = lab.stock.concentration, lab.stock.error
+    bench = {"stock": Contents(None, label * (1 - error / 100), label, label * (1 + error / 100))}
+    steps = re.findall(r"^(\d+)\. Make (.+) in a new tube \((.+)\)\n((?:   .*\n)+)", sheet, re.M)
+    for number, name, tube_name, adds in steps:
         assert int(number) == len(bench) and name not in bench, f"{name} is misnumbered or made twice"
-        transfers = [follow_transfer(line, pipettes) for line in adds.splitlines()]
-        diluent = transfers.pop(0)[1] if transfers[0][0] == "diluent" else (0, 0, 0)
-        [(source_name, dye)] = transfers or [(None, (0, 0, 0))]
+        transfers = [follow_transfer(line, lab) for line in adds.splitlines()]
+        first_liquid, _ = transfers[0]
+        _, diluent = transfers.pop(0) if first_liquid == "diluent" else (None, Delivery())
+        [(source_name, dye)] = transfers or [(None, Delivery())]
 
-        capacity, dead = map(F, tubes[tube])
-        assert dye[2] + diluent[2] <= capacity, f"{name} overflows"
+        tube = lab.tubes[tube_name]
+        assert dye.most + diluent.most <= tube.capacity, f"{name} overflows"
         source = bench[source_name or "stock"]
-        source.left -= dye[2]
+        source.left -= dye.most
         assert source is bench["stock"] or source.left >= 0, f"{source_name} runs dry"
-        corners = [c * v / (v + d) for c, v, d in product([source.low, source.high], dye[::2], diluent[::2])]
-        nominal = source.nominal * dye[1] / (dye[1] + diluent[1])
-        bench[name] = Contents(source_name, min(corners), nominal, max(corners), dye[0] + diluent[0] - dead, dye[2])
+        corners = [strength * poured / (poured + added) for strength, poured, added
+                   in product([source.low, source.high], [dye.least, dye.most], [diluent.least, diluent.most])]
+        nominal = source.nominal * dye.nominal / (dye.nominal + diluent.nominal)
+        bench[name] = Contents(source_name, min(corners), nominal, max(corners),
+                               left=dye.least + diluent.least - tube.dead_volume, taken=dye.most)
     return bench
 
 
-def check_sources(bench, targets, series):
+def check_sources(bench, lab):
     """Checks where each standard's dye has been, and the order and the numbers of the steps."""
     def history(name):
         return [*history(bench[name].source), name] if name else []
@@ -59,11 +74,11 @@ def check_sources(bench, targets, series):
         return [name.removeprefix("standard ") for name in names if name.startswith("standard")]
 
     order = [name for name in bench if not standards(history(name))]
-    for target in targets:
+    for target in lab.targets:
         if f"standard {target}" in bench:
             tubes = history(f"standard {target}")
-            curve = series_of(target, series)
-            earlier = curve.points[:curve.points.index(target)] if curve else []
+            series = lab.series_of(target)
+            earlier = series.points_before(target) if series else []
             assert set(standards(tubes[:-1])) <= set(earlier), f"{target} is drawn from the wrong standard"
             order += [name for name in tubes if name not in order]
     assert order == list(bench), "the steps are out of order"
@@ -95,11 +110,11 @@ def check_tree(sheet, bench, measure):
     return len(intermediates)
 
 
-def check_targets(sheet, bench, measure, stock, tubes, targets):
+def check_targets(sheet, bench, measure, lab):
     """Returns the names of the targets that are met."""
     met = set()
-    for name, values in targets.items():
-        wanted, volume, tolerance = map(F, values)
+    for name, target in lab.targets.items():
+        wanted, volume, tolerance = target.concentration, target.volume, target.tolerance
         _, asked, nominal, printed_range, usable, status = re.split(r"  +", re.search(rf"^{name}  .*", sheet, re.M)[0])
         concentration, share = asked.split(" ±")
         assert (quantity(concentration, measure), quantity(share, PERCENT)) == (wanted, tolerance), asked
@@ -112,17 +127,18 @@ def check_targets(sheet, bench, measure, stock, tubes, targets):
             assert max(volume, real.left * F("0.998")) <= quantity(usable.removeprefix("at least ")) <= real.left
         else:
             reason = re.search(rf"^{name}: (.*)", sheet, re.M)[1]
-            assert status == "NOT MET" and ("stronger than" in reason) == (wanted > F(stock[0]))
-            is_too_large = all(volume + F(dead) > F(size) for size, dead in tubes.values())
-            assert ("no tube holds" in reason) == (is_too_large and wanted <= F(stock[0]))
+            is_too_strong = wanted > lab.stock.concentration
+            is_too_large = all(volume + tube.dead_volume > tube.capacity for tube in lab.tubes.values())
+            assert status == "NOT MET" and ("stronger than" in reason) == is_too_strong
+            assert ("no tube holds" in reason) == (is_too_large and not is_too_strong)
     return met
 
 
 def check_order(sheet, bench, measure, stock, on_hand=0):
     """Returns the volume that's ordered."""
-    label, error, dead, sold_by = (F(value or 0) for value in stock)
+    dead, sold_by = stock.dead_volume, stock.sold_by
     printed_label, printed_error = re.match(r"STOCK\ndye, (.+) \((?:taken as exact|±(.+)%)\)\n", sheet).groups("0")
-    assert (quantity(printed_label, measure), F(printed_error)) == (label, error)
+    assert (quantity(printed_label, measure), F(printed_error)) == (stock.concentration, stock.error)
 
     drawn = -bench["stock"].left
     lines = sheet.split("\n\n")[0].split("\n", 2)[2]
@@ -158,24 +174,29 @@ def check_order(sheet, bench, measure, stock, on_hand=0):
     return ordered
 
 
-def run(stock, pipettes, tubes, targets, series=()):
-    """Returns the names of the targets that were met, and the intermediates and stock that they took."""
-    measure, request, done = ask(stock, pipettes, tubes, targets, series)
-    sheet = done.stdout
-    try:
-        bench = follow_steps(sheet, stock, pipettes, tubes)
-        check_sources(bench, targets, series)
+@dataclass
+class Outcome:
+    met: set[str]
+    intermediates: int
+    stock_drawn: F
+
+
+def replay(lab):
+    """Asks for the lab's sheet and checks all of it, and then tries any tolerances that it suggests."""
+    answer = ask(lab)
+    sheet, measure = answer.sheet, answer.measure
+    with answer.shown_on_failure():
+        bench = follow_steps(sheet, lab)
+        check_sources(bench, lab)
         intermediates = check_tree(sheet, bench, measure)
-        met = check_targets(sheet, bench, measure, stock, tubes, targets)
-        check_order(sheet, bench, measure, stock)
+        met = check_targets(sheet, bench, measure, lab)
+        check_order(sheet, bench, measure, lab.stock)
         assert len(bench) == 1 + len(met) + intermediates
-        assert (done.returncode, done.stderr) == (0 if len(met) == len(targets) else 1, "")
-    except Exception:
-        print(request, sheet, done.stderr, sep="\n\n")
-        raise
+        assert (answer.exit_code, answer.errors) == (0 if len(met) == len(lab.targets) else 1, "")
 
     # A suggested tolerance is at the edge of what's possible, which is where a slip would show.
     if suggested := dict(re.findall(r"^(\S+): .* but (.+)% can be met", sheet, re.M)):
-        loosened = {name: (*values[:2], suggested.get(name, values[2])) for name, values in targets.items()}
-        assert run(stock, pipettes, tubes, loosened)[0] >= set(suggested), request
-    return met, intermediates, -bench["stock"].left
+        loosened = {name: replace(target, tolerance=suggested.get(name, target.tolerance))
+                    for name, target in lab.targets.items()}
+        assert replay(lab.with_target_lines(loosened)).met >= set(suggested), answer.request
+    return Outcome(met, intermediates, -bench["stock"].left)

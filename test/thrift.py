@@ -3,11 +3,12 @@
 import random
 import sys
 from bisect import bisect_left
+from dataclasses import replace
 from fractions import Fraction as F
 from math import ceil
 
 sys.dont_write_bytecode = True
-from labs import add_series, make_lab, ordinary_lab, series_of
+from labs import Target, example_lab, ordinary_targets, random_lab, serological_lab
 from program import ask, time_limit
 from sheets import follow_steps
 
@@ -15,53 +16,77 @@ from sheets import follow_steps
 MARGIN = 1 + 1e-6
 
 
+def skip_ahead(rng):
+    """Passes over the random numbers that a set of ordinary targets takes.
+
+    That keeps this script's labs the ones that its thresholds were set for, and that have shown bugs.
+    """
+    ordinary_targets(rng)
+
+
 def crowded_lab(rng):
     """Its targets are close together and often tie, so that one's intermediate may suit another."""
-    stock, pipettes, tubes, _ = rng.choice([make_lab, ordinary_lab])(rng)
-    strongest = F(stock[0]) / rng.choice([2, 10, 50, 50, 500])
+    if rng.choice(["random", "serological"]) == "random":
+        lab = random_lab(rng).with_target_lines({})
+    else:
+        skip_ahead(rng)
+        lab = serological_lab()
+
+    strongest = lab.stock.concentration / rng.choice([2, 10, 50, 50, 500])
     divisors, tolerances = rng.sample([1, 2, 4, 5, 10, 40], 3), rng.sample(["2", "3", "5", "10"], 2)
-    targets, series = {}, []
     for name in rng.sample("ABCDEFG", rng.randint(2, 7)):
-        concentration = strongest / rng.choice(divisors)
-        volume, tolerance = rng.choice(["20", "50", "130", "1000", "5000"]), rng.choice(tolerances)
+        target = Target(strongest / rng.choice(divisors), volume=rng.choice(["20", "50", "130", "1000", "5000"]),
+                        tolerance=rng.choice(tolerances))
         if rng.random() < 0.2:
-            series.append(add_series(targets, name, concentration, rng.randint(2, 6), volume, tolerance, rng.choice(["2", "10"])))
+            lab.add_series(name, target, count=rng.randint(2, 6), factor=rng.choice(["2", "10"]))
         else:
-            targets[name] = rng.choice([(concentration, volume, tolerance)] * 20 + list(targets.values()))
-    return (stock, pipettes, tubes, targets), series
+            lab.targets[name] = rng.choice([target] * 20 + list(lab.targets.values()))
+    return lab
 
 
 def lab_with_check_sample(rng):
     """Its large points need intermediates as target lines, which their series may do without."""
-    stock, pipettes, tubes, _ = ordinary_lab(rng)
-    pick, targets = rng.choice, {}
+    skip_ahead(rng)
+    lab, pick = serological_lab(), rng.choice
     strongest = F(pick([50, 100, 200]))
-    series = [add_series(targets, "S", strongest / pick([20, 100]), rng.randint(2, 4), "1000", pick("45"), "2"),
-              add_series(targets, "T", strongest, rng.randint(6, 8), "5000", "8", pick("345"))]
-    targets["Q"] = (strongest * pick([5, 30, 50, 75, 90]) / 100, pick(["20", "50", "130"]), pick("58"))
-    return (stock, pipettes, tubes, targets), series
+    weak, count = strongest / pick([20, 100]), rng.randint(2, 4)
+    lab.add_series("S", Target(weak, volume="1000", tolerance=pick("45")), count, factor="2")
+    lab.add_series("T", Target(strongest, volume="5000", tolerance="8"), count=rng.randint(6, 8), factor=pick("345"))
+    lab.targets["Q"] = Target(strongest * pick([5, 30, 50, 75, 90]) / 100, volume=pick(["20", "50", "130"]),
+                              tolerance=pick("58"))
+    return lab
 
 
-def bench_for(lab, series=()):
-    done = ask(*lab, series)[2]
-    assert done.returncode in (0, 1), (lab, series, done.stderr)
-    return follow_steps(done.stdout, *lab[:3])
+def near_misses(rng):
+    """Hundreds of its standards can almost be made from each of dozens of intermediates."""
+    skip_ahead(rng)
+    targets = {f"B{n}": Target(200, volume="1000", tolerance="2") for n in range(300)}
+    targets |= {f"C{n}": Target(rng.randint(60, 150), volume="50", tolerance=rng.choice(["2.3", "2.4", "10"]))
+                for n in range(300)}
+    return example_lab().with_target_lines(targets)
 
 
-def ordinary_transfers(pipettes, tubes):
+def bench_of(answer, lab):
+    assert answer.exit_code in (0, 1), (lab, answer.errors)
+    return follow_steps(answer.sheet, lab)
+
+
+def bench_for(lab):
+    return bench_of(ask(lab), lab)
+
+
+def ordinary_transfers(lab):
     """Returns the least and the most of every transfer within the usual limit of strokes, in order."""
-    largest = max(F(pipette[1]) for pipette in pipettes.values())
-    room = max(F(capacity) for capacity, _ in tubes.values())
+    room = max(tube.capacity for tube in lab.tubes.values())
     spans = [(0, 0)]
-    for pipette in pipettes.values():
-        lowest, highest, step, percent, fixed = map(F, pipette)
-        top = highest - (highest - lowest) % step
-        for strokes in range(1, 1 + (ceil(room / top) if highest == largest else 10)):
+    for pipette in lab.pipettes.values():
+        lowest, step, top = pipette.lowest, pipette.step, pipette.top_setting
+        for strokes in range(1, 1 + (ceil(room / top) if lab.is_largest(pipette) else 10)):
             # Any lower setting would take fewer strokes.
             first = max(((strokes - 1) * top / strokes - lowest) // step + 1, 0)
             for clicks in range(first, (top - lowest) // step + 1):
                 setting = float(lowest) + clicks * float(step)
-                off = setting * float(percent) / 100 + float(fixed)
+                off = setting * float(pipette.relative_error) / 100 + float(pipette.fixed_error)
                 spans.append((strokes * (setting - off), strokes * (setting + off)))
     return sorted(spans)
 
@@ -72,14 +97,14 @@ def can_make(source, need, transfers, tubes):
     weakest, strongest, left = float(source.low) / MARGIN, float(source.high) * MARGIN, float(source.left) / MARGIN
     if weakest < low:
         return False
-    for capacity, dead in tubes.values():
-        needed, room = (volume + float(dead)) * MARGIN, float(capacity) / MARGIN
+    for tube in tubes.values():
+        needed, room = (volume + float(tube.dead_volume)) * MARGIN, float(tube.capacity) / MARGIN
         for least, most in transfers[1:bisect_left(transfers, (min(left, room),))]:
             least_diluent = max(needed - least, most * (strongest / high - 1))
             most_diluent = min(room - most, least * (weakest / low - 1))
             if most <= left and least_diluent <= most_diluent:
                 near = transfers[bisect_left(transfers, (least_diluent,)):bisect_left(transfers, (most_diluent,))]
-                if any(diluent[1] <= most_diluent for diluent in near):
+                if any(most_added <= most_diluent for _, most_added in near):
                     return True
     return False
 
@@ -92,8 +117,9 @@ def need_of(bench, name, targets):
     """Returns the range and the volume that a tube needs, for its own target and all that's made from it."""
     low, high, volume = 0, float("inf"), 0
     if name.startswith("standard"):
-        wanted, volume, tolerance = map(F, targets[name.removeprefix("standard ")])
-        low, high = wanted * (1 - tolerance / 100), wanted * (1 + tolerance / 100)
+        target = targets[name.removeprefix("standard ")]
+        margin = target.concentration * target.tolerance / 100
+        low, high, volume = target.concentration - margin, target.concentration + margin, target.volume
     for child in made_from(bench, name):
         child_low, child_high, _ = need_of(bench, child, targets)
         low = max(low, child_low * bench[name].low / bench[child].low)
@@ -102,81 +128,78 @@ def need_of(bench, name, targets):
     return low, high, volume
 
 
-def own_stock(bench, target):
-    """Returns the stock that's drawn for just this target's standard, and the tubes that it goes through."""
+def own_tubes(bench, target):
+    """Returns a target's standard, and then each intermediate before it that leads to nothing else."""
     own = [f"standard {target}"]
     if own[0] not in bench:
-        return 0, []
+        return []
     while (source := bench[own[-1]].source or "").startswith("intermediate") and len(made_from(bench, source)) == 1:
         own.append(source)
-    return bench[own[-1]].taken if source == "stock" else 0, own
+    return own
 
 
-def may_give(bench, name, target, series):
+def own_stock(bench, target):
+    """Returns the stock that's drawn for just this target's standard."""
+    return sum(bench[name].taken for name in own_tubes(bench, target) if bench[name].source == "stock")
+
+
+def may_give(bench, name, target, lab):
     while name.startswith("intermediate"):
         name = bench[name].source
-    curve = series_of(target, series)
-    return name == "stock" or curve and name.removeprefix("standard ") in curve.points[:curve.points.index(target)]
+    series = lab.series_of(target)
+    return name == "stock" or series and name.removeprefix("standard ") in series.points_before(target)
 
 
-def check_spares(bench, lab, series):
+def check_spares(bench, lab):
     """Returns how many pairs of a standard and an intermediate it tried."""
-    _, pipettes, tubes, targets = lab
-    pairs = [(target, name) for target in targets for drawn, own in [own_stock(bench, target)] if drawn
-             for name in bench if name.startswith("intermediate") and name not in own and may_give(bench, name, target, series)]
-    transfers = pairs and ordinary_transfers(pipettes, tubes)
+    intermediates = [name for name in bench if name.startswith("intermediate")]
+    pairs = [(target, name) for target in lab.targets if own_stock(bench, target)
+             for name in intermediates if name not in own_tubes(bench, target) and may_give(bench, name, target, lab)]
+    transfers = pairs and ordinary_transfers(lab)
     for target, name in pairs:
-        need = need_of(bench, f"standard {target}", targets)
-        assert not can_make(bench[name], need, transfers, tubes), f"{target} could be made from {name}"
+        need = need_of(bench, f"standard {target}", lab.targets)
+        assert not can_make(bench[name], need, transfers, lab.tubes), f"{target} could be made from {name}"
     return len(pairs)
 
 
-def check_order_of_lines(rng, bench, lab, series):
-    *equipment, targets = lab
-    lines = [name for name in targets if not series_of(name, series)]
+def target_lines(lab):
+    return [name for name in lab.targets if not lab.series_of(name)]
+
+
+def check_order_of_lines(rng, bench, lab):
+    lines = target_lines(lab)
     moved = dict(zip(lines, rng.sample(lines, len(lines))))
-    order = [moved.get(name, name) for name in targets]
-    if order == list(targets):
+    order = [moved.get(name, name) for name in lab.targets]
+    if order == list(lab.targets):
         return
-    shuffled = bench_for((*equipment, {name: targets[name] for name in order}), series)
+    shuffled = bench_for(replace(lab, targets={name: lab.targets[name] for name in order}))
     assert shuffled["stock"].left == bench["stock"].left, f"the stock changes in the order {order}"
 
 
-def check_alone(bench, lab, series):
+def check_alone(bench, lab):
     """Returns how many target lines it compared with their plans by themselves."""
-    *equipment, targets = lab
-    takers = {name: drawn for name in targets if not series_of(name, series) and (drawn := own_stock(bench, name)[0])}
-    for name, drawn in takers.items():
-        alone, own = own_stock(bench_for((*equipment, {name: targets[name]})), name)
-        assert drawn <= alone or not own, f"{name} takes {float(drawn)} µL, and by itself {float(alone)} µL"
+    takers = [name for name in target_lines(lab) if own_stock(bench, name)]
+    for name in takers:
+        by_itself = bench_for(lab.with_target_lines({name: lab.targets[name]}))
+        drawn, alone = own_stock(bench, name), own_stock(by_itself, name)
+        is_met_alone = f"standard {name}" in by_itself
+        assert drawn <= alone or not is_met_alone, f"{name} takes {float(drawn)} µL, and by itself {float(alone)} µL"
     return len(takers)
 
 
-def check(rng, lab, series):
-    bench = bench_for(lab, series)
-    try:
-        check_order_of_lines(rng, bench, lab, series)
-        return check_spares(bench, lab, series), check_alone(bench, lab, series)
-    except Exception:
-        _, request, done = ask(*lab, series)
-        print(request, done.stdout, sep="\n\n")
-        raise
-
-
-def near_misses(rng):
-    """Hundreds of its standards can almost be made from each of dozens of intermediates."""
-    stock, pipettes, tubes, _ = ordinary_lab(rng)
-    del pipettes["serological"]
-    targets = {f"B{n}": (200, "1000", "2") for n in range(300)}
-    targets |= {f"C{n}": (rng.randint(60, 150), "50", rng.choice(["2.3", "2.4", "10"])) for n in range(300)}
-    return stock, pipettes, tubes, targets
+def check(rng, lab):
+    answer = ask(lab)
+    with answer.shown_on_failure():
+        bench = bench_of(answer, lab)
+        check_order_of_lines(rng, bench, lab)
+        return check_spares(bench, lab), check_alone(bench, lab)
 
 
 if __name__ == "__main__":
     rng = random.Random(1)
-    counts = [check(rng, *crowded_lab(rng)) for _ in range(160)]
+    counts = [check(rng, crowded_lab(rng)) for _ in range(160)]
     samples = random.Random(2)
-    counts += [check(rng, *lab_with_check_sample(samples)) for _ in range(30)]
+    counts += [check(rng, lab_with_check_sample(samples)) for _ in range(30)]
     pairs, takers = map(sum, zip(*counts))
     print(f"190 labs: {takers} target lines took stock, and {pairs} times a standard did so beside an intermediate")
     # Labs with no intermediates would keep every rule.
