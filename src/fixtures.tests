@@ -34,16 +34,21 @@ pub fn request_of(text: Str) -> Request {
   input.request
 }
 
-// The same two pipettes, a 10 mM stock and 1.5 mL tubes, and then these lines.
-pub fn bench_with(lines: Str) -> Request {
-  bench = """
-    stock: concentration 10 mM, dead volume 5 uL, sold by 10 uL
-    pipette P20: range 2 uL to 20 uL, step 0.02 uL, error 1% + 0.05 uL
-    pipette P1000: range 100 uL to 1000 uL, step 2 uL, error 1%
-    tube microtube: capacity 1.5 mL, dead volume 10 uL
-    """
-  request_of("{bench}\n{lines}")
-}
+// The same two pipettes, a 10 mM stock and 1.5 mL tubes.
+pub const bench = """
+  stock: concentration 10 mM, dead volume 5 uL, sold by 10 uL
+  pipette P20: range 2 uL to 20 uL, step 0.02 uL, error 1% + 0.05 uL
+  pipette P1000: range 100 uL to 1000 uL, step 2 uL, error 1%
+  tube microtube: capacity 1.5 mL, dead volume 10 uL
+  """
+
+pub fn bench_with(lines: Str) -> Request { request_of("{bench}\n{lines}") }
+
+// From a 10 mM stock, this equipment can make target A only with one stroke of each liquid. That
+// draws at most 90.9 µL.
+pub const equipment_90 = "pipette F: range 90 uL, error 1%\ntube T: capacity 190 uL"
+pub const target_a = "target A: concentration 5 mM, volume 170 uL, tolerance 2%"
+pub const bench_90 = "stock: concentration 10 mM\n{equipment_90}"
 
 // The equipment of examples/fluorescein.txt, and then these lines.
 pub fn example_with(lines: Str) -> Request {
