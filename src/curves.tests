@@ -89,19 +89,19 @@ test "series never cost a target or any stock, and make no tube for nothing" (
 }
 
 // There are few values, so that target lines often tie with each other or with a point.
-data Coarse { halvings: Halvings, strokes: Strokes }
+data TyingLine { halvings: Halvings, strokes: Strokes }
 type Halvings = Int where 1 <= it <= 4
 type Strokes = Int where 1 <= it <= 4
-type Between = List<(Coarse, Points)> where it.size <= 2
+type Between = List<(TyingLine, Points)> where it.size <= 2
 
-fn Coarse.text(self, name: Int, points: Points = 1) -> Text {
+fn TyingLine.text(self, name: Int, points: Points = 1) -> Text {
   digits = 96 / 2.pow(@halvings)
   Line { digits, decade: 5, factor: 2, points, microliters: 400 * @strokes, percent: 1 }.text(name)
 }
 
 test "swapping two target lines never changes the stock that's drawn" (
-  one: Coarse,
-  other: Coarse,
+  one: TyingLine,
+  other: TyingLine,
   between: Between,
 ) {
   var rest = """

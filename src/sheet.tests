@@ -1,5 +1,6 @@
 import ./fixtures { bench_with, once, p1000, ul }
 import ./planner
+import ./requests { Series }
 
 fn shown(low: i128, high: i128, wanted: units.Concentration) -> Text {
   target = Target {
@@ -41,24 +42,6 @@ test "each level of the tree is drawn under its source" {
     """
 }
 
-test "any equipment at all gets a sheet" (
-  stock: requests.Stock,
-  pipette: pipettes.Pipette,
-  tube: requests.Tube,
-  target: Target,
-  on_hand: Volume,
-) {
-  set_time_limit(120s)
-  request = requests.Request {
-    stock,
-    pipettes: [Frozen.of(pipette)],
-    tubes: [Frozen.of(tube)],
-    targets: [target],
-  }
-
-  expect write(planner.plan(request), on_hand).contains("TARGETS")
-}
-
 test "an intermediate that's made from a standard waits for the first standard that needs it" {
   var plan = Plan(bench_with("""
     series S: concentration 1 mM, factor 10, points 4, volume 500 uL, tolerance 10%
@@ -83,25 +66,6 @@ test "an intermediate that's made from a standard waits for the first standard t
   expect bench_order(plan).map(at => labels[at].trim_prefix("standard ")).join(", ")
     == "intermediate 1, S1, S2, intermediate 2, S3, intermediate 3, S4, check"
   expect targets_section(plan).lines()[2].contains("at least 778 µL")
-}
-
-test "any equipment at all gets a sheet for a series" (
-  stock: requests.Stock,
-  pipette: pipettes.Pipette,
-  tube: requests.Tube,
-  first: Target,
-  on_hand: Volume,
-) {
-  set_time_limit(480s)
-  request = requests.Request {
-    stock,
-    pipettes: [Frozen.of(pipette)],
-    tubes: [Frozen.of(tube)],
-    targets: [1, 5].map(factor => Target { ..first, concentration: first.concentration / factor }),
-    series: [requests.Series { start: 0, end: 2 }],
-  }
-
-  expect write(planner.plan(request), on_hand).contains("TARGETS")
 }
 
 // The stock is sold by 10 µL, and its dead volume is 5 µL.
@@ -134,4 +98,33 @@ test "an open vial that gives nothing is still listed" {
   on_hand = each("0.000001", "5")
   expect order_lines_with(on_hand)
     == "On hand: {on_hand} µL. That's all dead volume.\n{order_lines_with("0")}"
+}
+
+data Equipment { stock: requests.Stock, pipette: pipettes.Pipette, tube: requests.Tube }
+
+fn Equipment.gets_sheet(self, targets: [Target], series: [Series], on_hand: Volume) -> Bool {
+  request = requests.Request {
+    stock: @stock,
+    pipettes: [Frozen.of(@pipette)],
+    tubes: [Frozen.of(@tube)],
+    targets,
+    series,
+  }
+
+  write(planner.plan(request), on_hand).contains("TARGETS")
+}
+
+test "any equipment at all gets a sheet" (equipment: Equipment, target: Target, on_hand: Volume) {
+  set_time_limit(120s)
+  expect equipment.gets_sheet([target], [], on_hand)
+}
+
+test "any equipment at all gets a sheet for a series" (
+  equipment: Equipment,
+  first: Target,
+  on_hand: Volume,
+) {
+  set_time_limit(480s)
+  points = [1, 5].map(factor => Target { ..first, concentration: first.concentration / factor })
+  expect equipment.gets_sheet(points, [Series { start: 0, end: 2 }], on_hand)
 }

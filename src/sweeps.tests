@@ -39,32 +39,33 @@ test "a pipette with countless settings is swept in good time" {
 }
 
 // A pipette with few settings. Its volumes are in tens of microliters.
-data Coarse { lowest: Tens, step: Tens, clicks: Few, percent: Few, microliters: Few }
+data CoarsePipette { lowest: Tens, step: Tens, clicks: Few, percent: Few, microliters: Few }
 type Tens = Int where 1 <= it <= 30
 type Few = Int where 0 <= it <= 3
-type CoarseKit = List<Coarse> where 1 <= it.size <= 2
+type CoarseKit = List<CoarsePipette> where 1 <= it.size <= 2
 
-fn Coarse.line(self, name: Int) -> Text {
+fn CoarsePipette.line(self, name: Int) -> Text {
   range = "{10 * @lowest} uL to {10 * (@lowest + @clicks * @step) + 5} uL, step {10 * @step} uL"
   "pipette {name}: range {range}, error {@percent}% + {@microliters} uL\n"
 }
 
-data Wish { millimolar: Tens, volume: Tens, tolerance: Few, stock_error: Few, spare: Tens }
+// A target, and the source that it's to be made from.
+data Task { millimolar: Tens, volume: Tens, tolerance: Few, stock_error: Few, spare: Tens }
 
 test "a recipe is found whenever the plan would accept any" (
   kit: CoarseKit,
   rack: Rack,
-  wish: Wish,
+  task: Task,
 ) {
   var text = """
-    stock: concentration 30 mM, error {wish.stock_error}%
+    stock: concentration 30 mM, error {task.stock_error}%
     tube T: capacity 1 mL, dead volume 50 uL
-    target a: concentration {wish.millimolar} mM, volume {30 * wish.volume} uL, tolerance {5 * wish.tolerance}%
+    target a: concentration {task.millimolar} mM, volume {30 * task.volume} uL, tolerance {5 * task.tolerance}%
     {rack.lines()}
     """
   for name, pipette in kit { text.add(pipette.line(name)) }
   request = request_of(text)
-  (plan, spare) = (Plan(request), wish.spare * ul("50"))
+  (plan, spare) = (Plan(request), task.spare * ul("50"))
   accepted = every_recipe(request.pipettes)
     .filter(recipe => recipe.dye_span().most <= spare)
     .flat_map(recipe => request.tubes.map(tube => Fill { recipe, tube }))
