@@ -89,6 +89,14 @@ test "a named stock by mass gets a sheet, read from a file" {
   })
 }
 
+const readme: [u8] = embed "../README.md"
+
+test "the request in README.md gets the sheet that's shown there" {
+  [_, request, _, stdout, _] = readme.utf8_lossy().split_text("```\n").map(part => copy part)
+    else panic("there should be two fenced blocks")
+  expect answer_to(request) == CommandResult { stdout }
+}
+
 const example: [u8] = embed "../examples/fluorescein.txt"
 const example_sheet: [u8] = embed "../examples/fluorescein.sheet.txt"
 
